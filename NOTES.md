@@ -1,0 +1,12 @@
+# Notes
+## Open questions
+- **Which machine?** SPEC.md doesn't say. It's taken to be the one that runs Stet's own F32 and F64: IEEE 754, rounding to the nearest with ties to even, with subnormal numbers, and with no fused operations. Other rounding modes and flush-to-zero aren't modelled.
+- **How many members is NaN?** One. Its sign and payload aren't tracked, since IEEE 754 doesn't say which NaN an operation gives.
+- **Does a range from 0.0 include -0.0?** No. SPEC.md keeps the zeros distinct, so in a range -0.0 comes just before 0.0. Comparisons still treat them as equal, as the machine does.
+
+## Rules that must always hold
+1. Whatever the machine can get from members of my operands is in the set that I get back.
+2. I'm only warned of a NaN, an infinity or a zero if some members of that operation's operands really give it.
+3. A set has exactly the values that I put in it, and counts each once, with the two zeros apart.
+4. A comparison puts each member on the side where the machine would put it, and loses none.
+5. Narrowing never removes a value that could give the sum that I asked for, and never adds one.
