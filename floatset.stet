@@ -4,6 +4,7 @@
 
 pub module
 
+import ./core/pieces { mapped }
 import ./core/ranks {
   all_ranks, infinity_rank, nan_rank, negated_rank, number_ranks, rank_of, value_at,
 }
@@ -128,4 +129,42 @@ fn range_text<T: Float + Ordered>(range: Range<T>) -> Text {
 // An interpolation would print both zeros as 0.
 fn float_text<T: Float + Ordered>(x: T) -> Text {
   if rank_of(x) == -1 { "-0" } else { "{x}" }
+}
+
+// Operations on one set
+//
+// Here and below, a result has everything that the machine can produce from members of the
+// operands. It may have other numbers in between, but the ends of its ranges can all be produced,
+// and so can any zero, infinity or NaN that it has.
+
+pub fn FloatSet.negated(self) -> FloatSet<T> { @map(x => -x) }
+
+pub fn FloatSet.abs(self) -> FloatSet<T> { @map(x => x.abs()) }
+
+// The results of x * x. They're never negative, unlike those of `a.times(a)`, which can pair any
+// two members.
+pub fn FloatSet.squared(self) -> FloatSet<T> { @map(x => x * x) }
+
+pub fn FloatSet.sqrt(self) -> FloatSet<T> { @map(x => x.sqrt()) }
+
+pub fn FloatSet.floor(self) -> FloatSet<T> { @map(x => x.floor()) }
+
+pub fn FloatSet.ceil(self) -> FloatSet<T> { @map(x => x.ceil()) }
+
+pub fn FloatSet.trunc(self) -> FloatSet<T> { @map(x => x.trunc()) }
+
+// Halves round away from zero.
+pub fn FloatSet.round(self) -> FloatSet<T> { @map(x => x.round()) }
+
+pub fn FloatSet.round_half_even(self) -> FloatSet<T> { @map(x => x.round_half_even()) }
+
+// The results of F32(x), which can overflow to an infinity or underflow to a zero.
+pub fn FloatSet.to_f32(self) -> FloatSet<F32> { @map(x => F32(x)) }
+
+// The results of F64(x). A range of F32s becomes all the F64s between the same ends.
+pub fn FloatSet.to_f64(self) -> FloatSet<F64> { @map(x => F64(x)) }
+
+// This is private, since it's only right for a function that `mapped` allows.
+fn FloatSet.map<T: Float + Ordered, U: Float + Ordered>(self, f: fn(T) -> U) -> FloatSet<U> {
+  FloatSet { members: mapped<T, U>(@members, f) }
 }

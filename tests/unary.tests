@@ -1,0 +1,84 @@
+import floatset { FloatSet }
+import random
+import ./samples { draw_small, draw_wide, expect_tight }
+
+type Unary = negated | abs | squared | sqrt | floor | ceil | trunc | round | round_half_even
+
+fn on_machine<T: Float + Ordered>(operation: Unary, x: T) -> T {
+  match operation {
+    :negated => -x
+    :abs => x.abs()
+    :squared => x * x
+    :sqrt => x.sqrt()
+    :floor => x.floor()
+    :ceil => x.ceil()
+    :trunc => x.trunc()
+    :round => x.round()
+    :round_half_even => x.round_half_even()
+  }
+}
+
+fn on_set<T: Float + Ordered>(operation: Unary, set: FloatSet<T>) -> FloatSet<T> {
+  match operation {
+    :negated => set.negated()
+    :abs => set.abs()
+    :squared => set.squared()
+    :sqrt => set.sqrt()
+    :floor => set.floor()
+    :ceil => set.ceil()
+    :trunc => set.trunc()
+    :round => set.round()
+    :round_half_even => set.round_half_even()
+  }
+}
+
+fn check_small<T: Float + Ordered>(edit rng: random.Rng) {
+  a = draw_small<T>(edit rng)
+  for operation in Unary.all {
+    expect_tight(on_set(operation, a.set), a.members.map(x => on_machine(operation, x)))
+  }
+
+  expect_tight(a.set.to_f32(), a.members.map(x => F32(x)))
+  expect_tight(a.set.to_f64(), a.members.map(x => F64(x)))
+}
+
+test "on a small set, each operation agrees with trying every member" (seed: u64) {
+  var rng = random.new(seed)
+  for _ in 0..10 {
+    check_small<F32>(edit rng)
+    check_small<F64>(edit rng)
+  }
+}
+
+fn check_wide<T: Float + Ordered>(edit rng: random.Rng) {
+  a = draw_wide<T>(edit rng)
+  for operation in Unary.all {
+    results = on_set(operation, a.set)
+    for x in a.members { expect results.has(on_machine(operation, x)) }
+  }
+
+  for x in a.members {
+    expect a.set.to_f32().has(F32(x)) and a.set.to_f64().has(F64(x))
+  }
+}
+
+test "on a wide set, each operation has the results of sampled members" (seed: u64) {
+  var rng = random.new(seed)
+  for _ in 0..10 {
+    check_wide<F32>(edit rng)
+    check_wide<F64>(edit rng)
+  }
+}
+
+test "a square root is NaN only below -0.0" {
+  expect "{FloatSet.between(-0.0, 4.0).sqrt()}" == "\{[-0, 0], [2.2227587494850775e-162, 2]}"
+  expect FloatSet.between(-5e-324, 4.0).sqrt().has_nan()
+  expect not FloatSet<F64>.finite().squared().sqrt().has_nan()
+}
+
+test "converting to F32 overflows from halfway past the largest F32" {
+  halfway = F64(F32.max_value()) + 1.0.ldexp(103)
+  expect FloatSet.between(1.0, halfway).to_f32().has_infinity()
+  expect not FloatSet.between(1.0, halfway.nextafter(0.0)).to_f32().has_infinity()
+  expect FloatSet.between(-1e-60, -1e-70).to_f32() == FloatSet<F32>.of([-0.0])
+}
