@@ -4,6 +4,7 @@
 
 pub module
 
+import ./core/arithmetic { Operation, combined }
 import ./core/pieces { mapped }
 import ./core/ranks {
   all_ranks, infinity_rank, nan_rank, negated_rank, number_ranks, rank_of, value_at,
@@ -167,4 +168,35 @@ pub fn FloatSet.to_f64(self) -> FloatSet<F64> { @map(x => F64(x)) }
 // This is private, since it's only right for a function that `mapped` allows.
 fn FloatSet.map<T: Float + Ordered, U: Float + Ordered>(self, f: fn(T) -> U) -> FloatSet<U> {
   FloatSet { members: mapped<T, U>(@members, f) }
+}
+
+// Operations on two sets
+//
+// Any member of one set may meet any member of the other. The work grows with the product of their
+// numbers of ranges, and not with their numbers of members.
+
+pub fn FloatSet.plus(self, other: FloatSet<T>) -> FloatSet<T> { @combine(:add, other) }
+
+pub fn FloatSet.minus(self, other: FloatSet<T>) -> FloatSet<T> { @combine(:add, other.negated()) }
+
+pub fn FloatSet.times(self, other: FloatSet<T>) -> FloatSet<T> { @combine(:multiply, other) }
+
+pub fn FloatSet.divided_by(self, other: FloatSet<T>) -> FloatSet<T> { @combine(:divide, other) }
+
+// The results of min(x, y), which is NaN if either is, and takes -0.0 to be less than 0.0.
+pub fn FloatSet.min(self, other: FloatSet<T>) -> FloatSet<T> { @combine(:min, other) }
+
+pub fn FloatSet.max(self, other: FloatSet<T>) -> FloatSet<T> { @combine(:max, other) }
+
+// The results of x.min_ignoring_nan(y), which is only NaN if both are, and is x if both are zeros.
+pub fn FloatSet.min_ignoring_nan(self, other: FloatSet<T>) -> FloatSet<T> {
+  @combine(:min_ignoring_nan, other)
+}
+
+pub fn FloatSet.max_ignoring_nan(self, other: FloatSet<T>) -> FloatSet<T> {
+  @combine(:max_ignoring_nan, other)
+}
+
+fn FloatSet.combine(self, operation: Operation, other: FloatSet<T>) -> FloatSet<T> {
+  FloatSet { members: combined<T>(operation, @members, other.members) }
 }
