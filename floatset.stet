@@ -5,6 +5,7 @@
 pub module
 
 import ./core/arithmetic { Operation, combined }
+import ./core/ordering { Outcome, values_that_are }
 import ./core/pieces { mapped }
 import ./core/ranks {
   all_ranks, infinity_rank, nan_rank, negated_rank, number_ranks, rank_of, value_at,
@@ -199,4 +200,40 @@ pub fn FloatSet.max_ignoring_nan(self, other: FloatSet<T>) -> FloatSet<T> {
 
 fn FloatSet.combine(self, operation: Operation, other: FloatSet<T>) -> FloatSet<T> {
   FloatSet { members: combined<T>(operation, @members, other.members) }
+}
+
+// Comparisons
+
+pub type Comparison = less | less_or_equal | equal | not_equal | greater_or_equal | greater
+
+table passes(comparison: Comparison, outcome: Outcome) -> Bool {
+  :less or :less_or_equal       | :below                => true
+  :less_or_equal or :equal or :greater_or_equal | :same => true
+  :greater_or_equal or :greater | :above                => true
+  :not_equal                    | :same                 => false
+  :not_equal                    | _                     => true
+  _                             | _                     => false
+}
+
+pub data Split<T: Float + Ordered> { passing: FloatSet<T>, failing: FloatSet<T> }
+
+// Splits the set by a test such as x < bound. Each member goes to just one side. As on the machine,
+// the zeros are equal, and NaN fails everything but :not_equal.
+pub fn FloatSet.split(self, comparison: Comparison, bound: T) -> Split<T> {
+  @split_against(comparison, FloatSet<T>.of([bound]))
+}
+
+// Splits the set by a test such as x < y, where y is any member of `others`. A member that passes
+// for one y and fails for another is on both sides.
+pub fn FloatSet.split_against(self, comparison: Comparison, others: FloatSet<T>) -> Split<T> {
+  var passing = List<Span>(), failing = List<Span>()
+  for outcome in Outcome.all {
+    spans = values_that_are<T>(outcome, others.members)
+    if passes(comparison, outcome) { passing.append(spans) } else { failing.append(spans) }
+  }
+
+  Split {
+    passing: FloatSet { members: @members.intersection(RankSet.of(passing)) },
+    failing: FloatSet { members: @members.intersection(RankSet.of(failing)) },
+  }
 }
