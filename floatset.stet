@@ -5,6 +5,7 @@
 pub module
 
 import ./core/arithmetic { Operation, combined }
+import ./core/narrowing { narrowed }
 import ./core/ordering { Outcome, values_that_are }
 import ./core/pieces { mapped }
 import ./core/ranks {
@@ -236,4 +237,28 @@ pub fn FloatSet.split_against(self, comparison: Comparison, others: FloatSet<T>)
     passing: FloatSet { members: @members.intersection(RankSet.of(passing)) },
     failing: FloatSet { members: @members.intersection(RankSet.of(failing)) },
   }
+}
+
+// Narrowing
+
+// Narrows two operands, given that x + y has to be in `sums`. A member is only removed if no member
+// of the other set gives such a sum with it. Some of those may stay inside a range, but each
+// range's ends do have a partner, so the sets are empty exactly when the sum is impossible.
+pub fn narrow_sum<T: Float + Ordered>(
+  xs: FloatSet<T>,
+  ys: FloatSet<T>,
+  sums: FloatSet<T>,
+) -> (FloatSet<T>, FloatSet<T>) {
+  (left, right) = narrowed<T>(xs.members, ys.members, sums.members)
+  (FloatSet { members: left }, FloatSet { members: right })
+}
+
+// The same, given that x - y has to be in `differences`.
+pub fn narrow_difference<T: Float + Ordered>(
+  xs: FloatSet<T>,
+  ys: FloatSet<T>,
+  differences: FloatSet<T>,
+) -> (FloatSet<T>, FloatSet<T>) {
+  (left, right) = narrow_sum(xs, ys.negated(), differences)
+  (left, right.negated())
 }

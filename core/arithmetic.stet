@@ -1,7 +1,7 @@
 // Operations on two sets, worked out for each pair of pieces.
 import ./pieces { negated, negatives, pieces_of, positives }
 import ./ranks { rank_of, value_at }
-import ./spans { Rank, RankSet, Span }
+import ./spans { Gatherer, Rank, RankSet, Span }
 
 // To subtract, add the negation. IEEE 754 defines x - y as x + -y.
 pub type Operation = add | multiply | divide | min | max | min_ignoring_nan | max_ignoring_nan
@@ -25,18 +25,14 @@ pub fn result_rank<T: Float + Ordered>(operation: Operation, x: Rank, y: Rank) -
 // Bounds what an operation gives for a member of each set.
 pub fn combined<T: Float + Ordered>(operation: Operation, a: RankSet, b: RankSet) -> RankSet {
   columns = pieces_of<T>(b)
-  var found = List<Span>(), merged_size = 0
+  var found = Gatherer.new()
   for row in pieces_of<T>(a) {
-    for column in columns { found.append(results_of<T>(operation, row, column)) }
-
-    // Merging as the list doubles keeps memory in step with the answer, and not with the pairs.
-    if found.size > 2 * merged_size + 64 {
-      found = RankSet.of(found).spans
-      merged_size = found.size
+    for column in columns {
+      for span in results_of<T>(operation, row, column) { found.add(span) }
     }
   }
 
-  RankSet.of(found)
+  found.finish()
 }
 
 // Bounds what an operation gives for a member of each piece.

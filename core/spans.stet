@@ -12,6 +12,24 @@ pub fn Span.at(rank: Rank) -> Span { Span { low: rank, high: rank } }
 
 pub fn Span.has(self, rank: Int) -> Bool { @low <= rank <= @high }
 
+// Finds by bisection where a test turns from false to true. If it never does, that's just past the
+// end of the span.
+pub fn Span.first_where(self, is_past: fn(Rank) -> Bool) -> Int {
+  claim @low <= result <= @high + 1
+  claim result == @low or not is_past(result - 1)
+  claim result > @high or is_past(result)
+
+  var low: Int = @low, end = @high + 1
+  while low < end {
+    decreases end - low
+
+    middle = Int((i128(low) + end) >> 1)
+    if is_past(middle) { end = middle } else { low = middle + 1 }
+  }
+
+  low
+}
+
 // The spans are in order and never touch, so each set has just one form.
 pub type RankSet { pub readonly spans: List<Span> }
   claim are_apart(@spans)
@@ -134,6 +152,26 @@ pub fn RankSet.count(self) -> u64 {
   proof count_run(@spans, from, rank_limit + 1, false)
   total
 }
+
+// Gathers spans for a set. It merges them each time that they double, so that its memory follows
+// the size of the set, and not the number of spans that were added.
+pub type Gatherer { pub readonly spans: List<Span> = [], merged_size: Size = 0 }
+
+pub fn Gatherer.new() -> Gatherer { Gatherer {} }
+
+pub fn Gatherer.add(edit self, span: Span) {
+  claim every rank: Int {
+    covers(@spans, rank) == (covers(old @spans, rank) or span.has(rank))
+  }
+
+  @spans.push(span)
+  if @spans.size > 2 * @merged_size + 64 {
+    @spans = RankSet.of(replace(edit @spans, [])).spans
+    @merged_size = @spans.size
+  }
+}
+
+pub fn Gatherer.finish(take self) -> RankSet { RankSet.of(@spans) }
 
 // Counts the members below `end` by trying every rank.
 pub spec fn count_below(spans: [Span], end: Int) -> Int {
