@@ -5,6 +5,7 @@
 pub module
 
 import ./core/arithmetic { Operation, combined }
+import ./core/integers { convertible, nearest_floats, truncated }
 import ./core/narrowing { narrowed }
 import ./core/ordering { Outcome, values_that_are }
 import ./core/pieces { mapped }
@@ -261,4 +262,42 @@ pub fn narrow_difference<T: Float + Ordered>(
 ) -> (FloatSet<T>, FloatSet<T>) {
   (left, right) = narrow_sum(xs, ys.negated(), differences)
   (left, right.negated())
+}
+
+// Conversions from and to Ints
+
+// The results of converting each Int from `low` to `high`, including both.
+pub fn FloatSet.from_ints(low: Int, high: Int) -> FloatSet<T> fails BadRange {
+  if low > high { fail :reversed }
+  FloatSet { members: nearest_floats<T>(low, high) }
+}
+
+pub data IntRange { low: Int, high: Int }
+
+pub data Truncation<T: Float + Ordered> {
+  ints: List<IntRange>,  // These are in order and never touch, and their ends can all be produced.
+  refused: FloatSet<T>,  // Exactly the members that don't convert: NaN, and those out of range.
+}
+
+// The results of x.to_int(low, high), which drops the fraction and then checks the range.
+pub fn FloatSet.to_ints(
+  self,
+  low: Int = Int.min_value(),
+  high: Int = Int.max_value(),
+) -> Truncation<T> fails BadRange {
+  if low > high { fail :reversed }
+  window = convertible<T>(low, high) else return Truncation { ints: [], refused: self }
+
+  var ints = List<IntRange>()
+  for span in @members.within(window) {
+    first = truncated<T>(span.low) else panic("everything in the window converts")
+    last = truncated<T>(span.high) else panic("everything in the window converts")
+    if ints.last() is some(previous) and i128(first) - previous.high <= 1 {
+      ints[ints.size - 1].high = last
+    } else {
+      ints.push(IntRange { low: first, high: last })
+    }
+  }
+
+  Truncation { ints, refused: FloatSet { members: @members.difference(RankSet.of([window])) } }
 }
