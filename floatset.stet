@@ -8,7 +8,7 @@ import ./core/arithmetic { Operation, combined }
 import ./core/integers { convertible, nearest_floats, truncated }
 import ./core/narrowing { narrowed }
 import ./core/ordering { Outcome, values_that_are }
-import ./core/pieces { mapped }
+import ./core/pieces { filled, mapped }
 import ./core/ranks {
   all_ranks, infinity_rank, nan_rank, negated_rank, number_ranks, rank_of, value_at,
 }
@@ -77,6 +77,11 @@ pub fn FloatSet.intersection(self, other: FloatSet<T>) -> FloatSet<T> {
 pub fn FloatSet.without(self, other: FloatSet<T>) -> FloatSet<T> {
   FloatSet { members: @members.difference(other.members) }
 }
+
+// This set with the gaps filled among its finite positive numbers, and among its finite negative
+// ones. It gains no zero, infinity or NaN. Arithmetic on scattered values can multiply the number
+// of ranges at each step, and this brings it down to a handful.
+pub fn FloatSet.coarsened(self) -> FloatSet<T> { FloatSet { members: filled<T>(@members) } }
 
 // Reading a set
 

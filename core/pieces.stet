@@ -35,6 +35,15 @@ pub fn pieces_of<T: Float + Ordered>(set: RankSet) -> List<Span> {
   kinds<T>().flat_map(kind => set.within(kind))
 }
 
+// Fills the gaps between pieces of the same kind.
+pub fn filled<T: Float + Ordered>(set: RankSet) -> RankSet {
+  RankSet.of(kinds<T>().filter_map(kind => hull(set.within(kind))))
+}
+
+fn hull(sorted: [Span]) -> Span? {
+  Span { low: (try sorted.first()).low, high: (try sorted.last()).high }
+}
+
 // The span from one rank to another, whichever is the lower.
 pub fn span_between(a: Rank, b: Rank) -> Span { Span { low: min(a, b), high: max(a, b) } }
 

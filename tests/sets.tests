@@ -74,3 +74,16 @@ test "a set prints its ranges and its special values" {
   expect "{mixed}" == "\{-Infinity, [-0, 1.5], NaN}"
   expect mixed.least() == -infinity and mixed.greatest() == 1.5 and mixed.has_infinity()
 }
+
+test "coarsening fills gaps, but not around zero or infinity" {
+  scattered = FloatSet.of([-3.0, -2.0, 1.0, 5.0, 9.0, infinity, nan])
+  expect "{scattered.coarsened()}" == "\{[-3, -2], [1, 9], Infinity, NaN}"
+}
+
+test "coarsening keeps every member, and adds no special value" (values: List<F32>) {
+  coarse = FloatSet.of(values).coarsened()
+  expect values.all(x => coarse.has(x)) and coarse.ranges().size <= 5
+  for x in [F32.nan(), F32.infinity(), -F32.infinity(), F32(0.0), -F32(0.0)] {
+    expect coarse.has(x) == is_listed(x, values)
+  }
+}
