@@ -39,62 +39,122 @@ BadRange is Shown {
 
 // Making a set
 
-pub fn FloatSet.empty() -> FloatSet<T> { FloatSet { members: RankSet.of([]) } }
+pub fn FloatSet.empty() -> FloatSet<T> {
+  claim every x: T { not result.has(x) }
+
+  FloatSet { members: RankSet.of([]) }
+}
 
 // Every value of T, including the infinities and NaN.
-pub fn FloatSet.all() -> FloatSet<T> { FloatSet { members: RankSet.of([all_ranks<T>()]) } }
+pub fn FloatSet.all() -> FloatSet<T> {
+  claim every x: T { result.has(x) }
+
+  FloatSet { members: RankSet.of([all_ranks<T>()]) }
+}
 
 // Every value of T but the infinities and NaN.
 pub fn FloatSet.finite() -> FloatSet<T> {
+  claim every x: T { result.has(x) == x.is_finite() }
+
   largest = infinity_rank<T>() - 1
   FloatSet { members: RankSet.of([Span { low: negated_rank(largest), high: largest }]) }
 }
 
 pub fn FloatSet.of(values: [T]) -> FloatSet<T> {
+  claim every x: T {
+    result.has(x) == any value in values { is_same(x, value) }
+  }
+
+  proof ranks_differ<T>()
   FloatSet { members: RankSet.of(values.map(x => Span.at(rank_of(x)))) }
 }
 
 // The floats from `low` to `high`, including both. A range that starts at 0.0 leaves out -0.0, and
 // one that ends at -0.0 leaves out 0.0.
 pub fn FloatSet.between(low: T, high: T) -> FloatSet<T> fails BadRange {
+  claim succeeds == is_up_to(low, high)
+  claim if succeeds {
+    every x: T { result.has(x) == (is_up_to(low, x) and is_up_to(x, high)) }
+  }
+
   if low.is_nan() or high.is_nan() { fail :nan_end }
   if rank_of(low) > rank_of(high) { fail :reversed }
   FloatSet { members: RankSet.of([Span { low: rank_of(low), high: rank_of(high) }]) }
 }
 
 // This set with some more values, such as NaN or an infinity.
-pub fn FloatSet.including(self, values: [T]) -> FloatSet<T> { @union(FloatSet<T>.of(values)) }
+pub fn FloatSet.including(self, values: [T]) -> FloatSet<T> {
+  claim every x: T {
+    result.has(x) == (@has(x) or any value in values { is_same(x, value) })
+  }
+
+  @union(FloatSet<T>.of(values))
+}
 
 pub fn FloatSet.union(self, other: FloatSet<T>) -> FloatSet<T> {
+  claim every x: T { result.has(x) == (@has(x) or other.has(x)) }
+
   FloatSet { members: @members.union(other.members) }
 }
 
 pub fn FloatSet.intersection(self, other: FloatSet<T>) -> FloatSet<T> {
+  claim every x: T { result.has(x) == (@has(x) and other.has(x)) }
+
   FloatSet { members: @members.intersection(other.members) }
 }
 
 // This set without the members of `other`. To subtract numbers, use `minus`.
 pub fn FloatSet.without(self, other: FloatSet<T>) -> FloatSet<T> {
+  claim every x: T { result.has(x) == (@has(x) and not other.has(x)) }
+
   FloatSet { members: @members.difference(other.members) }
 }
 
 // This set with the gaps filled among its finite positive numbers, and among its finite negative
 // ones. It gains no zero, infinity or NaN. Arithmetic on scattered values can multiply the number
 // of ranges at each step, and this brings it down to a handful.
-pub fn FloatSet.coarsened(self) -> FloatSet<T> { FloatSet { members: filled<T>(@members) } }
+pub fn FloatSet.coarsened(self) -> FloatSet<T> {
+  claim every x: T {
+    if @has(x) { result.has(x) }
+  }
+
+  FloatSet { members: filled<T>(@members) }
+}
 
 // Reading a set
 
-pub fn FloatSet.has(self, x: T) -> Bool { @members.has(rank_of(x)) }
+pub fn FloatSet.has(self, x: T) -> Bool {
+  claim result == covers(@members.spans, rank_of(x))
 
-pub fn FloatSet.has_nan(self) -> Bool { @has(T.nan()) }
+  @members.has(rank_of(x))
+}
+
+pub fn FloatSet.has_nan(self) -> Bool {
+  claim every x: T {
+    if x.is_nan() { result == @has(x) }
+  }
+
+  @has(T.nan())
+}
 
 // Whether it has an infinity of either sign.
-pub fn FloatSet.has_infinity(self) -> Bool { @has(T.infinity()) or @has(-T.infinity()) }
+pub fn FloatSet.has_infinity(self) -> Bool {
+  claim every x: T {
+    if @has(x) and not x.is_nan() and not x.is_finite() { result }
+  }
+
+  @has(T.infinity()) or @has(-T.infinity())
+}
 
 pub fn FloatSet.has_all(self, other: FloatSet<T>) -> Bool { other.without(self).is_empty() }
 
-pub fn FloatSet.is_empty(self) -> Bool { @members.spans.is_empty() }
+pub fn FloatSet.is_empty(self) -> Bool {
+  claim if result {
+    every x: T { not @has(x) }
+  }
+
+  @members.spans.is_empty()
+}
 
 // The exact number of members.
 pub fn FloatSet.count(self) -> u64 {
@@ -255,6 +315,14 @@ pub fn narrow_sum<T: Float + Ordered>(
   ys: FloatSet<T>,
   sums: FloatSet<T>,
 ) -> (FloatSet<T>, FloatSet<T>) {
+  claim every x: T {
+    if result.0.has(x) { xs.has(x) }
+  }
+
+  claim every y: T {
+    if result.1.has(y) { ys.has(y) }
+  }
+
   (left, right) = narrowed<T>(xs.members, ys.members, sums.members)
   (FloatSet { members: left }, FloatSet { members: right })
 }
@@ -305,4 +373,23 @@ pub fn FloatSet.to_ints(
   }
 
   Truncation { ints, refused: FloatSet { members: @members.difference(RankSet.of([window])) } }
+}
+
+// The claims above use these definitions.
+
+pub spec fn is_same<T: Float + Ordered>(a: T, b: T) -> Bool {
+  (a.is_nan() and b.is_nan()) or identical(a, b)
+}
+
+// Like a <= b, except that 0.0 is above -0.0.
+pub spec fn is_up_to<T: Float + Ordered>(a: T, b: T) -> Bool {
+  a <= b and not (identical(a, T(0.0)) and identical(b, -T(0.0)))
+}
+
+// No two values share a rank. Each rank in a set also has a value (see `value_at`), so to count
+// ranks is to count values.
+proof fn ranks_differ<T: Float + Ordered>() {
+  claim every x: T {
+    every y: T { (rank_of(x) == rank_of(y)) == is_same(x, y) }
+  }
 }

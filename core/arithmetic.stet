@@ -1,7 +1,7 @@
 // Operations on two sets, worked out for each pair of pieces.
 import ./pieces { negated, negatives, pieces_of, positives }
-import ./ranks { rank_of, value_at }
-import ./spans { Gatherer, Rank, RankSet, Span }
+import ./ranks { all_ranks, rank_of, value_at }
+import ./spans { Gatherer, Rank, RankSet, Span, covers }
 
 // To subtract, add the negation. IEEE 754 defines x - y as x + -y.
 pub type Operation = add | multiply | divide | min | max | min_ignoring_nan | max_ignoring_nan
@@ -24,12 +24,14 @@ pub fn result_rank<T: Float + Ordered>(operation: Operation, x: Rank, y: Rank) -
 
 // Bounds what an operation gives for a member of each set.
 pub fn combined<T: Float + Ordered>(operation: Operation, a: RankSet, b: RankSet) -> RankSet {
+  claim every rank: Int {
+    if covers(result.spans, rank) { all_ranks<T>().has(rank) }
+  }
+
   columns = pieces_of<T>(b)
   var found = Gatherer.new()
   for row in pieces_of<T>(a) {
-    for column in columns {
-      for span in results_of<T>(operation, row, column) { found.add(span) }
-    }
+    for column in columns { found.add_all(results_of<T>(operation, row, column)) }
   }
 
   found.finish()
@@ -37,6 +39,10 @@ pub fn combined<T: Float + Ordered>(operation: Operation, a: RankSet, b: RankSet
 
 // Bounds what an operation gives for a member of each piece.
 pub fn results_of<T: Float + Ordered>(operation: Operation, a: Span, b: Span) -> List<Span> {
+  claim every span in result {
+    all_ranks<T>().has(span.low) and all_ranks<T>().has(span.high)
+  }
+
   if operation == :add and positives<T>().has(a.low) and negatives<T>().has(b.low) {
     differences<T>(a, negated(b))
   } else if operation == :add and negatives<T>().has(a.low) and positives<T>().has(b.low) {

@@ -5,22 +5,41 @@
 import ./arithmetic { result_rank, results_of }
 import ./pieces { negated, negatives, pieces_of, positives }
 import ./ranks { value_at }
-import ./spans { Gatherer, Rank, RankSet, Span }
+import ./spans { Gatherer, Rank, RankSet, Span, is_subset }
 
 pub fn narrowed<T: Float + Ordered>(a: RankSet, b: RankSet, sums: RankSet) -> (RankSet, RankSet) {
+  claim is_subset(result.0.spans, a.spans) and is_subset(result.1.spans, b.spans)
+
   columns = pieces_of<T>(b)
   var left = Gatherer.new(), right = Gatherer.new()
   for row in pieces_of<T>(a) {
+    invariant is_subset(left.spans, a.spans) and is_subset(right.spans, b.spans)
+
     for column in columns {
-      for target in reachable<T>(row, column, sums) {
-        (xs, ys) = narrowed_pieces<T>(row, column, target) else continue
-        left.add(xs)
-        right.add(ys)
-      }
+      invariant is_subset(left.spans, a.spans) and is_subset(right.spans, b.spans)
+
+      (xs, ys) = solutions<T>(row, column, sums)
+      left.add_all(xs)
+      right.add_all(ys)
     }
   }
 
   (left.finish(), right.finish())
+}
+
+// Bounds the members of two pieces that add up to one of the sums.
+fn solutions<T: Float + Ordered>(a: Span, b: Span, sums: RankSet) -> (List<Span>, List<Span>) {
+  claim every span in result.0 { a.has_all(span) }
+  claim every span in result.1 { b.has_all(span) }
+
+  var left = List<Span>(), right = List<Span>()
+  for target in reachable<T>(a, b, sums) {
+    (xs, ys) = narrowed_pieces<T>(a, b, target) else continue
+    left.push(xs)
+    right.push(ys)
+  }
+
+  (left, right)
 }
 
 // The required sums that two pieces might give. Leaving out the others isn't only a saving: the
@@ -32,6 +51,8 @@ fn reachable<T: Float + Ordered>(a: Span, b: Span, sums: RankSet) -> List<Span> 
 // Trims each piece against the other until neither changes. Then the low end of each and the high
 // end of the other add up to a member of the target.
 fn narrowed_pieces<T: Float + Ordered>(a: Span, b: Span, target: Span) -> (Span, Span)? {
+  claim if result is some((xs, ys)) { a.has_all(xs) and b.has_all(ys) }
+
   var xs = try fine_enough<T>(a, target), ys = try fine_enough<T>(b, target)
   loop {
     decreases ys.high - ys.low

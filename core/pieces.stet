@@ -4,8 +4,8 @@
 // by itself, then on any one piece an operation gives NaN always or never, and its result moves
 // just one way as an operand grows. So the machine's results at the ends of a piece bound all the
 // others, and nothing has to be widened to allow for rounding.
-import ./ranks { infinity_rank, nan_rank, negated_rank, rank_of, value_at }
-import ./spans { Rank, RankSet, Span }
+import ./ranks { all_ranks, infinity_rank, nan_rank, negated_rank, rank_of, value_at }
+import ./spans { Rank, RankSet, Span, covers }
 
 // The finite numbers above zero.
 pub fn positives<T: Float + Ordered>() -> Span { Span { low: 1, high: infinity_rank<T>() - 1 } }
@@ -31,7 +31,18 @@ pub fn kinds<T: Float + Ordered>() -> [Span; 7] {
   ]
 }
 
+pub spec fn is_piece<T: Float + Ordered>(span: Span) -> Bool {
+  (span.low == span.high and all_ranks<T>().has(span.low))
+    or positives<T>().has_all(span)
+    or negatives<T>().has_all(span)
+}
+
 pub fn pieces_of<T: Float + Ordered>(set: RankSet) -> List<Span> {
+  claim every piece in result { is_piece<T>(piece) }
+  claim every rank: Int {
+    covers(result, rank) == (covers(set.spans, rank) and all_ranks<T>().has(rank))
+  }
+
   kinds<T>().flat_map(kind => set.within(kind))
 }
 

@@ -12,6 +12,8 @@ pub fn Span.at(rank: Rank) -> Span { Span { low: rank, high: rank } }
 
 pub fn Span.has(self, rank: Int) -> Bool { @low <= rank <= @high }
 
+pub spec fn Span.has_all(self, other: Span) -> Bool { @low <= other.low and other.high <= @high }
+
 // Finds by bisection where a test turns from false to true. If it never does, that's just past the
 // end of the span.
 pub fn Span.first_where(self, is_past: fn(Rank) -> Bool) -> Int {
@@ -44,6 +46,12 @@ pub spec fn are_apart(spans: [Span]) -> Bool {
 
 pub spec fn covers(spans: [Span], rank: Int) -> Bool {
   any span in spans { span.low <= rank <= span.high }
+}
+
+pub spec fn is_subset(part: [Span], whole: [Span]) -> Bool {
+  every rank: Int {
+    if covers(part, rank) { covers(whole, rank) }
+  }
 }
 
 // The spans may overlap, and come in any order.
@@ -159,19 +167,23 @@ pub type Gatherer { pub readonly spans: List<Span> = [], merged_size: Size = 0 }
 
 pub fn Gatherer.new() -> Gatherer { Gatherer {} }
 
-pub fn Gatherer.add(edit self, span: Span) {
+pub fn Gatherer.add_all(edit self, spans: [Span]) {
   claim every rank: Int {
-    covers(@spans, rank) == (covers(old @spans, rank) or span.has(rank))
+    covers(@spans, rank) == (covers(old @spans, rank) or covers(spans, rank))
   }
 
-  @spans.push(span)
+  @spans.extend(spans)
   if @spans.size > 2 * @merged_size + 64 {
     @spans = RankSet.of(replace(edit @spans, [])).spans
     @merged_size = @spans.size
   }
 }
 
-pub fn Gatherer.finish(take self) -> RankSet { RankSet.of(@spans) }
+pub fn Gatherer.finish(take self) -> RankSet {
+  claim every rank: Int { covers(result.spans, rank) == covers(old @spans, rank) }
+
+  RankSet.of(@spans)
+}
 
 // Counts the members below `end` by trying every rank.
 pub spec fn count_below(spans: [Span], end: Int) -> Int {

@@ -1,0 +1,13 @@
+// A generic function's claims are proved for the types that it's called with. So this file, which
+// users can't import, calls everything with both F32 and F64.
+import ./floatset { FloatSet, narrow_sum }
+
+pub fn with_f32(a: FloatSet<F32>, x: F32) { call_everything(a, x) }
+
+pub fn with_f64(a: FloatSet<F64>, x: F64) { call_everything(a, x) }
+
+fn call_everything<T: Float + Ordered>(a: FloatSet<T>, x: T) {
+  _ = [FloatSet<T>.empty(), FloatSet<T>.all(), FloatSet<T>.finite(), FloatSet<T>.between(x, x)]
+  _ = [a.including([x]), a.intersection(a), a.without(a), a.coarsened()]
+  _ = (a.has_nan(), a.has_infinity(), a.is_empty(), a.count(), narrow_sum(a, a, a))
+}
