@@ -7,12 +7,12 @@ pub module
 import ./core/arithmetic { Operation, combined }
 import ./core/integers { convertible, nearest_floats, truncated }
 import ./core/narrowing { narrowed }
-import ./core/ordering { Outcome, values_that_are }
+import ./core/ordering { Outcome, can_be, outcome_of, ranks_compare, values_that_are }
 import ./core/pieces { filled, mapped }
 import ./core/ranks {
   all_ranks, infinity_rank, nan_rank, negated_rank, number_ranks, rank_of, value_at,
 }
-import ./core/spans { RankSet, Span, count_below, covers, rank_limit }
+import ./core/spans { Rank, RankSet, Span, count_below, covers, rank_limit }
 
 // T is F32 or F64.
 pub type FloatSet<T: Float + Ordered> { members: RankSet }
@@ -287,22 +287,59 @@ pub data Split<T: Float + Ordered> { passing: FloatSet<T>, failing: FloatSet<T> 
 // Splits the set by a test such as x < bound. Each member goes to just one side. As on the machine,
 // the zeros are equal, and NaN fails everything but :not_equal.
 pub fn FloatSet.split(self, comparison: Comparison, bound: T) -> Split<T> {
+  claim every x: T {
+    result.passing.has(x) == (@has(x) and holds(comparison, x, bound))
+  }
+
+  claim every x: T {
+    result.failing.has(x) == (@has(x) and not holds(comparison, x, bound))
+  }
+
   @split_against(comparison, FloatSet<T>.of([bound]))
 }
 
 // Splits the set by a test such as x < y, where y is any member of `others`. A member that passes
 // for one y and fails for another is on both sides.
 pub fn FloatSet.split_against(self, comparison: Comparison, others: FloatSet<T>) -> Split<T> {
-  var passing = List<Span>(), failing = List<Span>()
-  for outcome in Outcome.all {
-    spans = values_that_are<T>(outcome, others.members)
-    if passes(comparison, outcome) { passing.append(spans) } else { failing.append(spans) }
+  claim every x: T {
+    result.passing.has(x) == (@has(x) and can_give(comparison, x, others, true))
+  }
+
+  claim every x: T {
+    result.failing.has(x) == (@has(x) and can_give(comparison, x, others, false))
   }
 
   Split {
-    passing: FloatSet { members: @members.intersection(RankSet.of(passing)) },
-    failing: FloatSet { members: @members.intersection(RankSet.of(failing)) },
+    passing: @members_that_give(true, comparison, others),
+    failing: @members_that_give(false, comparison, others),
   }
+}
+
+fn FloatSet.members_that_give(
+  self,
+  answer: Bool,
+  comparison: Comparison,
+  others: FloatSet<T>,
+) -> FloatSet<T> {
+  claim every x: T {
+    result.has(x) == (@has(x) and can_give(comparison, x, others, answer))
+  }
+
+  spans = Outcome.all.flat_map(outcome => {
+    if passes(comparison, outcome) == answer {
+      values_that_are<T>(outcome, others.members)
+    } else {
+      []
+    }
+  })
+
+  prove every x: T {
+    covers(spans, rank_of(x)) == can_give(comparison, x, others, answer)
+  } by {
+    outcomes_decide(comparison, x, others, answer)
+  }
+
+  FloatSet { members: @members.intersection(RankSet.of(spans)) }
 }
 
 // Narrowing
@@ -386,10 +423,63 @@ pub spec fn is_up_to<T: Float + Ordered>(a: T, b: T) -> Bool {
   a <= b and not (identical(a, T(0.0)) and identical(b, -T(0.0)))
 }
 
+pub spec fn holds<T: Float + Ordered>(comparison: Comparison, x: T, y: T) -> Bool {
+  match comparison {
+    :less => x < y
+    :less_or_equal => x <= y
+    :equal => x == y
+    :not_equal => x != y
+    :greater_or_equal => x >= y
+    :greater => x > y
+  }
+}
+
+pub spec fn can_give<T: Float + Ordered>(
+  comparison: Comparison,
+  x: T,
+  others: FloatSet<T>,
+  answer: Bool,
+) -> Bool {
+  any y: T { others.has(y) and holds(comparison, x, y) == answer }
+}
+
 // No two values share a rank. Each rank in a set also has a value (see `value_at`), so to count
 // ranks is to count values.
 proof fn ranks_differ<T: Float + Ordered>() {
   claim every x: T {
     every y: T { (rank_of(x) == rank_of(y)) == is_same(x, y) }
+  }
+}
+
+proof fn outcomes_decide<T: Float + Ordered>(
+  comparison: Comparison,
+  x: T,
+  others: FloatSet<T>,
+  answer: Bool,
+) {
+  spec ranks = others.members.spans
+  spec has_outcome = any outcome in Outcome.all {
+    passes(comparison, outcome) == answer and can_be<T>(outcome, rank_of(x), ranks)
+  }
+
+  claim can_give(comparison, x, others, answer) == has_outcome
+
+  prove every y: T {
+    if others.has(y) and holds(comparison, x, y) == answer { has_outcome }
+  } by {
+    ranks_compare(x, y)
+    spec outcome = outcome_of<T>(rank_of(x), rank_of(y))
+    prove passes(comparison, outcome) == answer and can_be<T>(outcome, rank_of(x), ranks)
+    prove Outcome.all[Int(outcome)] == outcome
+  }
+
+  prove every rank: Rank {
+    if covers(ranks, rank) and passes(comparison, outcome_of<T>(rank_of(x), rank)) == answer {
+      can_give(comparison, x, others, answer)
+    }
+  } by {
+    spec y = value_at<T>(rank)
+    ranks_compare(x, y)
+    prove others.has(y) and holds(comparison, x, y) == answer
   }
 }

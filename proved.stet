@@ -9,5 +9,12 @@ pub fn with_f64(a: FloatSet<F64>, x: F64) { call_everything(a, x) }
 fn call_everything<T: Float + Ordered>(a: FloatSet<T>, x: T) {
   _ = [FloatSet<T>.empty(), FloatSet<T>.all(), FloatSet<T>.finite(), FloatSet<T>.between(x, x)]
   _ = [a.including([x]), a.intersection(a), a.without(a), a.coarsened()]
-  _ = (a.has_nan(), a.has_infinity(), a.is_empty(), a.count(), narrow_sum(a, a, a))
+  _ = (
+    a.has_nan(),
+    a.has_infinity(),
+    a.is_empty(),
+    a.count(),
+    a.split(:less, x),
+    narrow_sum(a, a, a),
+  )
 }
