@@ -4,7 +4,7 @@
 
 pub module
 
-import ./core/arithmetic { Operation, combined }
+import ./core/arithmetic { Operation, combined, on_machine, steps_never_shrink }
 import ./core/integers { convertible, nearest_floats, truncated }
 import ./core/narrowing { narrowed }
 import ./core/ordering { Outcome, can_be, outcome_of, ranks_compare, values_that_are }
@@ -243,29 +243,75 @@ fn FloatSet.map<T: Float + Ordered, U: Float + Ordered>(self, f: fn(T) -> U) -> 
 // Any member of one set may meet any member of the other. The work grows with the product of their
 // numbers of ranges, and not with their numbers of members.
 
-pub fn FloatSet.plus(self, other: FloatSet<T>) -> FloatSet<T> { @combine(:add, other) }
+pub fn FloatSet.plus(self, other: FloatSet<T>) -> FloatSet<T> {
+  claim if steps_never_shrink<T>() {
+    every x: T, y: T {
+      if @has(x) and other.has(y) { result.has(x + y) }
+    }
+  }
+
+  @combine(:add, other)
+}
 
 pub fn FloatSet.minus(self, other: FloatSet<T>) -> FloatSet<T> { @combine(:add, other.negated()) }
 
-pub fn FloatSet.times(self, other: FloatSet<T>) -> FloatSet<T> { @combine(:multiply, other) }
+pub fn FloatSet.times(self, other: FloatSet<T>) -> FloatSet<T> {
+  claim every x: T, y: T {
+    if @has(x) and other.has(y) { result.has(x * y) }
+  }
 
-pub fn FloatSet.divided_by(self, other: FloatSet<T>) -> FloatSet<T> { @combine(:divide, other) }
+  @combine(:multiply, other)
+}
+
+pub fn FloatSet.divided_by(self, other: FloatSet<T>) -> FloatSet<T> {
+  claim every x: T, y: T {
+    if @has(x) and other.has(y) { result.has(x / y) }
+  }
+
+  @combine(:divide, other)
+}
 
 // The results of min(x, y), which is NaN if either is, and takes -0.0 to be less than 0.0.
-pub fn FloatSet.min(self, other: FloatSet<T>) -> FloatSet<T> { @combine(:min, other) }
+pub fn FloatSet.min(self, other: FloatSet<T>) -> FloatSet<T> {
+  claim every x: T, y: T {
+    if @has(x) and other.has(y) { result.has(min(x, y)) }
+  }
 
-pub fn FloatSet.max(self, other: FloatSet<T>) -> FloatSet<T> { @combine(:max, other) }
+  @combine(:min, other)
+}
+
+pub fn FloatSet.max(self, other: FloatSet<T>) -> FloatSet<T> {
+  claim every x: T, y: T {
+    if @has(x) and other.has(y) { result.has(max(x, y)) }
+  }
+
+  @combine(:max, other)
+}
 
 // The results of x.min_ignoring_nan(y), which is only NaN if both are, and is x if both are zeros.
 pub fn FloatSet.min_ignoring_nan(self, other: FloatSet<T>) -> FloatSet<T> {
+  claim every x: T, y: T {
+    if @has(x) and other.has(y) { result.has(x.min_ignoring_nan(y)) }
+  }
+
   @combine(:min_ignoring_nan, other)
 }
 
 pub fn FloatSet.max_ignoring_nan(self, other: FloatSet<T>) -> FloatSet<T> {
+  claim every x: T, y: T {
+    if @has(x) and other.has(y) { result.has(x.max_ignoring_nan(y)) }
+  }
+
   @combine(:max_ignoring_nan, other)
 }
 
 fn FloatSet.combine(self, operation: Operation, other: FloatSet<T>) -> FloatSet<T> {
+  claim if operation != :add or steps_never_shrink<T>() {
+    every x: T, y: T {
+      if @has(x) and other.has(y) { result.has(on_machine(operation, x, y)) }
+    }
+  }
+
   FloatSet { members: combined<T>(operation, @members, other.members) }
 }
 
@@ -446,9 +492,7 @@ pub spec fn can_give<T: Float + Ordered>(
 // No two values share a rank. Each rank in a set also has a value (see `value_at`), so to count
 // ranks is to count values.
 proof fn ranks_differ<T: Float + Ordered>() {
-  claim every x: T {
-    every y: T { (rank_of(x) == rank_of(y)) == is_same(x, y) }
-  }
+  claim every x: T, y: T { (rank_of(x) == rank_of(y)) == is_same(x, y) }
 }
 
 proof fn outcomes_decide<T: Float + Ordered>(

@@ -9,12 +9,8 @@ pub fn with_f64(a: FloatSet<F64>, x: F64) { call_everything(a, x) }
 fn call_everything<T: Float + Ordered>(a: FloatSet<T>, x: T) {
   _ = [FloatSet<T>.empty(), FloatSet<T>.all(), FloatSet<T>.finite(), FloatSet<T>.between(x, x)]
   _ = [a.including([x]), a.intersection(a), a.without(a), a.coarsened()]
-  _ = (
-    a.has_nan(),
-    a.has_infinity(),
-    a.is_empty(),
-    a.count(),
-    a.split(:less, x),
-    narrow_sum(a, a, a),
-  )
+  _ = (a.has_nan(), a.has_infinity(), a.is_empty(), a.count())
+  _ = [a.plus(a), a.minus(a), a.times(a), a.divided_by(a)]
+  _ = [a.min(a), a.max(a), a.min_ignoring_nan(a), a.max_ignoring_nan(a)]
+  _ = (a.split(:less, x), narrow_sum(a, a, a))
 }

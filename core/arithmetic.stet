@@ -1,6 +1,8 @@
 // Operations on two sets, worked out for each pair of pieces.
-import ./pieces { negated, negatives, pieces_of, positives }
-import ./ranks { all_ranks, rank_of, value_at }
+part proofs/arithmetic
+
+import ./pieces { is_piece, negated, negatives, pieces_of, positives }
+import ./ranks { all_ranks, negated_rank, rank_of, rank_tells_kind, ranks_keep_order, value_at }
 import ./spans { Gatherer, Rank, RankSet, Span, covers }
 
 // To subtract, add the negation. IEEE 754 defines x - y as x + -y.
@@ -19,19 +21,59 @@ pub fn on_machine<T: Float + Ordered>(operation: Operation, x: T, y: T) -> T {
 }
 
 pub fn result_rank<T: Float + Ordered>(operation: Operation, x: Rank, y: Rank) -> Rank {
+  require all_ranks<T>().has(x) and all_ranks<T>().has(y)
+  claim all_ranks<T>().has(result)
+
   rank_of(on_machine(operation, value_at<T>(x), value_at<T>(y)))
 }
 
 // Bounds what an operation gives for a member of each set.
 pub fn combined<T: Float + Ordered>(operation: Operation, a: RankSet, b: RankSet) -> RankSet {
+  claim every x: T, y: T {
+    if (operation != :add or steps_never_shrink<T>())
+        and covers(a.spans, rank_of(x))
+        and covers(b.spans, rank_of(y)) {
+      covers(result.spans, rank_of(on_machine(operation, x, y)))
+    }
+  }
+
   claim every rank: Int {
     if covers(result.spans, rank) { all_ranks<T>().has(rank) }
   }
 
-  columns = pieces_of<T>(b)
+  (rows, columns) = (pieces_of<T>(a), pieces_of<T>(b))
   var found = Gatherer.new()
-  for row in pieces_of<T>(a) {
-    for column in columns { found.add_all(results_of<T>(operation, row, column)) }
+  spec is_known = operation != :add or steps_never_shrink<T>()
+  for i, row in rows {
+    invariant every rank: Int {
+      if covers(found.spans, rank) { all_ranks<T>().has(rank) }
+    }
+
+    invariant if is_known {
+      has_all_results<T>(operation, rows[..i], columns, found.spans)
+    }
+
+    for j, column in columns {
+      invariant every rank: Int {
+        if covers(found.spans, rank) { all_ranks<T>().has(rank) }
+      }
+
+      invariant if is_known {
+        has_all_results<T>(operation, rows[..i], columns, found.spans)
+      }
+
+      invariant if is_known {
+        has_all_results<T>(operation, [row], columns[..j], found.spans)
+      }
+
+      found.add_all(results_of<T>(operation, row, column))
+    }
+  }
+
+  prove every x: T, y: T {
+    result_rank<T>(operation, rank_of(x), rank_of(y)) == rank_of(on_machine(operation, x, y))
+  } by {
+    ranks_decide_result(operation, x, y)
   }
 
   found.finish()
@@ -39,10 +81,13 @@ pub fn combined<T: Float + Ordered>(operation: Operation, a: RankSet, b: RankSet
 
 // Bounds what an operation gives for a member of each piece.
 pub fn results_of<T: Float + Ordered>(operation: Operation, a: Span, b: Span) -> List<Span> {
+  proved require is_piece<T>(a) and is_piece<T>(b)
+  claim if operation != :add or steps_never_shrink<T>() { has_results<T>(operation, a, b, result) }
   claim every span in result {
     all_ranks<T>().has(span.low) and all_ranks<T>().has(span.high)
   }
 
+  proof addition_commutes<T>()
   if operation == :add and positives<T>().has(a.low) and negatives<T>().has(b.low) {
     differences<T>(a, negated(b))
   } else if operation == :add and negatives<T>().has(a.low) and positives<T>().has(b.low) {
@@ -53,6 +98,18 @@ pub fn results_of<T: Float + Ordered>(operation: Operation, a: Span, b: Span) ->
 }
 
 fn corner_bounds<T: Float + Ordered>(operation: Operation, a: Span, b: Span) -> Span {
+  proved require is_piece<T>(a) and is_piece<T>(b)
+  claim all_ranks<T>().has_all(result)
+  claim every x: Rank, y: Rank {
+    if a.has(x) and b.has(y) { result.has(result_rank<T>(operation, x, y)) }
+  }
+
+  prove every x: Rank, y: Rank {
+    if a.has(x) and b.has(y) { is_within_corners<T>(operation, a, b, x, y) }
+  } by {
+    within_corners<T>(operation, a, b, x, y)
+  }
+
   low_low = result_rank<T>(operation, a.low, b.low)
   low_high = result_rank<T>(operation, a.low, b.high)
   high_low = result_rank<T>(operation, a.high, b.low)
@@ -67,23 +124,80 @@ fn corner_bounds<T: Float + Ordered>(operation: Operation, a: Span, b: Span) -> 
 // numbers that no two floats of this size differ by, so dividing by the result would seem to
 // overflow. So each sign is bounded by itself.
 fn differences<T: Float + Ordered>(a: Span, b: Span) -> List<Span> {
+  proved require positives<T>().has_all(a) and positives<T>().has_all(b)
+  claim every span in result { all_ranks<T>().has_all(span) }
+  claim if steps_never_shrink<T>() { has_results<T>(:add, a, negated(b), result) }
+
   var found = List<Span>()
-  if b.high > a.low { found.push(negated(positive_differences<T>(b, a))) }
+  if a.low < b.high {
+    (y, x) = closest_pair(b, a)
+    proof bounds_negative_differences<T>(a, b)
+    found.push(Span { low: difference_rank<T>(a.low, b.high), high: difference_rank<T>(x, y) })
+  }
+
   if a.low <= b.high and b.low <= a.high { found.push(Span.at(0)) }
-  if a.high > b.low { found.push(positive_differences<T>(a, b)) }
+  if a.high > b.low {
+    (x, y) = closest_pair(a, b)
+    proof bounds_positive_differences<T>(a, b)
+    found.push(Span { low: difference_rank<T>(x, y), high: difference_rank<T>(a.high, b.low) })
+  }
+
+  prove every x: Rank, y: Rank {
+    if steps_never_shrink<T>() and a.has(x) and negated(b).has(y) {
+      covers(found, result_rank<T>(:add, x, y))
+    }
+  } by {
+    equals_cancel<T>(x)
+    prove result_rank<T>(:add, x, y) == difference_rank<T>(x, negated_rank(y))
+  }
+
   found
 }
 
-// Bounds x - y where x > y.
-fn positive_differences<T: Float + Ordered>(a: Span, b: Span) -> Span {
+// The x in `a` and the lesser y in `b` whose values are closest. Positive floats only get further
+// apart as they grow, so if the spans overlap, that's the lowest pair of neighbours.
+fn closest_pair(a: Span, b: Span) -> (Rank, Rank) {
   require a.high > b.low
 
-  // Floats only get further apart as they grow, so the closest pair is the lowest one.
   x = max(a.low, b.low + 1)
-  y = min(b.high, x - 1)
-  Span { low: difference_rank<T>(x, y), high: difference_rank<T>(a.high, b.low) }
+  (x, min(b.high, x - 1))
 }
 
 fn difference_rank<T: Float + Ordered>(x: Rank, y: Rank) -> Rank {
-  rank_of(value_at<T>(x) - value_at<T>(y))
+  result_rank<T>(:add, x, negated_rank(y))
+}
+
+// The prover can't derive this fact about IEEE 754, so the claims about sums are conditional on it,
+// and it's tested instead.
+pub spec fn steps_never_shrink<T: Float + Ordered>() -> Bool {
+  every x: Rank, y: Rank {
+    if positives<T>().has(x) and positives<T>().has(y) and x <= y {
+      difference_rank<T>(x, x - 1) <= difference_rank<T>(y, y - 1)
+        and difference_rank<T>(x - 1, x) >= difference_rank<T>(y - 1, y)
+    }
+  }
+}
+
+pub spec fn has_results<T: Float + Ordered>(
+  operation: Operation,
+  a: Span,
+  b: Span,
+  found: [Span],
+) -> Bool {
+  every x: Rank, y: Rank {
+    if a.has(x) and b.has(y) and all_ranks<T>().has(x) and all_ranks<T>().has(y) {
+      covers(found, result_rank<T>(operation, x, y))
+    }
+  }
+}
+
+spec fn has_all_results<T: Float + Ordered>(
+  operation: Operation,
+  rows: [Span],
+  columns: [Span],
+  found: [Span],
+) -> Bool {
+  every a in rows {
+    every b in columns { has_results<T>(operation, a, b, found) }
+  }
 }

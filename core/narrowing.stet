@@ -3,7 +3,7 @@
 // Subtracting one operand from the sum would lose solutions, since 1e16 + x is 1e16 for many an x
 // besides 0. So this searches for the bounds with the machine's own addition.
 import ./arithmetic { result_rank, results_of }
-import ./pieces { negated, negatives, pieces_of, positives }
+import ./pieces { is_piece, negated, negatives, pieces_of, positives }
 import ./ranks { value_at }
 import ./spans { Gatherer, Rank, RankSet, Span, is_subset }
 
@@ -29,6 +29,7 @@ pub fn narrowed<T: Float + Ordered>(a: RankSet, b: RankSet, sums: RankSet) -> (R
 
 // Bounds the members of two pieces that add up to one of the sums.
 fn solutions<T: Float + Ordered>(a: Span, b: Span, sums: RankSet) -> (List<Span>, List<Span>) {
+  proved require is_piece<T>(a) and is_piece<T>(b)
   claim every span in result.0 { a.has_all(span) }
   claim every span in result.1 { b.has_all(span) }
 
@@ -45,6 +46,8 @@ fn solutions<T: Float + Ordered>(a: Span, b: Span, sums: RankSet) -> (List<Span>
 // The required sums that two pieces might give. Leaving out the others isn't only a saving: the
 // search for -0.0 among numbers that cancel would rule them out one at a time.
 fn reachable<T: Float + Ordered>(a: Span, b: Span, sums: RankSet) -> List<Span> {
+  proved require is_piece<T>(a) and is_piece<T>(b)
+
   results_of<T>(:add, a, b).flat_map(span => sums.within(span))
 }
 

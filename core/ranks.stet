@@ -49,3 +49,20 @@ pub fn value_at<T: Float + Ordered>(rank: Rank) -> T {
     T(F64.from_ordered_bits(u64.wrap(rank) ^ sign_bit_64))
   }
 }
+
+// These let other proofs reason about values, and not about their bits.
+
+pub proof fn rank_tells_kind<T: Float + Ordered>(x: T) {
+  claim x.is_finite() == (negated_rank(infinity_rank<T>()) < rank_of(x) < infinity_rank<T>())
+  claim (x > 0.0) == (0 < rank_of(x) <= infinity_rank<T>())
+  claim (x < 0.0) == (rank_of(x) < -1)
+  claim if x.is_nan() { (-x).is_nan() } else { rank_of(-x) == negated_rank(rank_of(x)) }
+}
+
+pub proof fn ranks_keep_order<T: Float + Ordered>(x: T, y: T) {
+  require not x.is_nan(), not y.is_nan()
+  claim if x < y { rank_of(x) < rank_of(y) }
+  claim if y < x { rank_of(y) < rank_of(x) }
+  claim (rank_of(x) == rank_of(y)) == identical(x, y)
+  claim if x == y and x != 0.0 { identical(x, y) }
+}

@@ -1,0 +1,259 @@
+// Why the results at the ends of two pieces bound all their other results.
+part of arithmetic
+
+spec fn precedes<T: Float + Ordered>(a: T, b: T) -> Bool { rank_of(a) <= rank_of(b) }
+
+// Whether two numbers are in order, and both positive or both negative.
+spec fn are_alike<T: Float + Ordered>(a: T, b: T) -> Bool {
+  a.is_finite() and b.is_finite() and (0.0 < a <= b or a <= b < 0.0)
+}
+
+proof fn sum_moves_one_way<T: Float + Ordered>(a: T, b: T, y: T) {
+  require are_alike(a, b)
+  claim precedes(a + y, b + y) and precedes(y + a, y + b)
+
+  if y.is_finite() { prove a + y <= b + y and y + a <= y + b }
+}
+
+proof fn product_moves_one_way<T: Float + Ordered>(a: T, b: T, y: T) {
+  require are_alike(a, b)
+  claim if rank_of(y) >= 0 { precedes(a * y, b * y) } else { precedes(b * y, a * y) }
+
+  if y.is_finite() and y > 0.0 { prove a * y <= b * y }
+  if y.is_finite() and y < 0.0 { prove a * y >= b * y }
+}
+
+proof fn quotient_follows_dividend<T: Float + Ordered>(a: T, b: T, y: T) {
+  require are_alike(a, b)
+  claim if rank_of(y) >= 0 { precedes(a / y, b / y) } else { precedes(b / y, a / y) }
+
+  if y.is_finite() and y > 0.0 { prove a / y <= b / y }
+  if y.is_finite() and y < 0.0 { prove a / y >= b / y }
+}
+
+proof fn quotient_opposes_divisor<T: Float + Ordered>(a: T, b: T, y: T) {
+  require are_alike(a, b)
+  claim if rank_of(y) >= 0 { precedes(y / b, y / a) } else { precedes(y / a, y / b) }
+
+  if y.is_finite() and y > 0.0 { prove y / a >= y / b }
+  if y.is_finite() and y < 0.0 { prove y / a <= y / b }
+}
+
+proof fn choice_moves_one_way<T: Float + Ordered>(operation: Operation, a: T, b: T, y: T) {
+  require operation is :min | :max | :min_ignoring_nan | :max_ignoring_nan, are_alike(a, b)
+  claim precedes(on_machine(operation, a, y), on_machine(operation, b, y)) by { cases operation }
+  claim precedes(on_machine(operation, y, a), on_machine(operation, y, b)) by { cases operation }
+
+  ranks_keep_order(a, b)
+  choice_follows_ranks(a, y)
+  choice_follows_ranks(b, y)
+}
+
+proof fn choice_follows_ranks<T: Float + Ordered>(x: T, y: T) {
+  require x.is_finite(), x != 0.0
+
+  spec lesser = min(rank_of(x), rank_of(y))
+  spec greater = max(rank_of(x), rank_of(y))
+
+  claim rank_of(min(x, y)) == rank_of(min(y, x)) == if y.is_nan() { rank_of(y) } else { lesser }
+  claim rank_of(max(x, y)) == rank_of(max(y, x)) == greater
+  claim rank_of(x.min_ignoring_nan(y)) == rank_of(y.min_ignoring_nan(x)) == lesser
+  claim rank_of(x.max_ignoring_nan(y))
+    == rank_of(y.max_ignoring_nan(x))
+    == if y.is_nan() { rank_of(x) } else { greater }
+
+  if not y.is_nan() { ranks_keep_order(x, y) }
+}
+
+proof fn values_are_alike<T: Float + Ordered>(span: Span) {
+  require positives<T>().has_all(span) or negatives<T>().has_all(span)
+  claim are_alike(value_at<T>(span.low), value_at<T>(span.high))
+
+  rank_tells_kind(value_at<T>(span.low))
+  rank_tells_kind(value_at<T>(span.high))
+  ranks_keep_order(value_at<T>(span.low), value_at<T>(span.high))
+}
+
+spec fn is_between(a: Int, x: Int, b: Int) -> Bool { a <= x <= b or b <= x <= a }
+
+// Whichever operand x is, its result is between those for the ends of its piece.
+proof fn between_ends<T: Float + Ordered>(operation: Operation, a: Span, x: Rank, y: Rank) {
+  require is_piece<T>(a), a.has(x), all_ranks<T>().has(y)
+  claim is_between(
+    result_rank<T>(operation, a.low, y),
+    result_rank<T>(operation, x, y),
+    result_rank<T>(operation, a.high, y),
+  )
+  claim is_between(
+    result_rank<T>(operation, y, a.low),
+    result_rank<T>(operation, y, x),
+    result_rank<T>(operation, y, a.high),
+  )
+
+  if a.low < a.high {
+    spec low = value_at<T>(a.low)
+    spec middle = value_at<T>(x)
+    spec high = value_at<T>(a.high)
+    spec other = value_at<T>(y)
+    values_are_alike<T>(Span { low: a.low, high: x })
+    values_are_alike<T>(Span { low: x, high: a.high })
+    if operation == :add {
+      sum_moves_one_way(low, middle, other)
+      sum_moves_one_way(middle, high, other)
+    } else if operation == :multiply {
+      product_moves_one_way(low, middle, other)
+      product_moves_one_way(middle, high, other)
+    } else if operation == :divide {
+      quotient_follows_dividend(low, middle, other)
+      quotient_follows_dividend(middle, high, other)
+      quotient_opposes_divisor(low, middle, other)
+      quotient_opposes_divisor(middle, high, other)
+    } else {
+      choice_moves_one_way(operation, low, middle, other)
+      choice_moves_one_way(operation, middle, high, other)
+    }
+  }
+}
+
+spec fn is_within_corners<T: Float + Ordered>(
+  operation: Operation,
+  a: Span,
+  b: Span,
+  x: Rank,
+  y: Rank,
+) -> Bool {
+  low_y = result_rank<T>(operation, a.low, y)
+  high_y = result_rank<T>(operation, a.high, y)
+  is_between(low_y, result_rank<T>(operation, x, y), high_y)
+    and is_between(
+      result_rank<T>(operation, a.low, b.low),
+      low_y,
+      result_rank<T>(operation, a.low, b.high),
+    )
+    and is_between(
+      result_rank<T>(operation, a.high, b.low),
+      high_y,
+      result_rank<T>(operation, a.high, b.high),
+    )
+}
+
+proof fn within_corners<T: Float + Ordered>(
+  operation: Operation,
+  a: Span,
+  b: Span,
+  x: Rank,
+  y: Rank,
+) {
+  require is_piece<T>(a), is_piece<T>(b), a.has(x), b.has(y)
+  claim is_within_corners<T>(operation, a, b, x, y)
+
+  between_ends<T>(operation, a, x, y)
+  between_ends<T>(operation, b, y, a.low)
+  between_ends<T>(operation, b, y, a.high)
+}
+
+// Which NaN an operand is makes no difference to the result's rank.
+pub proof fn ranks_decide_result<T: Float + Ordered>(operation: Operation, x: T, y: T) {
+  claim result_rank<T>(operation, rank_of(x), rank_of(y))
+      == rank_of(on_machine(operation, x, y)) by {
+    cases operation
+  }
+
+  prove if x.is_nan() {
+    value_at<T>(rank_of(x)).is_nan()
+  } else {
+    identical(value_at<T>(rank_of(x)), x)
+  }
+
+  prove if y.is_nan() {
+    value_at<T>(rank_of(y)).is_nan()
+  } else {
+    identical(value_at<T>(rank_of(y)), y)
+  }
+}
+
+pub proof fn addition_commutes<T: Float + Ordered>() {
+  claim every x: Rank, y: Rank {
+    if all_ranks<T>().has(x) and all_ranks<T>().has(y) {
+      result_rank<T>(:add, x, y) == result_rank<T>(:add, y, x)
+    }
+  }
+}
+
+pub proof fn sum_grows<T: Float + Ordered>(a: Span, b: Span) {
+  require is_piece<T>(a), is_piece<T>(b)
+  claim result_rank<T>(:add, a.low, b.low) <= result_rank<T>(:add, a.high, b.high)
+
+  if a.low < a.high {
+    values_are_alike<T>(a)
+    sum_moves_one_way(value_at<T>(a.low), value_at<T>(a.high), value_at<T>(b.low))
+  }
+
+  if b.low < b.high {
+    values_are_alike<T>(b)
+    sum_moves_one_way(value_at<T>(b.low), value_at<T>(b.high), value_at<T>(a.high))
+  }
+}
+
+proof fn difference_grows<T: Float + Ordered>(x: Rank, y: Rank, greater_x: Rank, lesser_y: Rank) {
+  require positives<T>().has(x),
+    positives<T>().has(y),
+    positives<T>().has(greater_x),
+    positives<T>().has(lesser_y)
+  require x <= greater_x, lesser_y <= y
+  claim difference_rank<T>(x, y) <= difference_rank<T>(greater_x, lesser_y)
+
+  sum_grows<T>(Span { low: x, high: greater_x }, negated(Span { low: lesser_y, high: y }))
+}
+
+proof fn equals_cancel<T: Float + Ordered>(x: Rank) {
+  require positives<T>().has(x)
+  claim difference_rank<T>(x, x) == 0
+
+  spec a = value_at<T>(x)
+  rank_tells_kind(a)
+  ranks_keep_order(-a, value_at<T>(negated_rank(x)))
+  prove rank_of(a + -a) == 0
+}
+
+proof fn bounds_positive_differences<T: Float + Ordered>(a: Span, b: Span) {
+  require positives<T>().has_all(a), positives<T>().has_all(b), a.high > b.low
+
+  spec near = closest_pair(a, b)
+
+  claim every x: Rank, y: Rank {
+    if steps_never_shrink<T>() and a.has(x) and b.has(y) and x > y {
+      difference_rank<T>(near.0, near.1)
+        <= difference_rank<T>(x, y)
+        <= difference_rank<T>(a.high, b.low)
+    }
+  } by {
+    difference_grows<T>(x, y, a.high, b.low)
+    if near.1 == b.high {
+      difference_grows<T>(near.0, near.1, x, y)
+    } else {
+      difference_grows<T>(x, x - 1, x, y)
+    }
+  }
+}
+
+proof fn bounds_negative_differences<T: Float + Ordered>(a: Span, b: Span) {
+  require positives<T>().has_all(a), positives<T>().has_all(b), a.low < b.high
+
+  spec near = closest_pair(b, a)
+
+  claim every x: Rank, y: Rank {
+    if steps_never_shrink<T>() and a.has(x) and b.has(y) and x < y {
+      difference_rank<T>(a.low, b.high)
+        <= difference_rank<T>(x, y)
+        <= difference_rank<T>(near.1, near.0)
+    }
+  } by {
+    difference_grows<T>(a.low, b.high, x, y)
+    if near.1 == a.high {
+      difference_grows<T>(x, y, near.1, near.0)
+    } else {
+      difference_grows<T>(x, y, y - 1, y)
+    }
+  }
+}
