@@ -4,11 +4,13 @@
 
 pub module
 
+part proofs/floatset
+
 import ./core/arithmetic { Operation, combined, on_machine, steps_never_shrink }
 import ./core/integers { convertible, nearest_floats, truncated }
 import ./core/narrowing { narrowed }
 import ./core/ordering { Outcome, can_be, outcome_of, ranks_compare, values_that_are }
-import ./core/pieces { filled, mapped }
+import ./core/pieces { are_alike, filled, is_between, mapped, mirrored, moves_one_way }
 import ./core/ranks {
   all_ranks, infinity_rank, nan_rank, negated_rank, number_ranks, rank_of, value_at,
 }
@@ -206,15 +208,39 @@ fn float_text<T: Float + Ordered>(x: T) -> Text {
 // operands. It may have other numbers in between, but the ends of its ranges can all be produced,
 // and so can any zero, infinity or NaN that it has.
 
-pub fn FloatSet.negated(self) -> FloatSet<T> { @map(x => -x) }
+pub fn FloatSet.negated(self) -> FloatSet<T> {
+  claim every x: T { result.has(-x) == @has(x) }
 
-pub fn FloatSet.abs(self) -> FloatSet<T> { @map(x => x.abs()) }
+  FloatSet { members: mirrored<T>(@members) }
+}
+
+pub fn FloatSet.abs(self) -> FloatSet<T> {
+  claim every x: T {
+    if @has(x) { result.has(x.abs()) }
+  }
+
+  @map(x => x.abs())
+}
 
 // The results of x * x. They're never negative, unlike those of `a.times(a)`, which can pair any
 // two members.
-pub fn FloatSet.squared(self) -> FloatSet<T> { @map(x => x * x) }
+pub fn FloatSet.squared(self) -> FloatSet<T> {
+  claim every x: T {
+    if @has(x) { result.has(x * x) }
+  }
 
-pub fn FloatSet.sqrt(self) -> FloatSet<T> { @map(x => x.sqrt()) }
+  proof squares_move_one_way<T>()
+  @map(x => x * x)
+}
+
+pub fn FloatSet.sqrt(self) -> FloatSet<T> {
+  claim every x: T {
+    if @has(x) { result.has(x.sqrt()) }
+  }
+
+  proof roots_move_one_way<T>()
+  @map(x => x.sqrt())
+}
 
 pub fn FloatSet.floor(self) -> FloatSet<T> { @map(x => x.floor()) }
 
@@ -231,10 +257,23 @@ pub fn FloatSet.round_half_even(self) -> FloatSet<T> { @map(x => x.round_half_ev
 pub fn FloatSet.to_f32(self) -> FloatSet<F32> { @map(x => F32(x)) }
 
 // The results of F64(x). A range of F32s becomes all the F64s between the same ends.
-pub fn FloatSet.to_f64(self) -> FloatSet<F64> { @map(x => F64(x)) }
+pub fn FloatSet.to_f64(self) -> FloatSet<F64> {
+  claim every x: T {
+    if @has(x) { result.has(F64(x)) }
+  }
+
+  proof widening_moves_one_way<T>()
+  @map(x => F64(x))
+}
 
 // This is private, since it's only right for a function that `mapped` allows.
 fn FloatSet.map<T: Float + Ordered, U: Float + Ordered>(self, f: fn(T) -> U) -> FloatSet<U> {
+  claim if moves_one_way<T, U>(f) {
+    every x: T {
+      if @has(x) { result.has(f(x)) }
+    }
+  }
+
   FloatSet { members: mapped<T, U>(@members, f) }
 }
 
@@ -253,7 +292,15 @@ pub fn FloatSet.plus(self, other: FloatSet<T>) -> FloatSet<T> {
   @combine(:add, other)
 }
 
-pub fn FloatSet.minus(self, other: FloatSet<T>) -> FloatSet<T> { @combine(:add, other.negated()) }
+pub fn FloatSet.minus(self, other: FloatSet<T>) -> FloatSet<T> {
+  claim if steps_never_shrink<T>() {
+    every x: T, y: T {
+      if @has(x) and other.has(y) { result.has(x - y) }
+    }
+  }
+
+  @combine(:add, other.negated())
+}
 
 pub fn FloatSet.times(self, other: FloatSet<T>) -> FloatSet<T> {
   claim every x: T, y: T {
@@ -487,43 +534,4 @@ pub spec fn can_give<T: Float + Ordered>(
   answer: Bool,
 ) -> Bool {
   any y: T { others.has(y) and holds(comparison, x, y) == answer }
-}
-
-// No two values share a rank. Each rank in a set also has a value (see `value_at`), so to count
-// ranks is to count values.
-proof fn ranks_differ<T: Float + Ordered>() {
-  claim every x: T, y: T { (rank_of(x) == rank_of(y)) == is_same(x, y) }
-}
-
-proof fn outcomes_decide<T: Float + Ordered>(
-  comparison: Comparison,
-  x: T,
-  others: FloatSet<T>,
-  answer: Bool,
-) {
-  spec ranks = others.members.spans
-  spec has_outcome = any outcome in Outcome.all {
-    passes(comparison, outcome) == answer and can_be<T>(outcome, rank_of(x), ranks)
-  }
-
-  claim can_give(comparison, x, others, answer) == has_outcome
-
-  prove every y: T {
-    if others.has(y) and holds(comparison, x, y) == answer { has_outcome }
-  } by {
-    ranks_compare(x, y)
-    spec outcome = outcome_of<T>(rank_of(x), rank_of(y))
-    prove passes(comparison, outcome) == answer and can_be<T>(outcome, rank_of(x), ranks)
-    prove Outcome.all[Int(outcome)] == outcome
-  }
-
-  prove every rank: Rank {
-    if covers(ranks, rank) and passes(comparison, outcome_of<T>(rank_of(x), rank)) == answer {
-      can_give(comparison, x, others, answer)
-    }
-  } by {
-    spec y = value_at<T>(rank)
-    ranks_compare(x, y)
-    prove others.has(y) and holds(comparison, x, y) == answer
-  }
 }

@@ -1,7 +1,9 @@
 // Operations on two sets, worked out for each pair of pieces.
 part proofs/arithmetic
 
-import ./pieces { is_piece, negated, negatives, pieces_of, positives }
+import ./pieces {
+  are_alike, is_between, is_piece, negated, negatives, pieces_of, positives, values_are_alike,
+}
 import ./ranks { all_ranks, negated_rank, rank_of, rank_tells_kind, ranks_keep_order, value_at }
 import ./spans { Gatherer, Rank, RankSet, Span, covers }
 

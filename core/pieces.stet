@@ -4,7 +4,10 @@
 // by itself, then on any one piece an operation gives NaN always or never, and its result moves
 // just one way as an operand grows. So the machine's results at the ends of a piece bound all the
 // others, and nothing has to be widened to allow for rounding.
-import ./ranks { all_ranks, infinity_rank, nan_rank, negated_rank, rank_of, value_at }
+import ./ranks {
+  all_ranks, infinity_rank, nan_rank, negated_rank, number_ranks, rank_of, rank_tells_kind,
+  ranks_keep_order, value_at,
+}
 import ./spans { Rank, RankSet, Span, covers }
 
 // The finite numbers above zero.
@@ -60,7 +63,87 @@ pub fn span_between(a: Rank, b: Rank) -> Span { Span { low: min(a, b), high: max
 
 // Bounds what `f` gives for the members of a set. On each kind, `f` has to move just one way.
 pub fn mapped<T: Float + Ordered, U: Float + Ordered>(set: RankSet, f: fn(T) -> U) -> RankSet {
-  RankSet.of(pieces_of<T>(set).map(piece => {
+  claim every rank: Int {
+    if covers(result.spans, rank) { all_ranks<U>().has(rank) }
+  }
+
+  claim if moves_one_way<T, U>(f) {
+    every x: T {
+      if covers(set.spans, rank_of(x)) { covers(result.spans, rank_of(f(x))) }
+    }
+  }
+
+  pieces = pieces_of<T>(set)
+  spans = pieces.map(piece => {
     span_between(rank_of(f(value_at<T>(piece.low))), rank_of(f(value_at<T>(piece.high))))
-  }))
+  })
+
+  prove every i in 0..pieces.size {
+    every x: T {
+      if moves_one_way<T, U>(f) and pieces[i].has(rank_of(x)) { spans[i].has(rank_of(f(x))) }
+    }
+  } by {
+    lies_between_ends(pieces[i], x)
+  }
+
+  RankSet.of(spans)
+}
+
+// The ranks of -x for each member x.
+pub fn mirrored<T: Float + Ordered>(set: RankSet) -> RankSet {
+  claim every rank: Int {
+    if covers(result.spans, rank) { all_ranks<T>().has(rank) }
+  }
+
+  claim every x: T {
+    covers(result.spans, rank_of(-x)) == covers(set.spans, rank_of(x))
+  } by {
+    rank_tells_kind(x)
+  }
+
+  numbers = set.within(number_ranks<T>())
+  mirror = numbers.map(span => negated(span))
+  prove every rank: Int { covers(mirror, negated_rank(rank)) == covers(numbers, rank) }
+  RankSet.of(mirror + set.within(Span.at(nan_rank<T>())))
+}
+
+pub spec fn moves_one_way<T: Float + Ordered, U: Float + Ordered>(f: fn(T) -> U) -> Bool {
+  (every x: T {
+    if x.is_nan() { f(x).is_nan() }
+  })
+    and every a: T, x: T, b: T {
+      if are_alike(a, x) and are_alike(x, b) {
+        is_between(rank_of(f(a)), rank_of(f(x)), rank_of(f(b)))
+      }
+    }
+}
+
+// Whether two numbers are in order, and both positive or both negative.
+pub spec fn are_alike<T: Float + Ordered>(a: T, b: T) -> Bool {
+  a.is_finite() and b.is_finite() and (0.0 < a <= b or a <= b < 0.0)
+}
+
+pub spec fn is_between(a: Int, x: Int, b: Int) -> Bool { a <= x <= b or b <= x <= a }
+
+pub proof fn values_are_alike<T: Float + Ordered>(span: Span) {
+  require positives<T>().has_all(span) or negatives<T>().has_all(span)
+  claim are_alike(value_at<T>(span.low), value_at<T>(span.high))
+
+  rank_tells_kind(value_at<T>(span.low))
+  rank_tells_kind(value_at<T>(span.high))
+  ranks_keep_order(value_at<T>(span.low), value_at<T>(span.high))
+}
+
+proof fn lies_between_ends<T: Float + Ordered>(piece: Span, x: T) {
+  require is_piece<T>(piece), piece.has(rank_of(x))
+  claim x.is_nan() or identical(value_at<T>(rank_of(x)), x)
+  claim if piece.low < piece.high {
+    are_alike(value_at<T>(piece.low), x) and are_alike(x, value_at<T>(piece.high))
+  }
+
+  if not x.is_nan() { ranks_keep_order(x, value_at<T>(rank_of(x))) }
+  if piece.low < piece.high {
+    values_are_alike<T>(Span { low: piece.low, high: rank_of(x) })
+    values_are_alike<T>(Span { low: rank_of(x), high: piece.high })
+  }
 }

@@ -3,11 +3,6 @@ part of arithmetic
 
 spec fn precedes<T: Float + Ordered>(a: T, b: T) -> Bool { rank_of(a) <= rank_of(b) }
 
-// Whether two numbers are in order, and both positive or both negative.
-spec fn are_alike<T: Float + Ordered>(a: T, b: T) -> Bool {
-  a.is_finite() and b.is_finite() and (0.0 < a <= b or a <= b < 0.0)
-}
-
 proof fn sum_moves_one_way<T: Float + Ordered>(a: T, b: T, y: T) {
   require are_alike(a, b)
   claim precedes(a + y, b + y) and precedes(y + a, y + b)
@@ -64,17 +59,6 @@ proof fn choice_follows_ranks<T: Float + Ordered>(x: T, y: T) {
 
   if not y.is_nan() { ranks_keep_order(x, y) }
 }
-
-proof fn values_are_alike<T: Float + Ordered>(span: Span) {
-  require positives<T>().has_all(span) or negatives<T>().has_all(span)
-  claim are_alike(value_at<T>(span.low), value_at<T>(span.high))
-
-  rank_tells_kind(value_at<T>(span.low))
-  rank_tells_kind(value_at<T>(span.high))
-  ranks_keep_order(value_at<T>(span.low), value_at<T>(span.high))
-}
-
-spec fn is_between(a: Int, x: Int, b: Int) -> Bool { a <= x <= b or b <= x <= a }
 
 // Whichever operand x is, its result is between those for the ends of its piece.
 proof fn between_ends<T: Float + Ordered>(operation: Operation, a: Span, x: Rank, y: Rank) {

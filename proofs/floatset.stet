@@ -1,0 +1,124 @@
+// The lemmas behind FloatSet's claims.
+part of floatset
+
+// No two values share a rank. Each rank in a set also has a value (see `value_at`), so to count
+// ranks is to count values.
+proof fn ranks_differ<T: Float + Ordered>() {
+  claim every x: T, y: T { (rank_of(x) == rank_of(y)) == is_same(x, y) }
+}
+
+proof fn outcomes_decide<T: Float + Ordered>(
+  comparison: Comparison,
+  x: T,
+  others: FloatSet<T>,
+  answer: Bool,
+) {
+  spec ranks = others.members.spans
+  spec has_outcome = any outcome in Outcome.all {
+    passes(comparison, outcome) == answer and can_be<T>(outcome, rank_of(x), ranks)
+  }
+
+  claim can_give(comparison, x, others, answer) == has_outcome
+
+  prove every y: T {
+    if others.has(y) and holds(comparison, x, y) == answer { has_outcome }
+  } by {
+    ranks_compare(x, y)
+    spec outcome = outcome_of<T>(rank_of(x), rank_of(y))
+    prove passes(comparison, outcome) == answer and can_be<T>(outcome, rank_of(x), ranks)
+    prove Outcome.all[Int(outcome)] == outcome
+  }
+
+  prove every rank: Rank {
+    if covers(ranks, rank) and passes(comparison, outcome_of<T>(rank_of(x), rank)) == answer {
+      can_give(comparison, x, others, answer)
+    }
+  } by {
+    spec y = value_at<T>(rank)
+    ranks_compare(x, y)
+    prove others.has(y) and holds(comparison, x, y) == answer
+  }
+}
+
+proof fn squares_keep_order<T: Float + Ordered>(a: T, b: T) {
+  require are_alike(a, b)
+  claim if a > 0.0 { rank_of(a * a) <= rank_of(b * b) } else { rank_of(a * a) >= rank_of(b * b) }
+
+  if a > 0.0 {
+    prove a * a <= a * b
+    prove a * b <= b * b
+  } else {
+    prove a * a >= a * b
+    prove a * b >= b * b
+  }
+}
+
+proof fn roots_keep_order<T: Float + Ordered>(a: T, b: T) {
+  require are_alike(a, b)
+  claim rank_of(a.sqrt()) <= rank_of(b.sqrt())
+
+  if a > 0.0 { positive_roots_keep_order(a, b) }
+}
+
+proof fn positive_roots_keep_order<T: Float + Ordered>(a: T, b: T) {
+  require 0.0 <= a <= b
+  claim a.sqrt() <= b.sqrt()
+}
+
+proof fn widening_keeps_order<T: Float + Ordered>(a: T, b: T) {
+  require are_alike(a, b)
+  claim rank_of(F64(a)) <= rank_of(F64(b))
+
+  prove F64(a) <= F64(b)
+}
+
+proof fn squares_move_one_way<T: Float + Ordered>() {
+  claim moves_one_way<T, T>(x => x * x)
+
+  prove every x: T {
+    if x.is_nan() { (x * x).is_nan() }
+  }
+
+  prove every a: T, x: T, b: T {
+    if are_alike(a, x) and are_alike(x, b) {
+      is_between(rank_of(a * a), rank_of(x * x), rank_of(b * b))
+    }
+  } by {
+    squares_keep_order(a, x)
+    squares_keep_order(x, b)
+  }
+}
+
+proof fn roots_move_one_way<T: Float + Ordered>() {
+  claim moves_one_way<T, T>(x => x.sqrt())
+
+  prove every x: T {
+    if x.is_nan() { (x.sqrt()).is_nan() }
+  }
+
+  prove every a: T, x: T, b: T {
+    if are_alike(a, x) and are_alike(x, b) {
+      is_between(rank_of(a.sqrt()), rank_of(x.sqrt()), rank_of(b.sqrt()))
+    }
+  } by {
+    roots_keep_order(a, x)
+    roots_keep_order(x, b)
+  }
+}
+
+proof fn widening_moves_one_way<T: Float + Ordered>() {
+  claim moves_one_way<T, F64>(x => F64(x))
+
+  prove every x: T {
+    if x.is_nan() { (F64(x)).is_nan() }
+  }
+
+  prove every a: T, x: T, b: T {
+    if are_alike(a, x) and are_alike(x, b) {
+      is_between(rank_of(F64(a)), rank_of(F64(x)), rank_of(F64(b)))
+    }
+  } by {
+    widening_keeps_order(a, x)
+    widening_keeps_order(x, b)
+  }
+}
