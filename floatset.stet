@@ -8,7 +8,7 @@ part proofs/floatset
 
 import ./core/arithmetic { Operation, combined, on_machine, steps_never_shrink }
 import ./core/integers { convertible, nearest_floats, truncated }
-import ./core/narrowing { narrowed }
+import ./core/narrowing { facts_hold, narrowed }
 import ./core/ordering { Outcome, can_be, outcome_of, ranks_compare, values_that_are }
 import ./core/pieces { are_alike, filled, is_between, mapped, mirrored, moves_one_way }
 import ./core/ranks {
@@ -445,6 +445,12 @@ pub fn narrow_sum<T: Float + Ordered>(
   ys: FloatSet<T>,
   sums: FloatSet<T>,
 ) -> (FloatSet<T>, FloatSet<T>) {
+  claim if facts_hold<T>() {
+    every x: T, y: T {
+      if xs.has(x) and ys.has(y) and sums.has(x + y) { result.0.has(x) and result.1.has(y) }
+    }
+  }
+
   claim every x: T {
     if result.0.has(x) { xs.has(x) }
   }
@@ -463,6 +469,20 @@ pub fn narrow_difference<T: Float + Ordered>(
   ys: FloatSet<T>,
   differences: FloatSet<T>,
 ) -> (FloatSet<T>, FloatSet<T>) {
+  claim if facts_hold<T>() {
+    every x: T, y: T {
+      if xs.has(x) and ys.has(y) and differences.has(x - y) { result.0.has(x) and result.1.has(y) }
+    }
+  }
+
+  claim every x: T {
+    if result.0.has(x) { xs.has(x) }
+  }
+
+  claim every y: T {
+    if result.1.has(y) { ys.has(y) }
+  }
+
   (left, right) = narrow_sum(xs, ys.negated(), differences)
   (left, right.negated())
 }

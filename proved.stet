@@ -1,6 +1,6 @@
 // A generic function's claims are proved for the types that it's called with. So this file, which
 // users can't import, calls everything with both F32 and F64.
-import ./floatset { FloatSet, narrow_sum }
+import ./floatset { FloatSet, narrow_difference, narrow_sum }
 
 pub fn with_f32(a: FloatSet<F32>, x: F32) { call_everything(a, x) }
 
@@ -15,5 +15,5 @@ fn call_everything<T: Float + Ordered>(a: FloatSet<T>, x: T) {
   _ = (a.to_f32(), a.to_f64(), a.to_ints(), FloatSet<T>.from_ints(0, 0))
   _ = [a.plus(a), a.minus(a), a.times(a), a.divided_by(a)]
   _ = [a.min(a), a.max(a), a.min_ignoring_nan(a), a.max_ignoring_nan(a)]
-  _ = (a.split(:less, x), narrow_sum(a, a, a))
+  _ = (a.split(:less, x), narrow_sum(a, a, a), narrow_difference(a, a, a))
 }

@@ -2,26 +2,46 @@
 //
 // Subtracting one operand from the sum would lose solutions, since 1e16 + x is 1e16 for many an x
 // besides 0. So this searches for the bounds with the machine's own addition.
-import ./arithmetic { result_rank, results_of }
+import ./arithmetic {
+  addition_commutes, ranks_decide_result, result_rank, results_of, steps_never_shrink, sum_grows,
+}
 import ./pieces { is_piece, negated, negatives, pieces_of, positives }
-import ./ranks { value_at }
-import ./spans { Gatherer, Rank, RankSet, Span, is_subset }
+import ./ranks { all_ranks, negated_rank, rank_of, value_at }
+import ./spans { Gatherer, Rank, RankSet, Span, covers, is_subset }
 
 pub fn narrowed<T: Float + Ordered>(a: RankSet, b: RankSet, sums: RankSet) -> (RankSet, RankSet) {
+  claim every x: T, y: T {
+    if facts_hold<T>()
+        and covers(a.spans, rank_of(x))
+        and covers(b.spans, rank_of(y))
+        and covers(sums.spans, rank_of(x + y)) {
+      covers(result.0.spans, rank_of(x)) and covers(result.1.spans, rank_of(y))
+    }
+  }
+
   claim is_subset(result.0.spans, a.spans) and is_subset(result.1.spans, b.spans)
 
-  columns = pieces_of<T>(b)
+  (rows, columns) = (pieces_of<T>(a), pieces_of<T>(b))
   var left = Gatherer.new(), right = Gatherer.new()
-  for row in pieces_of<T>(a) {
+  for i, row in rows {
+    invariant keeps_all<T>(rows[..i], columns, sums.spans, left.spans, right.spans)
     invariant is_subset(left.spans, a.spans) and is_subset(right.spans, b.spans)
 
-    for column in columns {
+    for j, column in columns {
+      invariant keeps_all<T>(rows[..i], columns, sums.spans, left.spans, right.spans)
+      invariant keeps_all<T>([row], columns[..j], sums.spans, left.spans, right.spans)
       invariant is_subset(left.spans, a.spans) and is_subset(right.spans, b.spans)
 
       (xs, ys) = solutions<T>(row, column, sums)
       left.add_all(xs)
       right.add_all(ys)
     }
+  }
+
+  prove every x: T, y: T {
+    result_rank<T>(:add, rank_of(x), rank_of(y)) == rank_of(x + y)
+  } by {
+    ranks_decide_result(:add, x, y)
   }
 
   (left.finish(), right.finish())
@@ -32,9 +52,13 @@ fn solutions<T: Float + Ordered>(a: Span, b: Span, sums: RankSet) -> (List<Span>
   proved require is_piece<T>(a) and is_piece<T>(b)
   claim every span in result.0 { a.has_all(span) }
   claim every span in result.1 { b.has_all(span) }
+  claim keeps<T>(a, b, sums.spans, result.0, result.1)
 
   var left = List<Span>(), right = List<Span>()
-  for target in reachable<T>(a, b, sums) {
+  targets = reachable<T>(a, b, sums)
+  for at, target in targets {
+    invariant keeps<T>(a, b, targets[..at], left, right)
+
     (xs, ys) = narrowed_pieces<T>(a, b, target) else continue
     left.push(xs)
     right.push(ys)
@@ -47,6 +71,14 @@ fn solutions<T: Float + Ordered>(a: Span, b: Span, sums: RankSet) -> (List<Span>
 // search for -0.0 among numbers that cancel would rule them out one at a time.
 fn reachable<T: Float + Ordered>(a: Span, b: Span, sums: RankSet) -> List<Span> {
   proved require is_piece<T>(a) and is_piece<T>(b)
+  claim every x: Rank, y: Rank {
+    if steps_never_shrink<T>()
+        and a.has(x)
+        and b.has(y)
+        and covers(sums.spans, result_rank<T>(:add, x, y)) {
+      covers(result, result_rank<T>(:add, x, y))
+    }
+  }
 
   results_of<T>(:add, a, b).flat_map(span => sums.within(span))
 }
@@ -54,11 +86,21 @@ fn reachable<T: Float + Ordered>(a: Span, b: Span, sums: RankSet) -> List<Span> 
 // Trims each piece against the other until neither changes. Then the low end of each and the high
 // end of the other add up to a member of the target.
 fn narrowed_pieces<T: Float + Ordered>(a: Span, b: Span, target: Span) -> (Span, Span)? {
+  proved require is_piece<T>(a) and is_piece<T>(b)
+  claim every x: Rank, y: Rank {
+    if solves<T>(a, b, target, x, y) { result is some((xs, ys)) and xs.has(x) and ys.has(y) }
+  }
+
   claim if result is some((xs, ys)) { a.has_all(xs) and b.has_all(ys) }
 
+  proof addition_commutes<T>()
   var xs = try fine_enough<T>(a, target), ys = try fine_enough<T>(b, target)
   loop {
     decreases ys.high - ys.low
+    invariant a.has_all(xs) and b.has_all(ys)
+    invariant every x: Rank, y: Rank {
+      if solves<T>(a, b, target, x, y) { xs.has(x) and ys.has(y) }
+    }
 
     xs = try trimmed<T>(xs, ys, target)
     rest = try trimmed<T>(ys, xs, target)
@@ -69,8 +111,26 @@ fn narrowed_pieces<T: Float + Ordered>(a: Span, b: Span, target: Span) -> (Span,
 
 // Removes each x that falls short of the target with the greatest y, or passes it with the least.
 fn trimmed<T: Float + Ordered>(xs: Span, ys: Span, target: Span) -> Span? {
+  proved require is_piece<T>(xs) and is_piece<T>(ys)
+  claim if result is some(kept) { xs.has_all(kept) }
+  claim every x: Rank, y: Rank {
+    if solves<T>(xs, ys, target, x, y) { result is some(kept) and kept.has(x) }
+  }
+
   low = xs.first_where(x => result_rank<T>(:add, x, ys.high) >= target.low)
   end = xs.first_where(x => result_rank<T>(:add, x, ys.low) > target.high)
+  prove every x: Rank, y: Rank {
+    if solves<T>(xs, ys, target, x, y) { low <= x < end }
+  } by {
+    if x < low {
+      sum_grows<T>(Span { low: x, high: low - 1 }, Span { low: y, high: ys.high })
+    }
+
+    if x >= end {
+      sum_grows<T>(Span { low: end, high: x }, Span { low: ys.low, high: y })
+    }
+  }
+
   if low < end { Span { low, high: end - 1 } } else { none }
 }
 
@@ -79,9 +139,14 @@ fn trimmed<T: Float + Ordered>(xs: Span, ys: Span, target: Span) -> Span? {
 // one at a time. The rule is from Marre and Michel, "Improving the Floating Point Addition and
 // Subtraction Constraints" (2010).
 fn fine_enough<T: Float + Ordered>(operands: Span, target: Span) -> Span? {
-  if positives<T>().has(operands.low) and negatives<T>().has(target.low) {
+  claim if result is some(kept) { operands.has_all(kept) }
+  claim every x: Rank, y: Rank {
+    if solves<T>(operands, all_ranks<T>(), target, x, y) { result is some(kept) and kept.has(x) }
+  }
+
+  if positives<T>().has_all(operands) and negatives<T>().has_all(target) {
     fine_magnitudes<T>(operands, negated(target))
-  } else if negatives<T>().has(operands.low) and positives<T>().has(target.low) {
+  } else if negatives<T>().has_all(operands) and positives<T>().has_all(target) {
     negated(try fine_magnitudes<T>(negated(operands), target))
   } else {
     operands
@@ -89,6 +154,14 @@ fn fine_enough<T: Float + Ordered>(operands: Span, target: Span) -> Span? {
 }
 
 fn fine_magnitudes<T: Float + Ordered>(operands: Span, target: Span) -> Span? {
+  proved require positives<T>().has_all(operands) and positives<T>().has_all(target)
+  claim if result is some(kept) { operands.has_all(kept) }
+  claim every x: Rank, y: Rank {
+    if coarse_operands_miss<T>() and operands.has(x) and all_ranks<T>().has(y) {
+      misses<T>(x, y, target) or (result is some(kept) and kept.has(x))
+    }
+  }
+
   end = operands.first_where(x => is_too_coarse<T>(x, target))
   if operands.low < end { Span { low: operands.low, high: end - 1 } } else { none }
 }
@@ -102,4 +175,66 @@ fn is_too_coarse<T: Float + Ordered>(x: Rank, target: Span) -> Bool {
   // so fine that the target's floats are all multiples of it, and infinity gives the right answer.
   greatest_multiple = (value_at<T>(target.high) / step).floor() * step
   greatest_multiple < value_at<T>(target.low)
+}
+
+// The claims about narrowing take two facts as given. The prover can't derive them, so they're
+// tested.
+pub spec fn facts_hold<T: Float + Ordered>() -> Bool {
+  steps_never_shrink<T>() and coarse_operands_miss<T>()
+}
+
+// What `is_too_coarse` says of one operand is true of it and of all larger ones, with either sign.
+spec fn coarse_operands_miss<T: Float + Ordered>() -> Bool {
+  every coarse: Rank, target: Span {
+    if positives<T>().has(coarse)
+        and positives<T>().has_all(target)
+        and is_too_coarse<T>(coarse, target) {
+      every x: Rank, y: Rank {
+        if positives<T>().has(x) and x >= coarse and all_ranks<T>().has(y) {
+          misses<T>(x, y, target)
+        }
+      }
+    }
+  }
+}
+
+spec fn misses<T: Float + Ordered>(x: Rank, y: Rank, target: Span) -> Bool {
+  not target.has(result_rank<T>(:add, negated_rank(x), y))
+    and not negated(target).has(result_rank<T>(:add, x, y))
+}
+
+spec fn solves<T: Float + Ordered>(a: Span, b: Span, target: Span, x: Rank, y: Rank) -> Bool {
+  facts_hold<T>()
+    and a.has(x)
+    and b.has(y)
+    and all_ranks<T>().has(x)
+    and all_ranks<T>().has(y)
+    and target.has(result_rank<T>(:add, x, y))
+}
+
+// Whether `left` and `right` have every pair from `a` and `b` that gives one of the sums.
+spec fn keeps<T: Float + Ordered>(
+  a: Span,
+  b: Span,
+  sums: [Span],
+  left: [Span],
+  right: [Span],
+) -> Bool {
+  every x: Rank, y: Rank {
+    if (any target in sums { solves<T>(a, b, target, x, y) }) {
+      covers(left, x) and covers(right, y)
+    }
+  }
+}
+
+spec fn keeps_all<T: Float + Ordered>(
+  rows: [Span],
+  columns: [Span],
+  sums: [Span],
+  left: [Span],
+  right: [Span],
+) -> Bool {
+  every a in rows {
+    every b in columns { keeps<T>(a, b, sums, left, right) }
+  }
 }

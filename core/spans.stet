@@ -12,7 +12,7 @@ pub fn Span.at(rank: Rank) -> Span { Span { low: rank, high: rank } }
 
 pub fn Span.has(self, rank: Int) -> Bool { @low <= rank <= @high }
 
-pub spec fn Span.has_all(self, other: Span) -> Bool { @low <= other.low and other.high <= @high }
+pub fn Span.has_all(self, other: Span) -> Bool { @low <= other.low and other.high <= @high }
 
 // Finds by bisection where a test turns from false to true. If it never does, that's just past the
 // end of the span.
