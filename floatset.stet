@@ -79,6 +79,7 @@ pub fn FloatSet.between(low: T, high: T) -> FloatSet<T> fails BadRange {
     every x: T { result.has(x) == (is_up_to(low, x) and is_up_to(x, high)) }
   }
 
+  proof ranks_order_values<T>()
   if low.is_nan() or high.is_nan() { fail :nan_end }
   if rank_of(low) > rank_of(high) { fail :reversed }
   FloatSet { members: RankSet.of([Span { low: rank_of(low), high: rank_of(high) }]) }
@@ -148,7 +149,15 @@ pub fn FloatSet.has_infinity(self) -> Bool {
   @has(T.infinity()) or @has(-T.infinity())
 }
 
-pub fn FloatSet.has_all(self, other: FloatSet<T>) -> Bool { other.without(self).is_empty() }
+pub fn FloatSet.has_all(self, other: FloatSet<T>) -> Bool {
+  claim if result {
+    every x: T {
+      if other.has(x) { @has(x) }
+    }
+  }
+
+  other.without(self).is_empty()
+}
 
 pub fn FloatSet.is_empty(self) -> Bool {
   claim if result {
@@ -167,20 +176,38 @@ pub fn FloatSet.count(self) -> u64 {
 
 // The members other than NaN, in order, as the fewest ranges that hold them.
 pub fn FloatSet.ranges(self) -> List<Range<T>> {
+  claim every x: T {
+    (@has(x) and not x.is_nan())
+      == any range in result { is_up_to(range.low, x) and is_up_to(x, range.high) }
+  }
+
+  proof ranks_order_values<T>()
   @members.within(number_ranks<T>())
     .map(span => Range { low: value_at<T>(span.low), high: value_at<T>(span.high) })
 }
 
 // The least member other than NaN, if there is one.
 pub fn FloatSet.least(self) -> T? {
+  claim if result is some(least) { @has(least) and not least.is_nan() }
+  claim every x: T {
+    if @has(x) and not x.is_nan() { result is some(least) and is_up_to(least, x) }
+  }
+
+  proof ranks_order_values<T>()
   rank = (try @members.spans.first()).low
   if rank == nan_rank<T>() { none } else { value_at<T>(rank) }
 }
 
 // The greatest member other than NaN, if there is one.
 pub fn FloatSet.greatest(self) -> T? {
-  numbers = @members.within(number_ranks<T>())
-  value_at<T>((try numbers.last()).high)
+  claim if result is some(greatest) { @has(greatest) and not greatest.is_nan() }
+  claim every x: T {
+    if @has(x) and not x.is_nan() { result is some(greatest) and is_up_to(x, greatest) }
+  }
+
+  proof ranks_order_values<T>()
+  last = try @members.spans.last_where(span => span.low < nan_rank<T>())
+  value_at<T>(min(last.high, infinity_rank<T>()))
 }
 
 // A set prints as in {-Infinity, [-0, 1.5], NaN}.

@@ -7,6 +7,10 @@ proof fn ranks_differ<T: Float + Ordered>() {
   claim every x: T, y: T { (rank_of(x) == rank_of(y)) == is_same(x, y) }
 }
 
+proof fn ranks_order_values<T: Float + Ordered>() {
+  claim every x: T, y: T { is_up_to(x, y) == (rank_of(x) <= rank_of(y) < nan_rank<T>()) }
+}
+
 proof fn outcomes_decide<T: Float + Ordered>(
   comparison: Comparison,
   x: T,
