@@ -56,10 +56,6 @@ pub fn combined<T: Float + Ordered>(operation: Operation, a: RankSet, b: RankSet
     }
 
     for j, column in columns {
-      invariant every rank: Int {
-        if covers(found.spans, rank) { all_ranks<T>().has(rank) }
-      }
-
       invariant if is_known {
         has_all_results<T>(operation, rows[..i], columns, found.spans)
       }
@@ -89,7 +85,6 @@ pub fn results_of<T: Float + Ordered>(operation: Operation, a: Span, b: Span) ->
     all_ranks<T>().has(span.low) and all_ranks<T>().has(span.high)
   }
 
-  proof addition_commutes<T>()
   if operation == :add and positives<T>().has(a.low) and negatives<T>().has(b.low) {
     differences<T>(a, negated(b))
   } else if operation == :add and negatives<T>().has(a.low) and positives<T>().has(b.low) {
@@ -150,7 +145,6 @@ fn differences<T: Float + Ordered>(a: Span, b: Span) -> List<Span> {
     }
   } by {
     equals_cancel<T>(x)
-    prove result_rank<T>(:add, x, y) == difference_rank<T>(x, negated_rank(y))
   }
 
   found

@@ -141,7 +141,6 @@ proof fn lies_between_ends<T: Float + Ordered>(piece: Span, x: T) {
     are_alike(value_at<T>(piece.low), x) and are_alike(x, value_at<T>(piece.high))
   }
 
-  if not x.is_nan() { ranks_keep_order(x, value_at<T>(rank_of(x))) }
   if piece.low < piece.high {
     values_are_alike<T>(Span { low: piece.low, high: rank_of(x) })
     values_are_alike<T>(Span { low: rank_of(x), high: piece.high })

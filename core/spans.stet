@@ -61,7 +61,6 @@ pub fn RankSet.of(take spans: List<Span>) -> RankSet {
   spans.sort_by_int(span => span.low)
   var merged = List<Span>()
   for at, span in spans {
-    invariant are_apart(merged)
     invariant every done in merged {
       every later in spans[at..] { done.low <= later.low }
     }
@@ -151,13 +150,13 @@ pub fn RankSet.count(self) -> u64 {
     invariant from == if at == 0 { -rank_limit } else { @spans[at - 1].high + 1 }
     invariant total == count_below(@spans, from)
 
-    proof count_run(@spans, from, span.low, false)
-    proof count_run(@spans, span.low, span.high + 1, true)
+    proof count_run(@spans, from, span.low, false)          // The gap before a span adds nothing.
+    proof count_run(@spans, span.low, span.high + 1, true)  // The span adds its size.
     total += u64(i128(span.high) - span.low + 1)
     spec from = span.high + 1
   }
 
-  proof count_run(@spans, from, rank_limit + 1, false)
+  proof count_run(@spans, from, rank_limit + 1, false)  // Nothing follows the last span.
   total
 }
 

@@ -28,9 +28,6 @@ proof fn outcomes_decide<T: Float + Ordered>(
     if others.has(y) and holds(comparison, x, y) == answer { has_outcome }
   } by {
     ranks_compare(x, y)
-    spec outcome = outcome_of<T>(rank_of(x), rank_of(y))
-    prove passes(comparison, outcome) == answer and can_be<T>(outcome, rank_of(x), ranks)
-    prove Outcome.all[Int(outcome)] == outcome
   }
 
   prove every rank: Rank {
@@ -40,7 +37,6 @@ proof fn outcomes_decide<T: Float + Ordered>(
   } by {
     spec y = value_at<T>(rank)
     ranks_compare(x, y)
-    prove others.has(y) and holds(comparison, x, y) == answer
   }
 }
 
@@ -79,10 +75,6 @@ proof fn widening_keeps_order<T: Float + Ordered>(a: T, b: T) {
 proof fn squares_move_one_way<T: Float + Ordered>() {
   claim moves_one_way<T, T>(x => x * x)
 
-  prove every x: T {
-    if x.is_nan() { (x * x).is_nan() }
-  }
-
   prove every a: T, x: T, b: T {
     if are_alike(a, x) and are_alike(x, b) {
       is_between(rank_of(a * a), rank_of(x * x), rank_of(b * b))
@@ -106,7 +98,7 @@ proof fn roots_move_one_way<T: Float + Ordered>() {
     }
   } by {
     roots_keep_order(a, x)
-    roots_keep_order(x, b)
+    roots_keep_order(x, b)  // The root of x is bounded from both sides.
   }
 }
 

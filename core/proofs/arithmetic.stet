@@ -36,8 +36,8 @@ proof fn quotient_opposes_divisor<T: Float + Ordered>(a: T, b: T, y: T) {
 
 proof fn choice_moves_one_way<T: Float + Ordered>(operation: Operation, a: T, b: T, y: T) {
   require operation is :min | :max | :min_ignoring_nan | :max_ignoring_nan, are_alike(a, b)
-  claim precedes(on_machine(operation, a, y), on_machine(operation, b, y)) by { cases operation }
-  claim precedes(on_machine(operation, y, a), on_machine(operation, y, b)) by { cases operation }
+  claim precedes(on_machine(operation, a, y), on_machine(operation, b, y))
+  claim precedes(on_machine(operation, y, a), on_machine(operation, y, b))
 
   ranks_keep_order(a, b)
   choice_follows_ranks(a, y)
@@ -138,10 +138,7 @@ proof fn within_corners<T: Float + Ordered>(
 
 // Which NaN an operand is makes no difference to the result's rank.
 pub proof fn ranks_decide_result<T: Float + Ordered>(operation: Operation, x: T, y: T) {
-  claim result_rank<T>(operation, rank_of(x), rank_of(y))
-      == rank_of(on_machine(operation, x, y)) by {
-    cases operation
-  }
+  claim result_rank<T>(operation, rank_of(x), rank_of(y)) == rank_of(on_machine(operation, x, y))
 
   prove if x.is_nan() {
     value_at<T>(rank_of(x)).is_nan()
@@ -174,7 +171,7 @@ pub proof fn sum_grows<T: Float + Ordered>(a: Span, b: Span) {
   }
 
   if b.low < b.high {
-    values_are_alike<T>(b)
+    values_are_alike<T>(b)  // The second operand grows in the same way as the first.
     sum_moves_one_way(value_at<T>(b.low), value_at<T>(b.high), value_at<T>(a.high))
   }
 }
