@@ -393,13 +393,15 @@ fn FloatSet.combine(self, operation: Operation, other: FloatSet<T>) -> FloatSet<
 
 pub type Comparison = less | less_or_equal | equal | not_equal | greater_or_equal | greater
 
-table passes(comparison: Comparison, outcome: Outcome) -> Bool {
-  :less or :less_or_equal       | :below                => true
-  :less_or_equal or :equal or :greater_or_equal | :same => true
-  :greater_or_equal or :greater | :above                => true
-  :not_equal                    | :same                 => false
-  :not_equal                    | _                     => true
-  _                             | _                     => false
+fn passes(comparison: Comparison, outcome: Outcome) -> Bool {
+  match comparison {
+    :less => outcome is :below
+    :less_or_equal => outcome is :below | :same
+    :equal => outcome is :same
+    :not_equal => outcome is not :same
+    :greater_or_equal => outcome is :above | :same
+    :greater => outcome is :above
+  }
 }
 
 pub data Split<T: Float + Ordered> { passing: FloatSet<T>, failing: FloatSet<T> }
