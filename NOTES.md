@@ -10,3 +10,10 @@
 3. A set has exactly the values that I put in it, and counts each once, with the two zeros apart.
 4. A comparison puts each member on the side where the machine would put it, and loses none.
 5. Narrowing never removes a value that could give the sum that I asked for, and never adds one.
+
+## Other rules
+- An operation with an empty operand gives an empty set, and a split against an empty set has two empty sides.
+- `min` and `max` are Stet's own: NaN if either operand is, with -0.0 below 0.0. The `_ignoring_nan` forms give their first operand when both are zeros.
+- `to_ints` follows `to_int`: it drops the fraction and then checks the range, so -0.9 converts to 0 in a range from 0.
+- `least()` and `greatest()` ignore NaN, and give none for a set that has nothing else.
+- Remainders, fused multiply-add and functions such as `exp` aren't offered, and only sums and differences can be narrowed.

@@ -1,2 +1,62 @@
 # floatset
-Sets of actual F32 or F64 values, with arithmetic that predicts what the machine can produce from them.
+Sets of actual F32 or F64 values, with arithmetic that predicts what the machine can produce from them. Describe each input of a formula as a set, run the formula on the sets, and see whether any input can make it overflow or give NaN.
+
+Add it to a project with `stet add PATH/TO/floatset local/floatset`.
+
+```stet
+import local/floatset { FloatSet, narrow_sum }
+
+fn main() {
+  x = FloatSet.between(-1.0, 4.0).including([F64.infinity()])
+  Console.print("{x.sqrt().has_nan()}")  // true
+
+  // With the test x >= 1, the square root is safe.
+  tested = x.split(:greater_or_equal, 1.0)
+  Console.print("{tested.passing.sqrt()}")  // {[1, 2], Infinity}
+
+  // Which y leave 1e16 + y equal to 1e16?
+  large = FloatSet.of([1e16])
+  (_, ys) = narrow_sum(large, FloatSet<F64>.all(), large)
+  Console.print("{ys} has {ys.count()} floats")  // {[-1, 1]} has 9214364837600034818 floats
+}
+```
+demo/main.stet checks some more formulas, and `stet run demo/main.stet` builds and runs it.
+
+## The calls
+A `FloatSet<F32>` or a `FloatSet<F64>` can be any set of that type's values. -0.0 and 0.0 are different members, so `between(0.0, 1.0)` leaves out -0.0. Every NaN counts as the same member.
+
+| To | Call |
+|-|-|
+| Make a set | `between(low, high)`, `of(values)`, `finite()`, `all()`, `empty()` |
+| Combine sets | `including(values)`, `union`, `intersection`, `without` |
+| Read one | `has(x)`, `has_nan()`, `has_infinity()`, `has_all(other)`, `is_empty()`, `count()`, `least()`, `greatest()`, `ranges()`, `==` |
+| Do arithmetic | `plus`, `minus`, `times`, `divided_by`, `negated()`, `abs()`, `squared()`, `sqrt()` |
+| Choose | `min`, `max`, `min_ignoring_nan`, `max_ignoring_nan` |
+| Round | `floor()`, `ceil()`, `trunc()`, `round()`, `round_half_even()` |
+| Convert | `to_f32()`, `to_f64()`, `from_ints(low, high)`, and `to_ints(low, high)`, which also gives the members that don't convert |
+| Compare | `split(comparison, bound)` and `split_against(comparison, others)`, which give a `passing` and a `failing` set |
+| Narrow | `narrow_sum(xs, ys, sums)`, `narrow_difference(xs, ys, differences)` |
+| Have fewer ranges | `coarsened()` |
+
+`between`, `from_ints` and `to_ints` fail with a `BadRange` if the ends are swapped or one is NaN.
+
+## Reading an answer
+- **"No" is certain.** If a result has no NaN, then no input gives one. The same goes for any other value. Look at each step for an overflow, since a later one can hide it, as 1 / Infinity does.
+- **"Yes" is exact for one operation.** The ends of a result's ranges, and any zero, infinity or NaN in it, really come from members of the operands. Other numbers inside a range may not, so a result's `count()` is an upper bound on how many can be produced.
+- **Over a whole formula, "yes" means "maybe".** Operands are taken to be independent, so `x.minus(x)` isn't just 0. Use `squared()` for x * x, and split an input into smaller sets for a closer answer.
+
+The work depends on the number of ranges and not of members. On a range or two, arithmetic takes a microsecond or two, and narrowing about 30. Two sets of 3,000 ranges each take about a second (bench/main.stet). Arithmetic on scattered values can multiply the number of ranges at each step, and nothing limits that unless you call `coarsened()`.
+
+## What's proved
+Each of these is proved for both F32 and F64, for calls that return.
+- A set that's made or combined has exactly the values that it should. `count()` is the number of them, and `ranges()`, `least()` and `greatest()` describe them correctly. `coarsened()` loses none.
+- `times`, `divided_by`, `negated`, `abs`, `squared`, `sqrt`, `to_f64`, and the minimums and maximums have every result that the machine can produce.
+- So do `plus` and `minus`, given that the step between neighbouring floats never shrinks as they grow. That fact is only tested.
+- A split's sides have exactly the members that can pass and that can fail.
+- Narrowing adds no value. It keeps every solution, given the fact above and the rule that drops operands that are too large to cancel. That rule is only tested.
+
+## What's only tested
+The tests try every member of small sets on the machine, and samples of wide ones, mostly near the places where floats overflow, underflow or change their spacing.
+- That rounding, `to_f32`, `from_ints` and `to_ints` have every result. slow/every_f32.stet also tries the rounding functions on every finite F32.
+- That the ends of a result's ranges and its special values can really be produced, and that those of a narrowed set are part of a solution. So narrowing gives empty sets exactly when the sum is impossible.
+- That `coarsened()` adds no special value, that `==` and printing are right, and that no call panics.
