@@ -142,26 +142,25 @@ pub fn FloatSet.has_nan(self) -> Bool {
 
 // Whether it has an infinity of either sign.
 pub fn FloatSet.has_infinity(self) -> Bool {
-  claim every x: T {
-    if @has(x) and not x.is_nan() and not x.is_finite() { result }
-  }
+  claim result == any x: T { @has(x) and not x.is_nan() and not x.is_finite() }
 
   @has(T.infinity()) or @has(-T.infinity())
 }
 
 pub fn FloatSet.has_all(self, other: FloatSet<T>) -> Bool {
-  claim if result {
-    every x: T {
-      if other.has(x) { @has(x) }
-    }
+  claim result == every x: T {
+    if other.has(x) { @has(x) }
   }
 
   other.without(self).is_empty()
 }
 
 pub fn FloatSet.is_empty(self) -> Bool {
-  claim if result {
-    every x: T { not @has(x) }
+  claim result == every x: T { not @has(x) }
+
+  proof if @members.spans.first() is some(span) {
+    prove covers(@members.spans, span.low)
+    prove @has(value_at<T>(span.low))
   }
 
   @members.spans.is_empty()
@@ -181,9 +180,28 @@ pub fn FloatSet.ranges(self) -> List<Range<T>> {
       == any range in result { is_up_to(range.low, x) and is_up_to(x, range.high) }
   }
 
+  // No range is empty, and a value that isn't a member lies between each and the next. So they're
+  // in order, and no two could be joined.
+  claim every range in result { is_up_to(range.low, range.high) }
+  claim every i in 1..result.size {
+    any gap: T {
+      not @has(gap) and is_below(result[i - 1].high, gap) and is_below(gap, result[i].low)
+    }
+  }
+
   proof ranks_order_values<T>()
-  @members.within(number_ranks<T>())
-    .map(span => Range { low: value_at<T>(span.low), high: value_at<T>(span.high) })
+  spans = @members.within(number_ranks<T>())
+  ranges = spans.map(span => Range { low: value_at<T>(span.low), high: value_at<T>(span.high) })
+  prove every i in 1..ranges.size {
+    any gap: T {
+      not @has(gap) and is_below(ranges[i - 1].high, gap) and is_below(gap, ranges[i].low)
+    }
+  } by {
+    spec gap = value_at<T>(spans[i - 1].high + 1)
+    prove not @has(gap) and is_below(ranges[i - 1].high, gap) and is_below(gap, ranges[i].low)
+  }
+
+  ranges
 }
 
 // The least member other than NaN, if there is one.
@@ -563,6 +581,10 @@ pub spec fn is_same<T: Float + Ordered>(a: T, b: T) -> Bool {
 // Like a <= b, except that 0.0 is above -0.0.
 pub spec fn is_up_to<T: Float + Ordered>(a: T, b: T) -> Bool {
   a <= b and not (identical(a, T(0.0)) and identical(b, -T(0.0)))
+}
+
+pub spec fn is_below<T: Float + Ordered>(a: T, b: T) -> Bool {
+  is_up_to(a, b) and not is_up_to(b, a)
 }
 
 pub spec fn holds<T: Float + Ordered>(comparison: Comparison, x: T, y: T) -> Bool {

@@ -87,6 +87,7 @@ pub fn RankSet.has(self, rank: Int) -> Bool {
 // Returns the parts of the set that are inside a window, in order.
 pub fn RankSet.within(self, window: Span) -> List<Span> {
   claim every part in result { window.low <= part.low and part.high <= window.high }
+  claim are_apart(result)
   claim every rank: Int {
     covers(result, rank) == (covers(@spans, rank) and window.has(rank))
   }

@@ -75,6 +75,21 @@ test "a set prints its ranges and its special values" {
   expect mixed.least() == -infinity and mixed.greatest() == 1.5 and mixed.has_infinity()
 }
 
+test "only a set with no members is empty, and only an infinity counts as one" {
+  for x in [-infinity, -F64.max_value(), -0.0, 0.0, F64.max_value(), infinity, nan] {
+    one = FloatSet.of([x])
+    expect not one.is_empty() and one.without(one).is_empty()
+    expect one.has_infinity() == (x.abs() == infinity)
+    expect FloatSet<F64>.all().has_all(one) and not FloatSet<F64>.all().without(one).has_all(one)
+  }
+}
+
+test "ranges come in order, and are joined unless a float lies between them" {
+  expect "{FloatSet.of([5e-324, 0.0, 3.0, -5e-324, -0.0])}" == "\{[-5e-324, 5e-324], 3}"
+  expect "{FloatSet.of([5e-324, 0.0, -5e-324])}" == "\{-5e-324, [0, 5e-324]}"
+  expect FloatSet.of([nan, infinity, F64.max_value()]).ranges().size == 1
+}
+
 test "coarsening fills gaps, but not around zero or infinity" {
   scattered = FloatSet.of([-3.0, -2.0, 1.0, 5.0, 9.0, infinity, nan])
   expect "{scattered.coarsened()}" == "\{[-3, -2], [1, 9], Infinity, NaN}"
