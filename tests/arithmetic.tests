@@ -1,6 +1,9 @@
 import floatset { FloatSet }
 import random
-import ./samples { after, draw_small, draw_wide, expect_tight, run_from, special_values }
+import ./samples {
+  after, critical_members, draw_small, draw_wide, expect_tight, is_listed, parts_of, run_from,
+  special_values,
+}
 
 const infinity = F64.infinity()
 
@@ -82,6 +85,50 @@ test "on wide sets, each operation has the results of sampled members" (seed: u6
   for _ in 0..5 {
     check_wide<F32>(edit rng)
     check_wide<F64>(edit rng)
+  }
+}
+
+fn check_wide_is_tight<T: Float + Ordered>(a: FloatSet<T>, b: FloatSet<T>) {
+  (xs, ys) = (critical_members(a, b), critical_members(b, a))
+  for operation in Binary.all {
+    (results, possible) = (on_sets(operation, a, b), every_result(operation, xs, ys))
+    expect_tight(results, possible)
+
+    // A sum never underflows, so the results nearest to zero are real ones too.
+    if operation is :plus | :minus {
+      if results.split(:greater, 0.0).passing.least() is some(z) { expect is_listed(z, possible) }
+      if results.split(:less, 0.0).passing.greatest() is some(z) { expect is_listed(z, possible) }
+    }
+
+    // The gaps between the operands' ranges aren't filled in.
+    var by_parts = FloatSet<T>.empty()
+    for first in parts_of(a) {
+      for second in parts_of(b) { by_parts = by_parts.union(on_sets(operation, first, second)) }
+    }
+
+    expect by_parts.has_all(results)
+  }
+}
+
+test "on wide sets, the ends and special values of a result can all be produced" (seed: u64) {
+  var rng = random.new(seed)
+  for _ in 0..2 {
+    check_wide_is_tight(draw_wide<F32>(edit rng).set, draw_wide<F32>(edit rng).set)
+    check_wide_is_tight(draw_wide<F64>(edit rng).set, draw_wide<F64>(edit rng).set)
+  }
+}
+
+test "the same holds for everyday ranges, and for the widest" {
+  sets = [
+    FloatSet.between(0.0, 1.0),
+    FloatSet.between(1.0, 3600.0),
+    FloatSet.between(-1e200, -1e-200).including([F64.nan()]),
+    FloatSet<F64>.finite(),
+    FloatSet<F64>.all(),
+  ]
+
+  for a in sets {
+    for b in sets { check_wide_is_tight(a, b) }
   }
 }
 

@@ -1,6 +1,6 @@
 import floatset { FloatSet, IntRange }
 import random { Rng }
-import ./samples { before, draw_small, draw_wide, expect_tight, run_from }
+import ./samples { before, critical_members, draw_small, draw_wide, expect_tight, run_from }
 
 type Width = Int where 0 <= it <= 40
 
@@ -17,6 +17,13 @@ test "a range of Ints has the float for each Int in it" (a: Int, b: Int, c: Int)
   expect FloatSet<F64>.from_ints(ints[0], ints[2]).has(F64(ints[1]))
 }
 
+test "the ends and special values of a wide range of Ints can all be produced" (a: Int, b: Int) {
+  (low, high) = (min(a, b), max(a, b))
+  ints = [low, -1, 0, 1, high].filter(n => low <= n <= high)
+  expect_tight(FloatSet<F32>.from_ints(low, high), ints.map(n => F32(n)))
+  expect_tight(FloatSet<F64>.from_ints(low, high), ints.map(n => F64(n)))
+}
+
 test "an Int never becomes -0.0, and a large one is rounded once" {
   expect "{FloatSet<F64>.from_ints(-3, 3)}" == "\{[-3, -1], 0, [1, 3]}"
   expect FloatSet<F32>.from_ints(16_777_217, 16_777_217) == FloatSet<F32>.of([16_777_216.0])
@@ -29,21 +36,25 @@ test "an Int never becomes -0.0, and a large one is rounded once" {
 fn check_every_member<T: Float + Ordered>(members: [T], low: Int, high: Int) {
   truncation = FloatSet.of(members).to_ints(low, high)
   expect truncation.refused == FloatSet.of(members.filter(x => x.to_int(low, high) is none))
+  expect_tight_ints(truncation.ints, members.filter_map(x => x.to_int(low, high)))
+}
 
-  ints = members.filter_map(x => x.to_int(low, high))
-  for n in ints {
-    expect truncation.ints.any(range => range.low <= n <= range.high)
-  }
+fn expect_tight_ints(ranges: [IntRange], possible: [Int]) {
+  for n in possible { expect ranges.any(range => range.low <= n <= range.high) }
 
-  for at, range in truncation.ints {
-    expect ints.has(range.low) and ints.has(range.high) and range.low <= range.high
-    if at > 0 { expect truncation.ints[at - 1].high + 1 < range.low }
+  for at, range in ranges {
+    expect possible.has(range.low) and possible.has(range.high) and range.low <= range.high
+    if at > 0 { expect ranges[at - 1].high + 1 < range.low }
   }
 }
 
+// The floats around the places where truncation starts and stops giving an Int in the range.
+fn edges<T: Float + Ordered>(low: Int, high: Int) -> List<T> {
+  [T(low) - 1.0, T(low), T(high), T(high) + 1.0].flat_map(x => run_from(before(x), 3))
+}
+
 fn check_small<T: Float + Ordered>(edit rng: Rng, low: Int, high: Int) {
-  edges = [T(low) - 1.0, T(low), T(high), T(high) + 1.0].flat_map(x => run_from(before(x), 3))
-  check_every_member(draw_small<T>(edit rng).members + edges, low, high)
+  check_every_member(draw_small<T>(edit rng).members + edges<T>(low, high), low, high)
 }
 
 test "truncating a small set agrees with trying every member" (seed: u64, a: Int, b: Int) {
@@ -63,6 +74,19 @@ test "truncating a wide set accounts for sampled members" (seed: u64) {
     if x.to_int() is some(n) {
       expect truncation.ints.any(range => range.low <= n <= range.high)
     }
+  }
+}
+
+fn check_wide_is_tight<T: Float + Ordered>(a: FloatSet<T>, low: Int, high: Int) {
+  members = critical_members(a, a) + edges<T>(low, high).filter(x => a.has(x))
+  expect_tight_ints(a.to_ints(low, high).ints, members.filter_map(x => x.to_int(low, high)))
+}
+
+test "the ends of a wide set's Ints can all be produced" (seed: u64, a: Int, b: Int) {
+  var rng = random.new(seed)
+  for (low, high) in [(min(a, b), max(a, b)), (Int.min_value(), Int.max_value())] {
+    check_wide_is_tight(draw_wide<F32>(edit rng).set, low, high)
+    check_wide_is_tight(draw_wide<F64>(edit rng).set, low, high)
   }
 }
 

@@ -120,3 +120,26 @@ pub fn expect_tight<T: Float + Ordered>(set: FloatSet<T>, possible: [T]) {
   for x in possible { expect set.has(x) }
   for x in promised(set) { expect is_listed(x, possible) }
 }
+
+// The members of a wide set at which an operation can reach an extreme or a special value. Those
+// are at or next to a special value, or an end of a range of either operand, with either sign.
+pub fn critical_members<T: Float + Ordered>(set: FloatSet<T>, other: FloatSet<T>) -> List<T> {
+  var members = List<T>()
+  for end in special_values<T>() + promised(set) + promised(other) {
+    for x in [end, -end].flat_map(middle => [before(middle), middle, after(middle)]) {
+      if set.has(x) and not is_listed(x, members) { members.push(x) }
+    }
+  }
+
+  members
+}
+
+// Each range of a set as a set by itself, and the same for NaN.
+pub fn parts_of<T: Float + Ordered>(set: FloatSet<T>) -> List<FloatSet<T>> {
+  var parts = set.ranges().map(range => {
+    FloatSet.between(range.low, range.high) catch _ { panic("the ends are in order") }
+  })
+
+  if set.has_nan() { parts.push(FloatSet.of([T.nan()])) }
+  parts
+}

@@ -1,6 +1,6 @@
 import floatset { FloatSet }
 import random
-import ./samples { draw_small, draw_wide, expect_tight }
+import ./samples { critical_members, draw_small, draw_wide, expect_tight, parts_of }
 
 type Unary = negated | abs | squared | sqrt | floor | ceil | trunc | round | round_half_even
 
@@ -67,6 +67,30 @@ test "on a wide set, each operation has the results of sampled members" (seed: u
   for _ in 0..10 {
     check_wide<F32>(edit rng)
     check_wide<F64>(edit rng)
+  }
+}
+
+fn check_wide_is_tight<T: Float + Ordered>(a: FloatSet<T>) {
+  xs = critical_members(a, a)
+  for operation in Unary.all {
+    results = on_set(operation, a)
+    expect_tight(results, xs.map(x => on_machine(operation, x)))
+
+    // The gaps between the operand's ranges aren't filled in.
+    var by_parts = FloatSet<T>.empty()
+    for part in parts_of(a) { by_parts = by_parts.union(on_set(operation, part)) }
+    expect by_parts.has_all(results)
+  }
+
+  expect_tight(a.to_f32(), xs.map(x => F32(x)))
+  expect_tight(a.to_f64(), xs.map(x => F64(x)))
+}
+
+test "on a wide set, the ends and special values of a result can all be produced" (seed: u64) {
+  var rng = random.new(seed)
+  for _ in 0..5 {
+    check_wide_is_tight(draw_wide<F32>(edit rng).set)
+    check_wide_is_tight(draw_wide<F64>(edit rng).set)
   }
 }
 
