@@ -6,14 +6,15 @@ pub module
 
 part proofs/floatset
 
-import ./core/arithmetic { Operation, combined, on_machine, steps_never_shrink }
+import ./core/arithmetic { Operation, combined, on_machine }
 import ./core/integers { convertible, nearest_floats, truncated }
-import ./core/narrowing { facts_hold, narrowed }
+import ./core/narrowing { narrowed }
 import ./core/ordering { Outcome, can_be, outcome_of, ranks_compare, values_that_are }
 import ./core/pieces { are_alike, filled, is_between, mapped, mirrored, moves_one_way }
 import ./core/ranks {
   all_ranks, infinity_rank, nan_rank, negated_rank, number_ranks, rank_of, value_at,
 }
+import ./core/spacing { obeys_spacing, special_sums_obey_spacing }
 import ./core/spans { Rank, RankSet, Span, count_below, covers, rank_limit }
 
 // T is F32 or F64.
@@ -328,20 +329,30 @@ fn FloatSet.map<T: Float + Ordered, U: Float + Ordered>(self, f: fn(T) -> U) -> 
 // numbers of ranges, and not with their numbers of members.
 
 pub fn FloatSet.plus(self, other: FloatSet<T>) -> FloatSet<T> {
-  claim if steps_never_shrink<T>() {
-    every x: T, y: T {
-      if @has(x) and other.has(y) { result.has(x + y) }
-    }
+  claim every x: T, y: T {
+    if @has(x) and other.has(y) and obeys_spacing(x, y) { result.has(x + y) }
+  }
+
+  // No overflow, NaN or zero is missed, however floats are spaced.
+  claim every x: T, y: T {
+    if @has(x) and other.has(y) and is_special(x + y) { result.has(x + y) }
+  } by {
+    special_sums_obey_spacing(x, y)
   }
 
   @combine(:add, other)
 }
 
 pub fn FloatSet.minus(self, other: FloatSet<T>) -> FloatSet<T> {
-  claim if steps_never_shrink<T>() {
-    every x: T, y: T {
-      if @has(x) and other.has(y) { result.has(x - y) }
-    }
+  claim every x: T, y: T {
+    if @has(x) and other.has(y) and obeys_spacing(x, -y) { result.has(x - y) }
+  }
+
+  // No overflow, NaN or zero is missed, however floats are spaced.
+  claim every x: T, y: T {
+    if @has(x) and other.has(y) and is_special(x - y) { result.has(x - y) }
+  } by {
+    special_sums_obey_spacing(x, -y)
   }
 
   @combine(:add, other.negated())
@@ -398,9 +409,9 @@ pub fn FloatSet.max_ignoring_nan(self, other: FloatSet<T>) -> FloatSet<T> {
 }
 
 fn FloatSet.combine(self, operation: Operation, other: FloatSet<T>) -> FloatSet<T> {
-  claim if operation != :add or steps_never_shrink<T>() {
-    every x: T, y: T {
-      if @has(x) and other.has(y) { result.has(on_machine(operation, x, y)) }
+  claim every x: T, y: T {
+    if @has(x) and other.has(y) and (operation != :add or obeys_spacing(x, y)) {
+      result.has(on_machine(operation, x, y))
     }
   }
 
@@ -492,9 +503,9 @@ pub fn narrow_sum<T: Float + Ordered>(
   ys: FloatSet<T>,
   sums: FloatSet<T>,
 ) -> (FloatSet<T>, FloatSet<T>) {
-  claim if facts_hold<T>() {
-    every x: T, y: T {
-      if xs.has(x) and ys.has(y) and sums.has(x + y) { result.0.has(x) and result.1.has(y) }
+  claim every x: T, y: T {
+    if xs.has(x) and ys.has(y) and sums.has(x + y) and obeys_spacing(x, y) {
+      result.0.has(x) and result.1.has(y)
     }
   }
 
@@ -516,9 +527,9 @@ pub fn narrow_difference<T: Float + Ordered>(
   ys: FloatSet<T>,
   differences: FloatSet<T>,
 ) -> (FloatSet<T>, FloatSet<T>) {
-  claim if facts_hold<T>() {
-    every x: T, y: T {
-      if xs.has(x) and ys.has(y) and differences.has(x - y) { result.0.has(x) and result.1.has(y) }
+  claim every x: T, y: T {
+    if xs.has(x) and ys.has(y) and differences.has(x - y) and obeys_spacing(x, -y) {
+      result.0.has(x) and result.1.has(y)
     }
   }
 
@@ -577,6 +588,9 @@ pub fn FloatSet.to_ints(
 pub spec fn is_same<T: Float + Ordered>(a: T, b: T) -> Bool {
   (a.is_nan() and b.is_nan()) or identical(a, b)
 }
+
+// A zero, an infinity or NaN.
+pub spec fn is_special<T: Float + Ordered>(x: T) -> Bool { x == 0.0 or not x.is_finite() }
 
 // Like a <= b, except that 0.0 is above -0.0.
 pub spec fn is_up_to<T: Float + Ordered>(a: T, b: T) -> Bool {

@@ -5,6 +5,10 @@ import ./pieces {
   are_alike, is_between, is_piece, negated, negatives, pieces_of, positives, values_are_alike,
 }
 import ./ranks { all_ranks, negated_rank, rank_of, rank_tells_kind, ranks_keep_order, value_at }
+import ./spacing {
+  cancels, is_whole_steps, obeys_spacing, ranks_decide_spacing, ranks_obey_spacing,
+  spacing_commutes,
+}
 import ./spans { Gatherer, Rank, RankSet, Span, covers }
 
 // To subtract, add the negation. IEEE 754 defines x - y as x + -y.
@@ -32,7 +36,7 @@ pub fn result_rank<T: Float + Ordered>(operation: Operation, x: Rank, y: Rank) -
 // Bounds what an operation gives for a member of each set.
 pub fn combined<T: Float + Ordered>(operation: Operation, a: RankSet, b: RankSet) -> RankSet {
   claim every x: T, y: T {
-    if (operation != :add or steps_never_shrink<T>())
+    if (operation != :add or obeys_spacing(x, y))
         and covers(a.spans, rank_of(x))
         and covers(b.spans, rank_of(y)) {
       covers(result.spans, rank_of(on_machine(operation, x, y)))
@@ -45,24 +49,16 @@ pub fn combined<T: Float + Ordered>(operation: Operation, a: RankSet, b: RankSet
 
   (rows, columns) = (pieces_of<T>(a), pieces_of<T>(b))
   var found = Gatherer.new()
-  spec is_known = operation != :add or steps_never_shrink<T>()
   for i, row in rows {
     invariant every rank: Int {
       if covers(found.spans, rank) { all_ranks<T>().has(rank) }
     }
 
-    invariant if is_known {
-      has_all_results<T>(operation, rows[..i], columns, found.spans)
-    }
+    invariant has_all_results<T>(operation, rows[..i], columns, found.spans)
 
     for j, column in columns {
-      invariant if is_known {
-        has_all_results<T>(operation, rows[..i], columns, found.spans)
-      }
-
-      invariant if is_known {
-        has_all_results<T>(operation, [row], columns[..j], found.spans)
-      }
+      invariant has_all_results<T>(operation, rows[..i], columns, found.spans)
+      invariant has_all_results<T>(operation, [row], columns[..j], found.spans)
 
       found.add_all(results_of<T>(operation, row, column))
     }
@@ -74,13 +70,19 @@ pub fn combined<T: Float + Ordered>(operation: Operation, a: RankSet, b: RankSet
     ranks_decide_result(operation, x, y)
   }
 
+  prove every x: T, y: T {
+    if obeys_spacing(x, y) { ranks_obey_spacing<T>(rank_of(x), rank_of(y)) }
+  } by {
+    ranks_decide_spacing(x, y)
+  }
+
   found.finish()
 }
 
 // Bounds what an operation gives for a member of each piece.
 pub fn results_of<T: Float + Ordered>(operation: Operation, a: Span, b: Span) -> List<Span> {
   proved require is_piece<T>(a) and is_piece<T>(b)
-  claim if operation != :add or steps_never_shrink<T>() { has_results<T>(operation, a, b, result) }
+  claim has_results<T>(operation, a, b, result)
   claim every span in result {
     all_ranks<T>().has(span.low) and all_ranks<T>().has(span.high)
   }
@@ -88,6 +90,8 @@ pub fn results_of<T: Float + Ordered>(operation: Operation, a: Span, b: Span) ->
   if operation == :add and positives<T>().has(a.low) and negatives<T>().has(b.low) {
     differences<T>(a, negated(b))
   } else if operation == :add and negatives<T>().has(a.low) and positives<T>().has(b.low) {
+    proof spacing_commutes<T>()
+    proof addition_commutes<T>()
     differences<T>(b, negated(a))
   } else {
     [corner_bounds<T>(operation, a, b)]
@@ -123,7 +127,7 @@ fn corner_bounds<T: Float + Ordered>(operation: Operation, a: Span, b: Span) -> 
 fn differences<T: Float + Ordered>(a: Span, b: Span) -> List<Span> {
   proved require positives<T>().has_all(a) and positives<T>().has_all(b)
   claim every span in result { all_ranks<T>().has_all(span) }
-  claim if steps_never_shrink<T>() { has_results<T>(:add, a, negated(b), result) }
+  claim has_results<T>(:add, a, negated(b), result)
 
   var found = List<Span>()
   if a.low < b.high {
@@ -140,7 +144,7 @@ fn differences<T: Float + Ordered>(a: Span, b: Span) -> List<Span> {
   }
 
   prove every x: Rank, y: Rank {
-    if steps_never_shrink<T>() and a.has(x) and negated(b).has(y) {
+    if ranks_obey_spacing<T>(x, y) and a.has(x) and negated(b).has(y) {
       covers(found, result_rank<T>(:add, x, y))
     }
   } by {
@@ -163,17 +167,6 @@ fn difference_rank<T: Float + Ordered>(x: Rank, y: Rank) -> Rank {
   result_rank<T>(:add, x, negated_rank(y))
 }
 
-// The prover can't derive this fact about IEEE 754, so the claims about sums are conditional on it,
-// and it's tested instead.
-pub spec fn steps_never_shrink<T: Float + Ordered>() -> Bool {
-  every x: Rank, y: Rank {
-    if positives<T>().has(x) and positives<T>().has(y) and x <= y {
-      difference_rank<T>(x, x - 1) <= difference_rank<T>(y, y - 1)
-        and difference_rank<T>(x - 1, x) >= difference_rank<T>(y - 1, y)
-    }
-  }
-}
-
 pub spec fn has_results<T: Float + Ordered>(
   operation: Operation,
   a: Span,
@@ -181,7 +174,11 @@ pub spec fn has_results<T: Float + Ordered>(
   found: [Span],
 ) -> Bool {
   every x: Rank, y: Rank {
-    if a.has(x) and b.has(y) and all_ranks<T>().has(x) and all_ranks<T>().has(y) {
+    if a.has(x)
+        and b.has(y)
+        and all_ranks<T>().has(x)
+        and all_ranks<T>().has(y)
+        and (operation != :add or ranks_obey_spacing<T>(x, y)) {
       covers(found, result_rank<T>(operation, x, y))
     }
   }

@@ -1,4 +1,4 @@
-// These check steps_never_shrink, which the proof about sums takes as given.
+// closest_pair picks the lowest neighbours, which is right because steps never shrink.
 
 fn expect_no_shrinking<T: Float + Ordered>(x: Rank, y: Rank) {
   expect difference_rank<T>(x, x - 1) <= difference_rank<T>(y, y - 1)

@@ -2,16 +2,20 @@
 //
 // Subtracting one operand from the sum would lose solutions, since 1e16 + x is 1e16 for many an x
 // besides 0. So this searches for the bounds with the machine's own addition.
-import ./arithmetic {
-  addition_commutes, ranks_decide_result, result_rank, results_of, steps_never_shrink, sum_grows,
-}
+part proofs/narrowing
+
+import ./arithmetic { addition_commutes, ranks_decide_result, result_rank, results_of, sum_grows }
 import ./pieces { is_piece, negated, negatives, pieces_of, positives }
-import ./ranks { all_ranks, negated_rank, rank_of, value_at }
+import ./ranks { all_ranks, negated_rank, rank_of, rank_tells_kind, ranks_keep_order, value_at }
+import ./spacing {
+  cancels, is_whole_steps, obeys_spacing, ranks_decide_spacing, ranks_obey_spacing,
+  spacing_commutes,
+}
 import ./spans { Gatherer, Rank, RankSet, Span, covers, is_subset }
 
 pub fn narrowed<T: Float + Ordered>(a: RankSet, b: RankSet, sums: RankSet) -> (RankSet, RankSet) {
   claim every x: T, y: T {
-    if facts_hold<T>()
+    if obeys_spacing(x, y)
         and covers(a.spans, rank_of(x))
         and covers(b.spans, rank_of(y))
         and covers(sums.spans, rank_of(x + y)) {
@@ -38,10 +42,25 @@ pub fn narrowed<T: Float + Ordered>(a: RankSet, b: RankSet, sums: RankSet) -> (R
     }
   }
 
+  prove every x: Rank, y: Rank {
+    if ranks_obey_spacing<T>(x, y)
+        and covers(rows, x)
+        and covers(columns, y)
+        and covers(sums.spans, result_rank<T>(:add, x, y)) {
+      covers(left.spans, x) and covers(right.spans, y)
+    }
+  }
+
   prove every x: T, y: T {
-    result_rank<T>(:add, rank_of(x), rank_of(y)) == rank_of(x + y)
+    if obeys_spacing(x, y)
+        and covers(a.spans, rank_of(x))
+        and covers(b.spans, rank_of(y))
+        and covers(sums.spans, rank_of(x + y)) {
+      covers(left.spans, rank_of(x)) and covers(right.spans, rank_of(y))
+    }
   } by {
     ranks_decide_result(:add, x, y)
+    ranks_decide_spacing(x, y)
   }
 
   (left.finish(), right.finish())
@@ -72,7 +91,7 @@ fn solutions<T: Float + Ordered>(a: Span, b: Span, sums: RankSet) -> (List<Span>
 fn reachable<T: Float + Ordered>(a: Span, b: Span, sums: RankSet) -> List<Span> {
   proved require is_piece<T>(a) and is_piece<T>(b)
   claim every x: Rank, y: Rank {
-    if steps_never_shrink<T>()
+    if ranks_obey_spacing<T>(x, y)
         and a.has(x)
         and b.has(y)
         and covers(sums.spans, result_rank<T>(:add, x, y)) {
@@ -94,6 +113,7 @@ fn narrowed_pieces<T: Float + Ordered>(a: Span, b: Span, target: Span) -> (Span,
   claim if result is some((xs, ys)) { a.has_all(xs) and b.has_all(ys) }
 
   proof addition_commutes<T>()
+  proof spacing_commutes<T>()
   var xs = try fine_enough<T>(a, target), ys = try fine_enough<T>(b, target)
   loop {
     decreases ys.high - ys.low
@@ -157,18 +177,25 @@ fn fine_magnitudes<T: Float + Ordered>(operands: Span, target: Span) -> Span? {
   proved require positives<T>().has_all(operands) and positives<T>().has_all(target)
   claim if result is some(kept) { operands.has_all(kept) }
   claim every x: Rank, y: Rank {
-    if coarse_operands_miss<T>() and operands.has(x) and all_ranks<T>().has(y) {
-      misses<T>(x, y, target) or (result is some(kept) and kept.has(x))
-    }
+    if operands.has(x) and cancels_to<T>(x, y, target) { result is some(kept) and kept.has(x) }
   }
 
   end = operands.first_where(x => is_too_coarse<T>(x, target))
+  prove every x: Rank, y: Rank {
+    if operands.has(x) and cancels_to<T>(x, y, target) { x < end }
+  } by {
+    if x >= end { solutions_are_fine<T>(x, y, target, end) }
+  }
+
   if operands.low < end { Span { low: operands.low, high: end - 1 } } else { none }
 }
 
 // Whether y - x misses a positive target for every y. If x is positive, then it and all the floats
 // above it are multiples of the step below x. So y - x is too, even once it's rounded.
 fn is_too_coarse<T: Float + Ordered>(x: Rank, target: Span) -> Bool {
+  // The target's high end is a multiple of the step below any operand up to it.
+  if x <= target.high { return false }
+
   step = value_at<T>(x) - value_at<T>(x - 1)
 
   // The step is a power of two, so this is exact, unless the quotient overflows. Then the step is
@@ -177,34 +204,14 @@ fn is_too_coarse<T: Float + Ordered>(x: Rank, target: Span) -> Bool {
   greatest_multiple < value_at<T>(target.low)
 }
 
-// The claims about narrowing take two facts as given. The prover can't derive them, so they're
-// tested.
-pub spec fn facts_hold<T: Float + Ordered>() -> Bool {
-  steps_never_shrink<T>() and coarse_operands_miss<T>()
-}
-
-// What `is_too_coarse` says of one operand is true of it and of all larger ones, with either sign.
-spec fn coarse_operands_miss<T: Float + Ordered>() -> Bool {
-  every coarse: Rank, target: Span {
-    if positives<T>().has(coarse)
-        and positives<T>().has_all(target)
-        and is_too_coarse<T>(coarse, target) {
-      every x: Rank, y: Rank {
-        if positives<T>().has(x) and x >= coarse and all_ranks<T>().has(y) {
-          misses<T>(x, y, target)
-        }
-      }
-    }
-  }
-}
-
-spec fn misses<T: Float + Ordered>(x: Rank, y: Rank, target: Span) -> Bool {
-  not target.has(result_rank<T>(:add, negated_rank(x), y))
-    and not negated(target).has(result_rank<T>(:add, x, y))
+// Whether x or -x, added to y, gives a sum of the other sign whose size is in the target.
+spec fn cancels_to<T: Float + Ordered>(x: Rank, y: Rank, target: Span) -> Bool {
+  solves<T>(all_ranks<T>(), all_ranks<T>(), target, negated_rank(x), y)
+    or solves<T>(all_ranks<T>(), all_ranks<T>(), negated(target), x, y)
 }
 
 spec fn solves<T: Float + Ordered>(a: Span, b: Span, target: Span, x: Rank, y: Rank) -> Bool {
-  facts_hold<T>()
+  ranks_obey_spacing<T>(x, y)
     and a.has(x)
     and b.has(y)
     and all_ranks<T>().has(x)

@@ -1,4 +1,3 @@
-// This checks coarse_operands_miss, which the proof about narrowing takes as given.
 import random { Rng }
 
 // Draws a distance in ranks, as likely to be tiny as huge.

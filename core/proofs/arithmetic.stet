@@ -197,23 +197,82 @@ proof fn equals_cancel<T: Float + Ordered>(x: Rank) {
   prove rank_of(a + -a) == 0
 }
 
+proof fn negations_match<T: Float + Ordered>(x: Rank) {
+  require positives<T>().has(x)
+  claim value_at<T>(x) > 0.0 and value_at<T>(x).is_finite()
+  claim identical(value_at<T>(negated_rank(x)), -value_at<T>(x))
+
+  rank_tells_kind(value_at<T>(x))
+  ranks_keep_order(-value_at<T>(x), value_at<T>(negated_rank(x)))
+}
+
+// Two different floats are at least as far apart as any lesser pair of neighbours.
+proof fn differ_by_a_step<T: Float + Ordered>(x: Rank, y: Rank, at: Rank) {
+  require positives<T>().has(x), positives<T>().has(y), x != y, 2 <= at <= min(x, y)
+  require ranks_obey_spacing<T>(x, negated_rank(y))
+  claim if x > y {
+    difference_rank<T>(at, at - 1) <= difference_rank<T>(x, y)
+  } else {
+    difference_rank<T>(x, y) <= difference_rank<T>(at - 1, at)
+  }
+
+  spec a = value_at<T>(x)
+  spec b = value_at<T>(y)
+  spec above = value_at<T>(at)
+  spec below = value_at<T>(at - 1)
+  unfold ranks_obey_spacing<T>(x, negated_rank(y))
+  negations_match<T>(x)
+  negations_match<T>(y)
+  negations_match<T>(at)
+  negations_match<T>(at - 1)
+  ranks_keep_order(a, b)
+  ranks_keep_order(above, a)
+  ranks_keep_order(above, b)
+  ranks_keep_order(below, above)
+  values_differ_by_a_step(a, b, above, below)
+  ranks_keep_order(a + -b, above + -below)
+  ranks_keep_order(a + -b, below + -above)
+}
+
+proof fn values_differ_by_a_step<T: Float + Ordered>(a: T, b: T, above: T, below: T) {
+  require a.is_finite(), b.is_finite(), a != b, 0.0 < below < above <= a, above <= b
+  require identical(below, value_at<T>(rank_of(above) - 1)), obeys_spacing(a, -b)
+  claim 0.0 < above + -below and below + -above < 0.0
+  claim if a > b { above + -below <= a + -b }
+  claim if a < b { a + -b <= below + -above }
+
+  prove 0.0 < above + -below <= above and -above <= below + -above < 0.0
+  prove if a > b { a + -b > 0.0 } else { a + -b < 0.0 }
+
+  unfold obeys_spacing(a, -b)
+  prove a.abs() == a and (-b).abs() == b
+  prove (a + -b).abs() == if a > b { a + -b } else { -(a + -b) }
+  if cancels(a, -b) {
+    prove is_whole_steps(a + -b, above)
+    prove if a > b { above - below <= a + -b } else { a + -b <= below - above }
+    prove above - below == above + -below and below - above == below + -above
+  } else {
+    prove (a + -b).abs() >= above
+  }
+}
+
 proof fn bounds_positive_differences<T: Float + Ordered>(a: Span, b: Span) {
   require positives<T>().has_all(a), positives<T>().has_all(b), a.high > b.low
 
   spec near = closest_pair(a, b)
 
   claim every x: Rank, y: Rank {
-    if steps_never_shrink<T>() and a.has(x) and b.has(y) and x > y {
+    if a.has(x) and b.has(y) and x > y and ranks_obey_spacing<T>(x, negated_rank(y)) {
       difference_rank<T>(near.0, near.1)
         <= difference_rank<T>(x, y)
         <= difference_rank<T>(a.high, b.low)
     }
   } by {
     difference_grows<T>(x, y, a.high, b.low)
-    if near.1 == b.high {
+    if near.1 >= y {
       difference_grows<T>(near.0, near.1, x, y)
     } else {
-      difference_grows<T>(x, x - 1, x, y)
+      differ_by_a_step<T>(x, y, near.0)
     }
   }
 }
@@ -224,17 +283,17 @@ proof fn bounds_negative_differences<T: Float + Ordered>(a: Span, b: Span) {
   spec near = closest_pair(b, a)
 
   claim every x: Rank, y: Rank {
-    if steps_never_shrink<T>() and a.has(x) and b.has(y) and x < y {
+    if a.has(x) and b.has(y) and x < y and ranks_obey_spacing<T>(x, negated_rank(y)) {
       difference_rank<T>(a.low, b.high)
         <= difference_rank<T>(x, y)
         <= difference_rank<T>(near.1, near.0)
     }
   } by {
     difference_grows<T>(a.low, b.high, x, y)
-    if near.1 == a.high {
+    if near.1 >= x {
       difference_grows<T>(x, y, near.1, near.0)
     } else {
-      difference_grows<T>(x, y, y - 1, y)
+      differ_by_a_step<T>(x, y, near.0)
     }
   }
 }
