@@ -4,13 +4,15 @@
 
 pub module
 
-part proofs/floatset
+part proofs/floatset, proofs/rounding
 
 import ./core/arithmetic { Operation, combined, on_machine }
 import ./core/integers { convertible, nearest_floats, truncated }
 import ./core/narrowing { narrowed }
 import ./core/ordering { Outcome, can_be, outcome_of, ranks_compare, values_that_are }
-import ./core/pieces { are_alike, filled, is_between, mapped, mirrored, moves_one_way }
+import ./core/pieces {
+  are_alike, filled, is_between, mapped, mirrored, moves_one_way, rises_through,
+}
 import ./core/ranks {
   all_ranks, infinity_rank, nan_rank, negated_rank, number_ranks, rank_of, value_at,
 }
@@ -265,6 +267,7 @@ pub fn FloatSet.abs(self) -> FloatSet<T> {
     if @has(x) { result.has(x.abs()) }
   }
 
+  proof abs_moves_one_way<T>()
   @map(x => x.abs())
 }
 
@@ -288,19 +291,67 @@ pub fn FloatSet.sqrt(self) -> FloatSet<T> {
   @map(x => x.sqrt())
 }
 
-pub fn FloatSet.floor(self) -> FloatSet<T> { @map(x => x.floor()) }
+pub fn FloatSet.floor(self) -> FloatSet<T> {
+  claim every x: T {
+    if @has(x) { result.has_equal(x.floor()) }
+  } by {
+    rounding_rises(x)
+  }
 
-pub fn FloatSet.ceil(self) -> FloatSet<T> { @map(x => x.ceil()) }
+  @map(x => x.floor())
+}
 
-pub fn FloatSet.trunc(self) -> FloatSet<T> { @map(x => x.trunc()) }
+pub fn FloatSet.ceil(self) -> FloatSet<T> {
+  claim every x: T {
+    if @has(x) { result.has_equal(x.ceil()) }
+  } by {
+    rounding_rises(x)
+  }
+
+  @map(x => x.ceil())
+}
+
+pub fn FloatSet.trunc(self) -> FloatSet<T> {
+  claim every x: T {
+    if @has(x) { result.has_equal(x.trunc()) }
+  } by {
+    rounding_rises(x)
+  }
+
+  @map(x => x.trunc())
+}
 
 // Halves round away from zero.
-pub fn FloatSet.round(self) -> FloatSet<T> { @map(x => x.round()) }
+pub fn FloatSet.round(self) -> FloatSet<T> {
+  claim every x: T {
+    if @has(x) { result.has_equal(x.round()) }
+  } by {
+    rounding_rises(x)
+  }
 
-pub fn FloatSet.round_half_even(self) -> FloatSet<T> { @map(x => x.round_half_even()) }
+  @map(x => x.round())
+}
+
+pub fn FloatSet.round_half_even(self) -> FloatSet<T> {
+  claim every x: T {
+    if @has(x) { result.has_equal(x.round_half_even()) }
+  } by {
+    rounding_rises(x)
+  }
+
+  @map(x => x.round_half_even())
+}
 
 // The results of F32(x), which can overflow to an infinity or underflow to a zero.
-pub fn FloatSet.to_f32(self) -> FloatSet<F32> { @map(x => F32(x)) }
+pub fn FloatSet.to_f32(self) -> FloatSet<F32> {
+  claim every x: T {
+    if @has(x) { result.has_equal(F32(x)) }
+  } by {
+    rounding_rises(x)
+  }
+
+  @map(x => F32(x))
+}
 
 // The results of F64(x). A range of F32s becomes all the F64s between the same ends.
 pub fn FloatSet.to_f64(self) -> FloatSet<F64> {
@@ -318,6 +369,10 @@ fn FloatSet.map<T: Float + Ordered, U: Float + Ordered>(self, f: fn(T) -> U) -> 
     every x: T {
       if @has(x) { result.has(f(x)) }
     }
+  }
+
+  claim every x: T {
+    if @has(x) and rises_through<T, U>(f, x) { result.has_equal(f(x)) }
   }
 
   FloatSet { members: mapped<T, U>(@members, f) }
@@ -588,6 +643,9 @@ pub fn FloatSet.to_ints(
 pub spec fn is_same<T: Float + Ordered>(a: T, b: T) -> Bool {
   (a.is_nan() and b.is_nan()) or identical(a, b)
 }
+
+// Like `has`, except that either zero will do for the other.
+pub spec fn FloatSet.has_equal(self, x: T) -> Bool { @has(x) or (x == 0.0 and @has(-x)) }
 
 // A zero, an infinity or NaN.
 pub spec fn is_special<T: Float + Ordered>(x: T) -> Bool { x == 0.0 or not x.is_finite() }

@@ -73,6 +73,13 @@ pub fn mapped<T: Float + Ordered, U: Float + Ordered>(set: RankSet, f: fn(T) -> 
     }
   }
 
+  // The prover doesn't know the sign of a zero that comes from rounding or from a conversion.
+  claim every x: T {
+    if covers(set.spans, rank_of(x)) and rises_through<T, U>(f, x) {
+      covers(result.spans, rank_of(f(x))) or (f(x) == 0.0 and covers(result.spans, rank_of(-f(x))))
+    }
+  }
+
   pieces = pieces_of<T>(set)
   spans = pieces.map(piece => {
     span_between(rank_of(f(value_at<T>(piece.low))), rank_of(f(value_at<T>(piece.high))))
@@ -84,6 +91,19 @@ pub fn mapped<T: Float + Ordered, U: Float + Ordered>(set: RankSet, f: fn(T) -> 
     }
   } by {
     lies_between_ends(pieces[i], x)
+  }
+
+  prove every i in 0..pieces.size {
+    every x: T {
+      if rises_through<T, U>(f, x) and pieces[i].has(rank_of(x)) {
+        spans[i].has(rank_of(f(x))) or (f(x) == 0.0 and spans[i].has(rank_of(-f(x))))
+      }
+    }
+  } by {
+    lies_between_ends(pieces[i], x)
+    if pieces[i].low < pieces[i].high {
+      ranks_follow_values(f(value_at<T>(pieces[i].low)), f(x), f(value_at<T>(pieces[i].high)))
+    }
   }
 
   RankSet.of(spans)
@@ -108,14 +128,24 @@ pub fn mirrored<T: Float + Ordered>(set: RankSet) -> RankSet {
 }
 
 pub spec fn moves_one_way<T: Float + Ordered, U: Float + Ordered>(f: fn(T) -> U) -> Bool {
-  (every x: T {
-    if x.is_nan() { f(x).is_nan() }
-  })
-    and every a: T, x: T, b: T {
-      if are_alike(a, x) and are_alike(x, b) {
-        is_between(rank_of(f(a)), rank_of(f(x)), rank_of(f(b)))
-      }
+  keeps_nan<T, U>(f) and every a: T, x: T, b: T {
+    if are_alike(a, x) and are_alike(x, b) {
+      is_between(rank_of(f(a)), rank_of(f(x)), rank_of(f(b)))
     }
+  }
+}
+
+// Whether f(x) is at least the results below it and at most those above, with the zeros equal.
+pub spec fn rises_through<T: Float + Ordered, U: Float + Ordered>(f: fn(T) -> U, x: T) -> Bool {
+  keeps_nan<T, U>(f) and every a: T, b: T {
+    if are_alike(a, x) and are_alike(x, b) { f(a) <= f(x) <= f(b) }
+  }
+}
+
+pub spec fn keeps_nan<T: Float + Ordered, U: Float + Ordered>(f: fn(T) -> U) -> Bool {
+  every x: T {
+    if x.is_nan() { f(x).is_nan() }
+  }
 }
 
 // Whether two numbers are in order, and both positive or both negative.
@@ -145,4 +175,16 @@ proof fn lies_between_ends<T: Float + Ordered>(piece: Span, x: T) {
     values_are_alike<T>(Span { low: piece.low, high: rank_of(x) })
     values_are_alike<T>(Span { low: rank_of(x), high: piece.high })
   }
+}
+
+proof fn ranks_follow_values<T: Float + Ordered>(low: T, x: T, high: T) {
+  require low <= x <= high
+  claim is_between(rank_of(low), rank_of(x), rank_of(high))
+    or (x == 0.0 and is_between(rank_of(low), rank_of(-x), rank_of(high)))
+
+  ranks_keep_order(low, x)
+  ranks_keep_order(x, high)
+  rank_tells_kind(low)
+  rank_tells_kind(x)
+  rank_tells_kind(high)
 }

@@ -118,3 +118,17 @@ proof fn widening_moves_one_way<T: Float + Ordered>() {
     widening_keeps_order(x, b)
   }
 }
+
+proof fn abs_moves_one_way<T: Float + Ordered>() {
+  claim moves_one_way<T, T>(x => x.abs())
+
+  prove every x: T {
+    if x.is_nan() { x.abs().is_nan() }
+  }
+
+  prove every a: T, x: T, b: T {
+    if are_alike(a, x) and are_alike(x, b) {
+      is_between(rank_of(a.abs()), rank_of(x.abs()), rank_of(b.abs()))
+    }
+  }
+}

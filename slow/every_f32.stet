@@ -1,5 +1,5 @@
-// Tries the rounding functions, which aren't proved, on every finite F32. Build it with
-// optimizations, and allow a few minutes.
+// Tries the rounding functions on every finite F32, since their claims don't tell the zeros apart.
+// Build it with optimizations, and allow a few minutes.
 import floatset { FloatSet }
 
 // The blocks don't line up with powers of two, so some of them cross each one.

@@ -100,6 +100,22 @@ test "a square root is NaN only below -0.0" {
   expect not FloatSet<F64>.finite().squared().sqrt().has_nan()
 }
 
+fn check_signs_of_zeros<T: Float + Ordered>(small: FloatSet<T>) {
+  (zero, minus_zero) = (FloatSet.of([T(0.0)]), FloatSet.of([-T(0.0)]))
+  expect small.floor() == zero and small.negated().ceil() == minus_zero
+  for operation in [Unary.trunc, :round, :round_half_even] {
+    expect on_set(operation, small) == zero and on_set(operation, small.negated()) == minus_zero
+  }
+}
+
+// The claims about rounding don't tell the zeros apart.
+test "a number that rounds to zero keeps its sign" {
+  check_signs_of_zeros(FloatSet<F32>.between(0.0, 0.49999997))
+  check_signs_of_zeros(FloatSet<F64>.between(0.0, 0.49999999999999994))
+  expect "{FloatSet.between(5e-324, 1.0).to_f32()}" == "\{[0, 1]}"
+  expect "{FloatSet.between(-1.0, -5e-324).to_f32()}" == "\{[-1, -0]}"
+}
+
 test "converting to F32 overflows from halfway past the largest F32" {
   halfway = F64(F32.max_value()) + 1.0.ldexp(103)
   expect FloatSet.between(1.0, halfway).to_f32().has_infinity()

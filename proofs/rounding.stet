@@ -1,0 +1,111 @@
+// Why rounding, to a whole number or to an F32, keeps its operands in order.
+part of floatset
+
+proof fn rounding_rises<T: Float + Ordered>(x: T) {
+  claim rises_through<T, T>(y => y.floor(), x)
+  claim rises_through<T, T>(y => y.ceil(), x)
+  claim rises_through<T, T>(y => y.trunc(), x)
+  claim rises_through<T, T>(y => y.round_half_even(), x)
+  claim rises_through<T, F32>(y => F32(y), x)
+  claim rises_through<T, T>(y => y.round(), x)
+
+  prove every nan: T {
+    if nan.is_nan() { rounds_to_nan(nan) }
+  } by {
+    rounding_keeps_nan(nan)
+  }
+
+  prove every a: T, b: T {
+    if are_alike(a, b) { round_in_order(a, b) }
+  } by {
+    rounding_keeps_order(a, b)
+  }
+}
+
+spec fn rounds_to_nan<T: Float + Ordered>(x: T) -> Bool {
+  x.floor().is_nan()
+    and x.ceil().is_nan()
+    and x.trunc().is_nan()
+    and x.round_half_even().is_nan()
+    and F32(x).is_nan()
+    and x.round().is_nan()
+}
+
+spec fn round_in_order<T: Float + Ordered>(a: T, b: T) -> Bool {
+  a.floor() <= b.floor()
+    and a.ceil() <= b.ceil()
+    and a.trunc() <= b.trunc()
+    and a.round_half_even() <= b.round_half_even()
+    and F32(a) <= F32(b)
+    and a.round() <= b.round()
+}
+
+proof fn rounding_keeps_nan<T: Float + Ordered>(x: T) {
+  require x.is_nan()
+  claim x.floor().is_nan()
+  claim x.ceil().is_nan()
+  claim x.trunc().is_nan()
+  claim x.round_half_even().is_nan()
+  claim F32(x).is_nan()
+  claim x.round().is_nan()
+}
+
+proof fn rounding_keeps_order<T: Float + Ordered>(a: T, b: T) {
+  require are_alike(a, b)
+  claim a.floor() <= b.floor()
+  claim a.ceil() <= b.ceil()
+  claim a.trunc() <= b.trunc()
+  claim a.round_half_even() <= b.round_half_even()
+  claim F32(a) <= F32(b)
+  claim a.round() <= b.round()
+
+  half_even_keeps_order(a, b)
+  round_keeps_order(a, b)
+}
+
+proof fn half_even_keeps_order<T: Float + Ordered>(a: T, b: T) {
+  require are_alike(a, b)
+  claim a.round_half_even() <= b.round_half_even()
+
+  if a > 0.0 {
+    prove a.round_half_even() <= b.round_half_even()
+  } else if a > all_whole<T>() {
+    prove a.round_half_even() <= b.round_half_even()
+  } else {
+    half_even_keeps_whole(a)
+    half_even_keeps_whole(b)
+  }
+}
+
+// From here down, every float is a whole number.
+spec fn all_whole<T: Float + Ordered>() -> T {
+  if T.float_bits() == 32 { T(-8388608.0) } else { T(-4503599627370496.0) }
+}
+
+proof fn half_even_keeps_whole<T: Float + Ordered>(x: T) {
+  require x < 0.0
+  claim if x <= all_whole<T>() { x.round_half_even() == x }
+  claim if x > all_whole<T>() { x.round_half_even() >= all_whole<T>() }
+}
+
+proof fn round_keeps_order<T: Float + Ordered>(a: T, b: T) {
+  require are_alike(a, b)
+  claim a.round() <= b.round()
+
+  if T.float_bits() == 64 { wide_round_keeps_order(F64(a), F64(b)) }
+}
+
+proof fn wide_round_keeps_order(a: F64, b: F64) {
+  require are_alike(a, b)
+  claim a.round() <= b.round()
+
+  if a > 0.0 {
+    prove a.round() == (a + 0.49999999999999994).trunc()
+    prove b.round() == (b + 0.49999999999999994).trunc()
+    prove a + 0.49999999999999994 <= b + 0.49999999999999994
+  } else {
+    prove a.round() == (a + -0.49999999999999994).trunc()
+    prove b.round() == (b + -0.49999999999999994).trunc()
+    prove a + -0.49999999999999994 <= b + -0.49999999999999994
+  }
+}
