@@ -7,7 +7,9 @@ pub module
 part proofs/floatset, proofs/rounding
 
 import ./core/arithmetic { Operation, combined, on_machine }
-import ./core/integers { convertible, nearest_floats, truncated }
+import ./core/integers {
+  convertible, nearest_floats, truncated, truncation_keeps_order, whole_part, whole_part_decides,
+}
 import ./core/narrowing { narrowed }
 import ./core/ordering { Outcome, can_be, outcome_of, ranks_compare, values_that_are }
 import ./core/pieces {
@@ -604,6 +606,13 @@ pub fn narrow_difference<T: Float + Ordered>(
 
 // The results of converting each Int from `low` to `high`, including both.
 pub fn FloatSet.from_ints(low: Int, high: Int) -> FloatSet<T> fails BadRange {
+  claim succeeds == (low <= high)
+  claim if succeeds {
+    every n: Int {
+      if low <= n <= high { result.has(T(n)) }
+    }
+  }
+
   if low > high { fail :reversed }
   FloatSet { members: nearest_floats<T>(low, high) }
 }
@@ -621,13 +630,71 @@ pub fn FloatSet.to_ints(
   low: Int = Int.min_value(),
   high: Int = Int.max_value(),
 ) -> Truncation<T> fails BadRange {
+  claim succeeds == (low <= high)
+  claim if succeeds {
+    every x: T {
+      result.refused.has(x) == (@has(x) and x.to_int(low, high) is none)
+    }
+  }
+
+  claim if succeeds {
+    every x: T {
+      if @has(x) and x.to_int(low, high) is some(n) { holds_int(result.ints, n) }
+    }
+  }
+
+  claim if succeeds { are_in_order(result.ints) }
+  claim if succeeds {
+    every range in result.ints {
+      @truncates_to(range.low, low, high) and @truncates_to(range.high, low, high)
+    }
+  }
+
   if low > high { fail :reversed }
+  prove every x: T {
+    if x.to_int(low, high) is some(n) {
+      not x.is_nan() and n == whole_part<T>(rank_of(x)) and low <= n <= high
+    } else {
+      x.is_nan() or not (low <= whole_part<T>(rank_of(x)) <= high)
+    }
+  } by {
+    whole_part_decides(x, low, high)
+  }
+
   window = convertible<T>(low, high) else return Truncation { ints: [], refused: self }
 
   var ints = List<IntRange>()
-  for span in @members.within(window) {
+  spans = @members.within(window)
+  for at, span in spans {
+    invariant are_in_order(ints)
+    invariant if at == 0 {
+      ints.is_empty()
+    } else {
+      ints.size > 0 and ints[ints.size - 1].high == whole_part<T>(spans[at - 1].high)
+    }
+
+    invariant every x: Rank {
+      if covers(spans[..at], x) { holds_int(ints, whole_part<T>(x)) }
+    }
+
+    invariant every range in ints {
+      @truncates_to(range.low, low, high) and @truncates_to(range.high, low, high)
+    }
+
     first = truncated<T>(span.low) else panic("everything in the window converts")
     last = truncated<T>(span.high) else panic("everything in the window converts")
+    proof truncation_keeps_order<T>(span.low, span.high)
+    proof if at > 0 { truncation_keeps_order<T>(spans[at - 1].high, span.low) }
+    prove every x: Rank {
+      if span.has(x) { first <= whole_part<T>(x) <= last }
+    } by {
+      truncation_keeps_order<T>(span.low, x)
+      truncation_keeps_order<T>(x, span.high)
+    }
+
+    prove covers(spans, span.low) and covers(spans, span.high)
+    prove @has(value_at<T>(span.low)) and value_at<T>(span.low).to_int(low, high) == first
+    prove @has(value_at<T>(span.high)) and value_at<T>(span.high).to_int(low, high) == last
     if ints.last() is some(previous) and i128(first) - previous.high <= 1 {
       ints[ints.size - 1].high = last
     } else {
@@ -677,4 +744,19 @@ pub spec fn can_give<T: Float + Ordered>(
   answer: Bool,
 ) -> Bool {
   any y: T { others.has(y) and holds(comparison, x, y) == answer }
+}
+
+pub spec fn holds_int(ranges: [IntRange], n: Int) -> Bool {
+  any range in ranges { range.low <= n <= range.high }
+}
+
+// Whether ranges are in order, with none empty and no two touching.
+pub spec fn are_in_order(ranges: [IntRange]) -> Bool {
+  every i in 0..ranges.size {
+    ranges[i].low <= ranges[i].high and (i == 0 or ranges[i - 1].high + 1 < ranges[i].low)
+  }
+}
+
+pub spec fn FloatSet.truncates_to(self, n: Int, low: Int, high: Int) -> Bool {
+  low <= high and any x: T { @has(x) and x.to_int(low, high) == n }
 }

@@ -1,10 +1,18 @@
 // Conversions between floats and Ints.
-import ./ranks { number_ranks, rank_of, value_at }
-import ./spans { Rank, RankSet, Span }
+import ./ranks { all_ranks, number_ranks, rank_of, rank_tells_kind, ranks_keep_order, value_at }
+import ./spans { Rank, RankSet, Span, covers }
 
 // Bounds the floats nearest to some Ints. Each sign has its own span, since no Int becomes -0.0.
 pub fn nearest_floats<T: Float + Ordered>(low: Int, high: Int) -> RankSet {
   require low <= high
+  claim every n: Int {
+    if low <= n <= high { covers(result.spans, rank_of(T(n))) }
+  } by {
+    nearest_keeps_order<T>(low, n)
+    nearest_keeps_order<T>(n, high)
+    if n < 0 { nearest_keeps_order<T>(n, min(high, -1)) }
+    if n > 0 { nearest_keeps_order<T>(max(low, 1), n) }
+  }
 
   var spans = List<Span>()
   if low < 0 {
@@ -21,11 +29,87 @@ pub fn nearest_floats<T: Float + Ordered>(low: Int, high: Int) -> RankSet {
 
 // The floats that truncate to an Int from `low` to `high`, if there are any.
 pub fn convertible<T: Float + Ordered>(low: Int, high: Int) -> Span? {
+  claim if result is some(window) { number_ranks<T>().has_all(window) }
+  claim every x: Rank {
+    if number_ranks<T>().has(x) {
+      (result is some(window) and window.has(x)) == (low <= whole_part<T>(x) <= high)
+    }
+  }
+
   // A number that's beyond every Int is on the side that its sign says.
   numbers = number_ranks<T>()
   first = numbers.first_where(x => if truncated<T>(x) is some(n) { n >= low } else { x > 0 })
   end = numbers.first_where(x => if truncated<T>(x) is some(n) { n > high } else { x > 0 })
+  prove every x: Rank {
+    if numbers.has(x) { (first <= x < end) == (low <= whole_part<T>(x) <= high) }
+  } by {
+    if x < first {
+      truncation_keeps_order<T>(x, first - 1)
+    } else {
+      truncation_keeps_order<T>(first, x)
+    }
+
+    if x < end { truncation_keeps_order<T>(x, end - 1) } else { truncation_keeps_order<T>(end, x) }
+  }
+
   if first < end { Span { low: first, high: end - 1 } } else { none }
 }
 
 pub fn truncated<T: Float + Ordered>(x: Rank) -> Int? { value_at<T>(x).to_int() }
+
+// What a number truncates to, or one past the end of Int's range if it's beyond that.
+pub spec fn whole_part<T: Float + Ordered>(x: Rank) -> Int {
+  require number_ranks<T>().has(x)
+
+  if truncated<T>(x) is some(n) {
+    n
+  } else if x > 0 {
+    Int.max_value() + 1
+  } else {
+    Int.min_value() - 1
+  }
+}
+
+proof fn nearest_keeps_order<T: Float + Ordered>(a: Int, b: Int) {
+  require Int.min_value() <= a <= b <= Int.max_value()
+  claim rank_of(T(a)) <= rank_of(T(b))
+  claim if a == 0 { rank_of(T(a)) == 0 }
+
+  prove T(a) <= T(b)
+  prove if b < 0 { T(b) < 0.0 }
+  prove if a > 0 { T(a) > 0.0 }
+  prove if a < 0 { T(a) < 0.0 }
+  prove if b > 0 { T(b) > 0.0 }
+
+  ranks_keep_order(T(a), T(b))
+}
+
+pub proof fn truncation_keeps_order<T: Float + Ordered>(x: Rank, y: Rank) {
+  require number_ranks<T>().has(x), number_ranks<T>().has(y), x <= y
+  claim whole_part<T>(x) <= whole_part<T>(y)
+
+  spec a = value_at<T>(x)
+  spec b = value_at<T>(y)
+  rank_tells_kind(a)
+  rank_tells_kind(b)
+  ranks_keep_order(a, b)
+  values_truncate_in_order(a, b)
+}
+
+proof fn values_truncate_in_order<T: Float + Ordered>(a: T, b: T) {
+  require a <= b
+  claim if a.to_int() is some(m) and b.to_int() is some(n) { m <= n }
+  claim if a.to_int() is none { a < 0.0 or (a > 0.0 and b.to_int() is none) }
+  claim if b.to_int() is none { b > 0.0 or (b < 0.0 and a.to_int() is none) }
+}
+
+pub proof fn whole_part_decides<T: Float + Ordered>(x: T, low: Int, high: Int) {
+  require Int.min_value() <= low <= high <= Int.max_value()
+  claim if x.to_int(low, high) is some(n) {
+    not x.is_nan() and n == whole_part<T>(rank_of(x)) and low <= n <= high
+  } else {
+    x.is_nan() or not (low <= whole_part<T>(rank_of(x)) <= high)
+  }
+
+  if not x.is_nan() { prove identical(value_at<T>(rank_of(x)), x) }
+}
