@@ -6,17 +6,18 @@ pub module
 
 part proofs/floatset, proofs/rounding
 
-import ./core/arithmetic { Operation, combined, on_machine }
+import ./core/arithmetic { Operation, combined, is_result, on_machine, result_rank }
 import ./core/integers {
   convertible, nearest_floats, truncated, truncation_keeps_order, whole_part, whole_part_decides,
 }
 import ./core/narrowing { narrowed }
 import ./core/ordering { Outcome, can_be, outcome_of, ranks_compare, values_that_are }
 import ./core/pieces {
-  are_alike, filled, is_between, mapped, mirrored, moves_one_way, rises_through,
+  are_alike, filled, is_between, mapped, mirrored, moves_one_way, promises, rises_through,
 }
 import ./core/ranks {
-  all_ranks, infinity_rank, nan_rank, negated_rank, number_ranks, rank_of, value_at,
+  all_ranks, infinity_rank, nan_rank, negated_rank, number_ranks, rank_of, rank_tells_kind,
+  value_at,
 }
 import ./core/spacing { obeys_spacing, special_sums_obey_spacing }
 import ./core/spans { Rank, RankSet, Span, count_below, covers, rank_limit }
@@ -193,6 +194,8 @@ pub fn FloatSet.ranges(self) -> List<Range<T>> {
       not @has(gap) and is_below(result[i - 1].high, gap) and is_below(gap, result[i].low)
     }
   }
+
+  claim every range in result { @promises(range.low) and @promises(range.high) }
 
   proof ranks_order_values<T>()
   spans = @members.within(number_ranks<T>())
@@ -397,6 +400,12 @@ pub fn FloatSet.plus(self, other: FloatSet<T>) -> FloatSet<T> {
     special_sums_obey_spacing(x, y)
   }
 
+  claim every z: T {
+    if result.promises(z) {
+      any x: T, y: T { @has(x) and other.has(y) and is_same(x + y, z) }
+    }
+  }
+
   @combine(:add, other)
 }
 
@@ -409,15 +418,30 @@ pub fn FloatSet.minus(self, other: FloatSet<T>) -> FloatSet<T> {
   claim every x: T, y: T {
     if @has(x) and other.has(y) and is_special(x - y) { result.has(x - y) }
   } by {
+    prove is_same(x - y, x + -y)
     special_sums_obey_spacing(x, -y)
   }
 
-  @combine(:add, other.negated())
+  claim every z: T {
+    if result.promises(z) {
+      any x: T, y: T { @has(x) and other.has(y) and is_same(x - y, z) }
+    }
+  }
+
+  negations = other.negated()
+  proof sums_are_differences(self, other, negations)
+  @combine(:add, negations)
 }
 
 pub fn FloatSet.times(self, other: FloatSet<T>) -> FloatSet<T> {
   claim every x: T, y: T {
     if @has(x) and other.has(y) { result.has(x * y) }
+  }
+
+  claim every z: T {
+    if result.promises(z) {
+      any x: T, y: T { @has(x) and other.has(y) and is_same(x * y, z) }
+    }
   }
 
   @combine(:multiply, other)
@@ -426,6 +450,12 @@ pub fn FloatSet.times(self, other: FloatSet<T>) -> FloatSet<T> {
 pub fn FloatSet.divided_by(self, other: FloatSet<T>) -> FloatSet<T> {
   claim every x: T, y: T {
     if @has(x) and other.has(y) { result.has(x / y) }
+  }
+
+  claim every z: T {
+    if result.promises(z) {
+      any x: T, y: T { @has(x) and other.has(y) and is_same(x / y, z) }
+    }
   }
 
   @combine(:divide, other)
@@ -437,12 +467,24 @@ pub fn FloatSet.min(self, other: FloatSet<T>) -> FloatSet<T> {
     if @has(x) and other.has(y) { result.has(min(x, y)) }
   }
 
+  claim every z: T {
+    if result.promises(z) {
+      any x: T, y: T { @has(x) and other.has(y) and is_same(min(x, y), z) }
+    }
+  }
+
   @combine(:min, other)
 }
 
 pub fn FloatSet.max(self, other: FloatSet<T>) -> FloatSet<T> {
   claim every x: T, y: T {
     if @has(x) and other.has(y) { result.has(max(x, y)) }
+  }
+
+  claim every z: T {
+    if result.promises(z) {
+      any x: T, y: T { @has(x) and other.has(y) and is_same(max(x, y), z) }
+    }
   }
 
   @combine(:max, other)
@@ -454,12 +496,28 @@ pub fn FloatSet.min_ignoring_nan(self, other: FloatSet<T>) -> FloatSet<T> {
     if @has(x) and other.has(y) { result.has(x.min_ignoring_nan(y)) }
   }
 
+  claim every z: T {
+    if result.promises(z) {
+      any x: T, y: T {
+        @has(x) and other.has(y) and is_same(x.min_ignoring_nan(y), z)
+      }
+    }
+  }
+
   @combine(:min_ignoring_nan, other)
 }
 
 pub fn FloatSet.max_ignoring_nan(self, other: FloatSet<T>) -> FloatSet<T> {
   claim every x: T, y: T {
     if @has(x) and other.has(y) { result.has(x.max_ignoring_nan(y)) }
+  }
+
+  claim every z: T {
+    if result.promises(z) {
+      any x: T, y: T {
+        @has(x) and other.has(y) and is_same(x.max_ignoring_nan(y), z)
+      }
+    }
   }
 
   @combine(:max_ignoring_nan, other)
@@ -472,7 +530,27 @@ fn FloatSet.combine(self, operation: Operation, other: FloatSet<T>) -> FloatSet<
     }
   }
 
-  FloatSet { members: combined<T>(operation, @members, other.members) }
+  claim every z: T {
+    if result.promises(z) {
+      any x: T, y: T {
+        @has(x) and other.has(y) and is_same(on_machine(operation, x, y), z)
+      }
+    }
+  }
+
+  results = FloatSet<T> { members: combined<T>(operation, @members, other.members) }
+  prove every z: T {
+    if results.promises(z) {
+      any x: T, y: T {
+        @has(x) and other.has(y) and is_same(on_machine(operation, x, y), z)
+      }
+    }
+  } by {
+    rank_tells_kind(z)
+    results_have_operands(operation, self, other, z)
+  }
+
+  results
 }
 
 // Comparisons
@@ -709,6 +787,15 @@ pub fn FloatSet.to_ints(
 
 pub spec fn is_same<T: Float + Ordered>(a: T, b: T) -> Bool {
   (a.is_nan() and b.is_nan()) or identical(a, b)
+}
+
+// Whether x is a member that's a zero, an infinity or NaN, or is at the end of a range. An
+// operation only puts a value there if it's really possible.
+pub spec fn FloatSet.promises(self, x: T) -> Bool {
+  @has(x)
+    and (is_special(x)
+      or not covers(@members.spans, rank_of(x) - 1)
+      or not covers(@members.spans, rank_of(x) + 1))
 }
 
 // Like `has`, except that either zero will do for the other.

@@ -1,15 +1,18 @@
 // Operations on two sets, worked out for each pair of pieces.
-part proofs/arithmetic
+part proofs/arithmetic, proofs/tightness
 
 import ./pieces {
-  are_alike, is_between, is_piece, negated, negatives, pieces_of, positives, values_are_alike,
+  are_alike, have_same_sign, is_between, is_piece, negated, negatives, pieces_of, positives,
+  promises, values_are_alike,
 }
-import ./ranks { all_ranks, negated_rank, rank_of, rank_tells_kind, ranks_keep_order, value_at }
+import ./ranks {
+  all_ranks, nan_rank, negated_rank, rank_of, rank_tells_kind, ranks_keep_order, value_at,
+}
 import ./spacing {
   cancels, is_whole_steps, obeys_spacing, ranks_decide_spacing, ranks_obey_spacing,
   spacing_commutes,
 }
-import ./spans { Gatherer, Rank, RankSet, Span, covers }
+import ./spans { Gatherer, Rank, RankSet, Span, covers, is_subset }
 
 // To subtract, add the negation. IEEE 754 defines x - y as x + -y.
 pub type Operation = add | multiply | divide | min | max | min_ignoring_nan | max_ignoring_nan
@@ -47,6 +50,10 @@ pub fn combined<T: Float + Ordered>(operation: Operation, a: RankSet, b: RankSet
     if covers(result.spans, rank) { all_ranks<T>().has(rank) }
   }
 
+  claim every rank: Int {
+    if promises<T>(result.spans, rank) { is_result<T>(operation, a.spans, b.spans, rank) }
+  }
+
   (rows, columns) = (pieces_of<T>(a), pieces_of<T>(b))
   var found = Gatherer.new()
   for i, row in rows {
@@ -54,13 +61,22 @@ pub fn combined<T: Float + Ordered>(operation: Operation, a: RankSet, b: RankSet
       if covers(found.spans, rank) { all_ranks<T>().has(rank) }
     }
 
+    invariant every rank: Int {
+      if promises<T>(found.spans, rank) { is_result<T>(operation, a.spans, b.spans, rank) }
+    }
+
     invariant has_all_results<T>(operation, rows[..i], columns, found.spans)
 
     for j, column in columns {
       invariant has_all_results<T>(operation, rows[..i], columns, found.spans)
       invariant has_all_results<T>(operation, [row], columns[..j], found.spans)
+      invariant every rank: Int {
+        if promises<T>(found.spans, rank) { is_result<T>(operation, a.spans, b.spans, rank) }
+      }
 
-      found.add_all(results_of<T>(operation, row, column))
+      results = results_of<T>(operation, row, column)
+      proof promises_are_results<T>(operation, row, column, a.spans, b.spans, results)
+      found.add_all(results)
     }
   }
 
@@ -83,6 +99,7 @@ pub fn combined<T: Float + Ordered>(operation: Operation, a: RankSet, b: RankSet
 pub fn results_of<T: Float + Ordered>(operation: Operation, a: Span, b: Span) -> List<Span> {
   proved require is_piece<T>(a) and is_piece<T>(b)
   claim has_results<T>(operation, a, b, result)
+  claim every span in result { is_tight<T>(operation, a, b, span) }
   claim every span in result {
     all_ranks<T>().has(span.low) and all_ranks<T>().has(span.high)
   }
@@ -100,7 +117,9 @@ pub fn results_of<T: Float + Ordered>(operation: Operation, a: Span, b: Span) ->
 
 fn corner_bounds<T: Float + Ordered>(operation: Operation, a: Span, b: Span) -> Span {
   proved require is_piece<T>(a) and is_piece<T>(b)
+  proved require not can_cancel<T>(operation, a.low, b.low)
   claim all_ranks<T>().has_all(result)
+  claim is_tight<T>(operation, a, b, result)
   claim every x: Rank, y: Rank {
     if a.has(x) and b.has(y) { result.has(result_rank<T>(operation, x, y)) }
   }
@@ -111,6 +130,9 @@ fn corner_bounds<T: Float + Ordered>(operation: Operation, a: Span, b: Span) -> 
     within_corners<T>(operation, a, b, x, y)
   }
 
+  proof signs_agree<T>(operation, a, b.low)
+  proof signs_agree<T>(operation, b, a.low)
+  proof signs_agree<T>(operation, b, a.high)
   low_low = result_rank<T>(operation, a.low, b.low)
   low_high = result_rank<T>(operation, a.low, b.high)
   high_low = result_rank<T>(operation, a.high, b.low)
@@ -128,18 +150,27 @@ fn differences<T: Float + Ordered>(a: Span, b: Span) -> List<Span> {
   proved require positives<T>().has_all(a) and positives<T>().has_all(b)
   claim every span in result { all_ranks<T>().has_all(span) }
   claim has_results<T>(:add, a, negated(b), result)
+  claim every span in result { is_tight<T>(:add, a, negated(b), span) }
 
   var found = List<Span>()
   if a.low < b.high {
     (y, x) = closest_pair(b, a)
     proof bounds_negative_differences<T>(a, b)
+    proof difference_is_result<T>(a, b, a.low, b.high)
+    proof difference_is_result<T>(a, b, x, y)
     found.push(Span { low: difference_rank<T>(a.low, b.high), high: difference_rank<T>(x, y) })
   }
 
-  if a.low <= b.high and b.low <= a.high { found.push(Span.at(0)) }
+  if a.low <= b.high and b.low <= a.high {
+    proof difference_is_result<T>(a, b, max(a.low, b.low), max(a.low, b.low))
+    found.push(Span.at(0))
+  }
+
   if a.high > b.low {
     (x, y) = closest_pair(a, b)
     proof bounds_positive_differences<T>(a, b)
+    proof difference_is_result<T>(a, b, x, y)
+    proof difference_is_result<T>(a, b, a.high, b.low)
     found.push(Span { low: difference_rank<T>(x, y), high: difference_rank<T>(a.high, b.low) })
   }
 
@@ -193,4 +224,47 @@ spec fn has_all_results<T: Float + Ordered>(
   every a in rows {
     every b in columns { has_results<T>(operation, a, b, found) }
   }
+}
+
+pub spec fn is_result<T: Float + Ordered>(
+  operation: Operation,
+  a: [Span],
+  b: [Span],
+  rank: Int,
+) -> Bool {
+  any x: Rank, y: Rank {
+    covers(a, x)
+      and covers(b, y)
+      and all_ranks<T>().has(x)
+      and all_ranks<T>().has(y)
+      and result_rank<T>(operation, x, y) == rank
+  }
+}
+
+// Whether both ends of a span are results for two pieces, with no special value between them.
+pub spec fn is_tight<T: Float + Ordered>(
+  operation: Operation,
+  a: Span,
+  b: Span,
+  span: Span,
+) -> Bool {
+  gives<T>(operation, a, b, span.low)
+    and gives<T>(operation, a, b, span.high)
+    and have_same_sign<T>(span.low, span.high)
+}
+
+spec fn gives<T: Float + Ordered>(operation: Operation, a: Span, b: Span, rank: Int) -> Bool {
+  any x: Rank, y: Rank {
+    a.has(x)
+      and b.has(y)
+      and all_ranks<T>().has(x)
+      and all_ranks<T>().has(y)
+      and result_rank<T>(operation, x, y) == rank
+  }
+}
+
+spec fn can_cancel<T: Float + Ordered>(operation: Operation, x: Int, y: Int) -> Bool {
+  operation == :add
+    and ((positives<T>().has(x) and negatives<T>().has(y))
+      or (negatives<T>().has(x) and positives<T>().has(y)))
 }

@@ -153,6 +153,20 @@ pub spec fn are_alike<T: Float + Ordered>(a: T, b: T) -> Bool {
   a.is_finite() and b.is_finite() and (0.0 < a <= b or a <= b < 0.0)
 }
 
+// Whether a set says that a value is really possible, and not just that it may be. It says that of
+// the ends of its ranges, and of any zero, infinity or NaN that it has.
+pub spec fn promises<T: Float + Ordered>(spans: [Span], rank: Int) -> Bool {
+  covers(spans, rank)
+    and (not (positives<T>().has(rank) or negatives<T>().has(rank))
+      or not covers(spans, rank - 1)
+      or not covers(spans, rank + 1))
+}
+
+// Whether two ranks have the same sign, or are both NaN's. Then no special value is between them.
+pub spec fn have_same_sign<T: Float + Ordered>(a: Int, b: Int) -> Bool {
+  (a < 0) == (b < 0) and (a == nan_rank<T>()) == (b == nan_rank<T>())
+}
+
 pub spec fn is_between(a: Int, x: Int, b: Int) -> Bool { a <= x <= b or b <= x <= a }
 
 pub proof fn values_are_alike<T: Float + Ordered>(span: Span) {

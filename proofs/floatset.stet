@@ -132,3 +132,49 @@ proof fn abs_moves_one_way<T: Float + Ordered>() {
     }
   }
 }
+
+proof fn results_have_operands<T: Float + Ordered>(
+  operation: Operation,
+  a: FloatSet<T>,
+  b: FloatSet<T>,
+  z: T,
+) {
+  require is_result<T>(operation, a.members.spans, b.members.spans, rank_of(z))
+
+  spec is_produced = any x: T, y: T {
+    a.has(x) and b.has(y) and is_same(on_machine(operation, x, y), z)
+  }
+
+  claim is_produced
+
+  prove every x: Rank, y: Rank {
+    if covers(a.members.spans, x)
+        and covers(b.members.spans, y)
+        and result_rank<T>(operation, x, y) == rank_of(z) {
+      is_produced
+    }
+  } by {
+    ranks_differ<T>()
+    prove a.has(value_at<T>(x)) and b.has(value_at<T>(y))
+    prove is_same(on_machine(operation, value_at<T>(x), value_at<T>(y)), z)
+  }
+}
+
+proof fn sums_are_differences<T: Float + Ordered>(
+  a: FloatSet<T>,
+  b: FloatSet<T>,
+  negations: FloatSet<T>,
+) {
+  require every y: T { negations.has(-y) == b.has(y) }
+  claim every x: T, negation: T, z: T {
+    if a.has(x) and negations.has(negation) and is_same(on_machine(:add, x, negation), z) {
+      any first: T, second: T {
+        a.has(first) and b.has(second) and is_same(first - second, z)
+      }
+    }
+  } by {
+    spec y = -negation
+    prove rank_of(-y) == rank_of(negation)
+    prove b.has(y) and is_same(x - y, z)
+  }
+}
