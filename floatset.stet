@@ -13,7 +13,8 @@ import ./core/integers {
 import ./core/narrowing { narrowed }
 import ./core/ordering { Outcome, can_be, outcome_of, ranks_compare, values_that_are }
 import ./core/pieces {
-  are_alike, filled, is_between, mapped, mirrored, moves_one_way, promises, rises_through,
+  are_alike, filled, have_same_sign, is_between, is_image, keeps_signs_together, mapped, mirrored,
+  moves_one_way, negatives, never_crosses_zero, positives, promises, rises_through,
 }
 import ./core/ranks {
   all_ranks, infinity_rank, nan_rank, negated_rank, number_ranks, rank_of, rank_tells_kind,
@@ -125,6 +126,12 @@ pub fn FloatSet.without(self, other: FloatSet<T>) -> FloatSet<T> {
 pub fn FloatSet.coarsened(self) -> FloatSet<T> {
   claim every x: T {
     if @has(x) { result.has(x) }
+  }
+
+  claim every x: T {
+    if result.promises(x) { @has(x) }
+  } by {
+    rank_tells_kind(x)
   }
 
   FloatSet { members: filled<T>(@members) }
@@ -272,7 +279,14 @@ pub fn FloatSet.abs(self) -> FloatSet<T> {
     if @has(x) { result.has(x.abs()) }
   }
 
+  claim every z: T {
+    if result.promises(z) {
+      any x: T { @has(x) and is_same(x.abs(), z) }
+    }
+  }
+
   proof abs_moves_one_way<T>()
+  proof signs_stay_together<T>()
   @map(x => x.abs())
 }
 
@@ -283,7 +297,14 @@ pub fn FloatSet.squared(self) -> FloatSet<T> {
     if @has(x) { result.has(x * x) }
   }
 
+  claim every z: T {
+    if result.promises(z) {
+      any x: T { @has(x) and is_same(x * x, z) }
+    }
+  }
+
   proof squares_move_one_way<T>()
+  proof signs_stay_together<T>()
   @map(x => x * x)
 }
 
@@ -292,7 +313,14 @@ pub fn FloatSet.sqrt(self) -> FloatSet<T> {
     if @has(x) { result.has(x.sqrt()) }
   }
 
+  claim every z: T {
+    if result.promises(z) {
+      any x: T { @has(x) and is_same(x.sqrt(), z) }
+    }
+  }
+
   proof roots_move_one_way<T>()
+  proof signs_stay_together<T>()
   @map(x => x.sqrt())
 }
 
@@ -303,6 +331,13 @@ pub fn FloatSet.floor(self) -> FloatSet<T> {
     rounding_rises(x)
   }
 
+  claim every z: T {
+    if result.promises(z) {
+      any x: T { @has(x) and is_equal(x.floor(), z) }
+    }
+  }
+
+  proof rounding_never_crosses_zero<T>()
   @map(x => x.floor())
 }
 
@@ -313,6 +348,13 @@ pub fn FloatSet.ceil(self) -> FloatSet<T> {
     rounding_rises(x)
   }
 
+  claim every z: T {
+    if result.promises(z) {
+      any x: T { @has(x) and is_equal(x.ceil(), z) }
+    }
+  }
+
+  proof rounding_never_crosses_zero<T>()
   @map(x => x.ceil())
 }
 
@@ -323,6 +365,13 @@ pub fn FloatSet.trunc(self) -> FloatSet<T> {
     rounding_rises(x)
   }
 
+  claim every z: T {
+    if result.promises(z) {
+      any x: T { @has(x) and is_equal(x.trunc(), z) }
+    }
+  }
+
+  proof rounding_never_crosses_zero<T>()
   @map(x => x.trunc())
 }
 
@@ -334,6 +383,13 @@ pub fn FloatSet.round(self) -> FloatSet<T> {
     rounding_rises(x)
   }
 
+  claim every z: T {
+    if result.promises(z) {
+      any x: T { @has(x) and is_equal(x.round(), z) }
+    }
+  }
+
+  proof rounding_never_crosses_zero<T>()
   @map(x => x.round())
 }
 
@@ -344,6 +400,13 @@ pub fn FloatSet.round_half_even(self) -> FloatSet<T> {
     rounding_rises(x)
   }
 
+  claim every z: T {
+    if result.promises(z) {
+      any x: T { @has(x) and is_equal(x.round_half_even(), z) }
+    }
+  }
+
+  proof rounding_never_crosses_zero<T>()
   @map(x => x.round_half_even())
 }
 
@@ -355,6 +418,13 @@ pub fn FloatSet.to_f32(self) -> FloatSet<F32> {
     rounding_rises(x)
   }
 
+  claim every z: F32 {
+    if result.promises(z) {
+      any x: T { @has(x) and is_equal(F32(x), z) }
+    }
+  }
+
+  proof rounding_never_crosses_zero<T>()
   @map(x => F32(x))
 }
 
@@ -364,7 +434,14 @@ pub fn FloatSet.to_f64(self) -> FloatSet<F64> {
     if @has(x) { result.has(F64(x)) }
   }
 
+  claim every z: F64 {
+    if result.promises(z) {
+      any x: T { @has(x) and is_same(F64(x), z) }
+    }
+  }
+
   proof widening_moves_one_way<T>()
+  proof signs_stay_together<T>()
   @map(x => F64(x))
 }
 
@@ -378,6 +455,24 @@ fn FloatSet.map<T: Float + Ordered, U: Float + Ordered>(self, f: fn(T) -> U) -> 
 
   claim every x: T {
     if @has(x) and rises_through<T, U>(f, x) { result.has_equal(f(x)) }
+  }
+
+  claim every z: U {
+    if result.promises(z) and keeps_signs_together<T, U>(f) {
+      any x: T { @has(x) and is_same(f(x), z) }
+    }
+  } by {
+    rank_tells_kind(z)
+    ranks_differ<U>()
+  }
+
+  claim every z: U {
+    if result.promises(z) and never_crosses_zero<T, U>(f) {
+      any x: T { @has(x) and is_equal(f(x), z) }
+    }
+  } by {
+    rank_tells_kind(z)
+    ranks_tell_equal<U>()
   }
 
   FloatSet { members: mapped<T, U>(@members, f) }
@@ -691,7 +786,22 @@ pub fn FloatSet.from_ints(low: Int, high: Int) -> FloatSet<T> fails BadRange {
     }
   }
 
+  claim if succeeds {
+    every z: T {
+      if result.promises(z) {
+        any n: Int { low <= n <= high and is_same(T(n), z) }
+      }
+    }
+  }
+
   if low > high { fail :reversed }
+  proof ranks_differ<T>()
+  prove every z: T {
+    is_special(z) == not (positives<T>().has(rank_of(z)) or negatives<T>().has(rank_of(z)))
+  } by {
+    rank_tells_kind(z)
+  }
+
   FloatSet { members: nearest_floats<T>(low, high) }
 }
 
@@ -803,6 +913,9 @@ pub spec fn FloatSet.has_equal(self, x: T) -> Bool { @has(x) or (x == 0.0 and @h
 
 // A zero, an infinity or NaN.
 pub spec fn is_special<T: Float + Ordered>(x: T) -> Bool { x == 0.0 or not x.is_finite() }
+
+// Like is_same, except that the zeros are equal.
+pub spec fn is_equal<T: Float + Ordered>(a: T, b: T) -> Bool { a == b or is_same(a, b) }
 
 // Like a <= b, except that 0.0 is above -0.0.
 pub spec fn is_up_to<T: Float + Ordered>(a: T, b: T) -> Bool {

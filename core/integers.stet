@@ -1,4 +1,5 @@
 // Conversions between floats and Ints.
+import ./pieces { promises }
 import ./ranks { all_ranks, number_ranks, rank_of, rank_tells_kind, ranks_keep_order, value_at }
 import ./spans { Rank, RankSet, Span, covers }
 
@@ -14,6 +15,17 @@ pub fn nearest_floats<T: Float + Ordered>(low: Int, high: Int) -> RankSet {
     if n > 0 { nearest_keeps_order<T>(max(low, 1), n) }
   }
 
+  claim every rank: Int {
+    if promises<T>(result.spans, rank) {
+      any n: Int { low <= n <= high and rank_of(T(n)) == rank }
+    }
+  }
+
+  proof nearest_keeps_sign<T>(low)
+  proof nearest_keeps_sign<T>(min(high, -1))
+  proof nearest_keeps_sign<T>(0)
+  proof nearest_keeps_sign<T>(max(low, 1))
+  proof nearest_keeps_sign<T>(high)
   var spans = List<Span>()
   if low < 0 {
     spans.push(Span { low: rank_of(T(low)), high: rank_of(T(min(high, -1))) })
@@ -68,6 +80,17 @@ pub spec fn whole_part<T: Float + Ordered>(x: Rank) -> Int {
   } else {
     Int.min_value() - 1
   }
+}
+
+proof fn nearest_keeps_sign<T: Float + Ordered>(n: Int) {
+  require Int.min_value() <= n <= Int.max_value()
+  claim number_ranks<T>().has(rank_of(T(n))) and (rank_of(T(n)) < 0) == (n < 0)
+  claim if n == 0 { rank_of(T(n)) == 0 }
+
+  prove if n < 0 { T(n) < 0.0 }
+  prove if n > 0 { T(n) > 0.0 }
+
+  rank_tells_kind(T(n))
 }
 
 proof fn nearest_keeps_order<T: Float + Ordered>(a: Int, b: Int) {

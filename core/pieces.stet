@@ -51,10 +51,38 @@ pub fn pieces_of<T: Float + Ordered>(set: RankSet) -> List<Span> {
 
 // Fills the gaps between pieces of the same kind.
 pub fn filled<T: Float + Ordered>(set: RankSet) -> RankSet {
-  RankSet.of(kinds<T>().filter_map(kind => hull(set.within(kind))))
+  claim every rank: Int {
+    if covers(set.spans, rank) and all_ranks<T>().has(rank) { covers(result.spans, rank) }
+  }
+
+  claim every rank: Int {
+    if covers(result.spans, rank) { all_ranks<T>().has(rank) }
+  }
+
+  claim every rank: Int {
+    if promises<T>(result.spans, rank) { covers(set.spans, rank) }
+  }
+
+  spans = kinds<T>().filter_map(kind => hull(set, kind))
+  prove every span in spans {
+    is_piece<T>(span) and covers(set.spans, span.low) and covers(set.spans, span.high)
+  }
+
+  RankSet.of(spans)
 }
 
-fn hull(sorted: [Span]) -> Span? {
+// The span from the first member of a kind to the last.
+fn hull(set: RankSet, kind: Span) -> Span? {
+  claim every rank: Int {
+    if covers(set.spans, rank) and kind.has(rank) { result is some(span) and span.has(rank) }
+  }
+
+  claim if result is some(span) {
+    kind.has_all(span) and covers(set.spans, span.low) and covers(set.spans, span.high)
+  }
+
+  sorted = set.within(kind)
+  prove every span in sorted { covers(sorted, span.low) and covers(sorted, span.high) }
   Span { low: (try sorted.first()).low, high: (try sorted.last()).high }
 }
 
@@ -77,6 +105,19 @@ pub fn mapped<T: Float + Ordered, U: Float + Ordered>(set: RankSet, f: fn(T) -> 
   claim every x: T {
     if covers(set.spans, rank_of(x)) and rises_through<T, U>(f, x) {
       covers(result.spans, rank_of(f(x))) or (f(x) == 0.0 and covers(result.spans, rank_of(-f(x))))
+    }
+  }
+
+  claim every rank: Int {
+    if promises<U>(result.spans, rank) and keeps_signs_together<T, U>(f) {
+      is_image<T, U>(set.spans, f, rank)
+    }
+  }
+
+  claim every rank: Int {
+    if promises<U>(result.spans, rank) and never_crosses_zero<T, U>(f) {
+      is_image<T, U>(set.spans, f, rank)
+        or (-1 <= rank <= 0 and is_image<T, U>(set.spans, f, negated_rank(rank)))
     }
   }
 
@@ -103,6 +144,29 @@ pub fn mapped<T: Float + Ordered, U: Float + Ordered>(set: RankSet, f: fn(T) -> 
     lies_between_ends(pieces[i], x)
     if pieces[i].low < pieces[i].high {
       ranks_follow_values(f(value_at<T>(pieces[i].low)), f(x), f(value_at<T>(pieces[i].high)))
+    }
+  }
+
+  prove every i in 0..pieces.size {
+    is_image<T, U>(set.spans, f, spans[i].low) and is_image<T, U>(set.spans, f, spans[i].high)
+  } by {
+    prove covers(pieces, pieces[i].low) and covers(pieces, pieces[i].high)
+    prove covers(set.spans, rank_of(value_at<T>(pieces[i].low)))
+    prove covers(set.spans, rank_of(value_at<T>(pieces[i].high)))
+  }
+
+  prove every i in 0..pieces.size {
+    (if keeps_signs_together<T, U>(f) { have_same_sign<U>(spans[i].low, spans[i].high) })
+      and if never_crosses_zero<T, U>(f) {
+        spans[i].low == spans[i].high
+          or spans[i].high <= 0
+          or (spans[i].low >= -1 and spans[i].high < nan_rank<U>())
+      }
+  } by {
+    if pieces[i].low < pieces[i].high {
+      values_are_alike<T>(pieces[i])
+      rank_tells_kind(f(value_at<T>(pieces[i].low)))
+      rank_tells_kind(f(value_at<T>(pieces[i].high)))
     }
   }
 
@@ -140,6 +204,28 @@ pub spec fn rises_through<T: Float + Ordered, U: Float + Ordered>(f: fn(T) -> U,
   keeps_nan<T, U>(f) and every a: T, b: T {
     if are_alike(a, x) and are_alike(x, b) { f(a) <= f(x) <= f(b) }
   }
+}
+
+// Whether the results for numbers of one sign all have one sign, or are all NaN.
+pub spec fn keeps_signs_together<T: Float + Ordered, U: Float + Ordered>(f: fn(T) -> U) -> Bool {
+  every a: T, b: T {
+    if are_alike(a, b) { have_same_sign<U>(rank_of(f(a)), rank_of(f(b))) }
+  }
+}
+
+// The same for a function that gives no NaN, except that a zero may have either sign.
+pub spec fn never_crosses_zero<T: Float + Ordered, U: Float + Ordered>(f: fn(T) -> U) -> Bool {
+  every x: T {
+    (if x > 0.0 { f(x) >= 0.0 }) and (if x < 0.0 { f(x) <= 0.0 })
+  }
+}
+
+pub spec fn is_image<T: Float + Ordered, U: Float + Ordered>(
+  spans: [Span],
+  f: fn(T) -> U,
+  rank: Int,
+) -> Bool {
+  any x: T { covers(spans, rank_of(x)) and rank_of(f(x)) == rank }
 }
 
 pub spec fn keeps_nan<T: Float + Ordered, U: Float + Ordered>(f: fn(T) -> U) -> Bool {

@@ -7,6 +7,14 @@ proof fn ranks_differ<T: Float + Ordered>() {
   claim every x: T, y: T { (rank_of(x) == rank_of(y)) == is_same(x, y) }
 }
 
+proof fn ranks_tell_equal<T: Float + Ordered>() {
+  claim every x: T, y: T {
+    if rank_of(x) == rank_of(y) or (-1 <= rank_of(x) <= 0 and -1 <= rank_of(y) <= 0) {
+      is_equal(x, y)
+    }
+  }
+}
+
 proof fn ranks_order_values<T: Float + Ordered>() {
   claim every x: T, y: T { is_up_to(x, y) == (rank_of(x) <= rank_of(y) < nan_rank<T>()) }
 }
@@ -177,4 +185,30 @@ proof fn sums_are_differences<T: Float + Ordered>(
     prove rank_of(-y) == rank_of(negation)
     prove b.has(y) and is_same(x - y, z)
   }
+}
+
+proof fn signs_stay_together<T: Float + Ordered>() {
+  claim keeps_signs_together<T, T>(x => x.abs())
+  claim keeps_signs_together<T, T>(x => x * x)
+  claim keeps_signs_together<T, T>(x => x.sqrt())
+  claim keeps_signs_together<T, F64>(x => F64(x))
+
+  prove every a: T, b: T {
+    if are_alike(a, b) {
+      have_same_sign<T>(rank_of(a.abs()), rank_of(b.abs()))
+        and have_same_sign<T>(rank_of(a * a), rank_of(b * b))
+        and have_same_sign<T>(rank_of(a.sqrt()), rank_of(b.sqrt()))
+        and have_same_sign<F64>(rank_of(F64(a)), rank_of(F64(b)))
+    }
+  } by {
+    results_share_sign(a, b)
+  }
+}
+
+proof fn results_share_sign<T: Float + Ordered>(a: T, b: T) {
+  require are_alike(a, b)
+  claim have_same_sign<T>(rank_of(a.abs()), rank_of(b.abs()))
+  claim have_same_sign<T>(rank_of(a * a), rank_of(b * b))
+  claim have_same_sign<T>(rank_of(a.sqrt()), rank_of(b.sqrt()))
+  claim have_same_sign<F64>(rank_of(F64(a)), rank_of(F64(b)))
 }

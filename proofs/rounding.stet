@@ -109,3 +109,36 @@ proof fn wide_round_keeps_order(a: F64, b: F64) {
     prove a + -0.49999999999999994 <= b + -0.49999999999999994
   }
 }
+
+proof fn rounding_never_crosses_zero<T: Float + Ordered>() {
+  claim never_crosses_zero<T, T>(x => x.floor())
+  claim never_crosses_zero<T, T>(x => x.ceil())
+  claim never_crosses_zero<T, T>(x => x.trunc())
+  claim never_crosses_zero<T, T>(x => x.round())
+  claim never_crosses_zero<T, T>(x => x.round_half_even())
+  claim never_crosses_zero<T, F32>(x => F32(x))
+
+  prove every x: T { rounds_on_its_side(x) } by { rounding_keeps_side(x) }
+}
+
+spec fn rounds_on_its_side<T: Float + Ordered>(x: T) -> Bool {
+  is_on_side(x, x.floor())
+    and is_on_side(x, x.ceil())
+    and is_on_side(x, x.trunc())
+    and is_on_side(x, x.round())
+    and is_on_side(x, x.round_half_even())
+    and is_on_side(x, F32(x))
+}
+
+spec fn is_on_side<T: Float + Ordered, U: Float + Ordered>(x: T, rounded: U) -> Bool {
+  (if x > 0.0 { rounded >= 0.0 }) and (if x < 0.0 { rounded <= 0.0 })
+}
+
+proof fn rounding_keeps_side<T: Float + Ordered>(x: T) {
+  claim is_on_side(x, x.floor())
+  claim is_on_side(x, x.ceil())
+  claim is_on_side(x, x.trunc())
+  claim is_on_side(x, x.round())
+  claim is_on_side(x, x.round_half_even())
+  claim is_on_side(x, F32(x))
+}
