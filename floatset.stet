@@ -6,11 +6,13 @@ pub module
 
 part proofs/floatset, proofs/rounding
 
-import ./core/arithmetic { Operation, combined, is_result, on_machine, result_rank }
+import ./core/arithmetic {
+  Operation, combined, is_result, on_machine, ranks_decide_result, result_rank,
+}
 import ./core/integers {
   convertible, nearest_floats, truncated, truncation_keeps_order, whole_part, whole_part_decides,
 }
-import ./core/narrowing { narrowed }
+import ./core/narrowing { ends_have_partners, has_partner, narrowed }
 import ./core/ordering { Outcome, can_be, outcome_of, ranks_compare, values_that_are }
 import ./core/pieces {
   are_alike, filled, have_same_sign, is_between, is_image, keeps_signs_together, mapped, mirrored,
@@ -747,8 +749,37 @@ pub fn narrow_sum<T: Float + Ordered>(
     if result.1.has(y) { ys.has(y) }
   }
 
+  claim every x: T {
+    if result.0.promises(x) {
+      any y: T { ys.has(y) and sums.has(x + y) }
+    }
+  }
+
+  claim every y: T {
+    if result.1.promises(y) {
+      any x: T { xs.has(x) and sums.has(x + y) }
+    }
+  }
+
   (left, right) = narrowed<T>(xs.members, ys.members, sums.members)
-  (FloatSet { members: left }, FloatSet { members: right })
+  kept = (FloatSet<T> { members: left }, FloatSet<T> { members: right })
+  prove every x: T {
+    if kept.0.promises(x) {
+      any y: T { ys.has(y) and sums.has(x + y) }
+    }
+  } by {
+    partner_is_a_value(kept.0, x, ys, sums)
+  }
+
+  prove every y: T {
+    if kept.1.promises(y) {
+      any x: T { xs.has(x) and sums.has(x + y) }
+    }
+  } by {
+    partner_is_a_value(kept.1, y, xs, sums)
+  }
+
+  kept
 }
 
 // The same, given that x - y has to be in `differences`.
@@ -771,8 +802,41 @@ pub fn narrow_difference<T: Float + Ordered>(
     if result.1.has(y) { ys.has(y) }
   }
 
-  (left, right) = narrow_sum(xs, ys.negated(), differences)
-  (left, right.negated())
+  claim every x: T {
+    if result.0.promises(x) {
+      any y: T { ys.has(y) and differences.has(x - y) }
+    }
+  }
+
+  claim every y: T {
+    if result.1.promises(y) {
+      any x: T { xs.has(x) and differences.has(x - y) }
+    }
+  }
+
+  negations = ys.negated()
+  (left, right) = narrow_sum(xs, negations, differences)
+  kept = right.negated()
+  prove every x: T, negation: T {
+    if negations.has(negation) and differences.has(x + negation) {
+      any y: T { ys.has(y) and differences.has(x - y) }
+    }
+  } by {
+    spec y = -negation
+    prove rank_of(-y) == rank_of(negation) and rank_of(x - y) == rank_of(x + negation)
+    prove ys.has(y) and differences.has(x - y)
+  }
+
+  prove every y: T {
+    if kept.promises(y) {
+      any x: T { xs.has(x) and differences.has(x - y) }
+    }
+  } by {
+    negation_keeps_promises(right, kept, y)
+    prove every x: T { rank_of(x - y) == rank_of(x + -y) }
+  }
+
+  (left, kept)
 }
 
 // Conversions from and to Ints

@@ -5,7 +5,7 @@
 part proofs/narrowing
 
 import ./arithmetic { addition_commutes, ranks_decide_result, result_rank, results_of, sum_grows }
-import ./pieces { is_piece, negated, negatives, pieces_of, positives }
+import ./pieces { is_piece, negated, negatives, pieces_of, positives, promises }
 import ./ranks { all_ranks, negated_rank, rank_of, rank_tells_kind, ranks_keep_order, value_at }
 import ./spacing {
   cancels, is_whole_steps, obeys_spacing, ranks_decide_spacing, ranks_obey_spacing,
@@ -25,18 +25,27 @@ pub fn narrowed<T: Float + Ordered>(a: RankSet, b: RankSet, sums: RankSet) -> (R
 
   claim is_subset(result.0.spans, a.spans) and is_subset(result.1.spans, b.spans)
 
+  claim ends_have_partners<T>(result.0.spans, b.spans, sums.spans)
+  claim ends_have_partners<T>(result.1.spans, a.spans, sums.spans)
+
   (rows, columns) = (pieces_of<T>(a), pieces_of<T>(b))
   var left = Gatherer.new(), right = Gatherer.new()
   for i, row in rows {
     invariant keeps_all<T>(rows[..i], columns, sums.spans, left.spans, right.spans)
     invariant is_subset(left.spans, a.spans) and is_subset(right.spans, b.spans)
+    invariant ends_have_partners<T>(left.spans, b.spans, sums.spans)
+    invariant ends_have_partners<T>(right.spans, a.spans, sums.spans)
 
     for j, column in columns {
       invariant keeps_all<T>(rows[..i], columns, sums.spans, left.spans, right.spans)
       invariant keeps_all<T>([row], columns[..j], sums.spans, left.spans, right.spans)
       invariant is_subset(left.spans, a.spans) and is_subset(right.spans, b.spans)
+      invariant ends_have_partners<T>(left.spans, b.spans, sums.spans)
+      invariant ends_have_partners<T>(right.spans, a.spans, sums.spans)
 
       (xs, ys) = solutions<T>(row, column, sums)
+      proof promises_have_partners<T>(xs, column, b.spans, sums.spans)
+      proof promises_have_partners<T>(ys, row, a.spans, sums.spans)
       left.add_all(xs)
       right.add_all(ys)
     }
@@ -72,13 +81,18 @@ fn solutions<T: Float + Ordered>(a: Span, b: Span, sums: RankSet) -> (List<Span>
   claim every span in result.0 { a.has_all(span) }
   claim every span in result.1 { b.has_all(span) }
   claim keeps<T>(a, b, sums.spans, result.0, result.1)
+  claim every span in result.0 { is_tight<T>(span, b, sums.spans) }
+  claim every span in result.1 { is_tight<T>(span, a, sums.spans) }
 
   var left = List<Span>(), right = List<Span>()
   targets = reachable<T>(a, b, sums)
   for at, target in targets {
     invariant keeps<T>(a, b, targets[..at], left, right)
+    invariant every span in left { is_tight<T>(span, b, sums.spans) }
+    invariant every span in right { is_tight<T>(span, a, sums.spans) }
 
     (xs, ys) = narrowed_pieces<T>(a, b, target) else continue
+    proof ends_meet_is_tight<T>(xs, ys, a, b, target, sums.spans)
     left.push(xs)
     right.push(ys)
   }
@@ -99,6 +113,8 @@ fn reachable<T: Float + Ordered>(a: Span, b: Span, sums: RankSet) -> List<Span> 
     }
   }
 
+  claim is_subset(result, sums.spans)
+
   results_of<T>(:add, a, b).flat_map(span => sums.within(span))
 }
 
@@ -110,7 +126,9 @@ fn narrowed_pieces<T: Float + Ordered>(a: Span, b: Span, target: Span) -> (Span,
     if solves<T>(a, b, target, x, y) { result is some((xs, ys)) and xs.has(x) and ys.has(y) }
   }
 
-  claim if result is some((xs, ys)) { a.has_all(xs) and b.has_all(ys) }
+  claim if result is some((xs, ys)) {
+    a.has_all(xs) and b.has_all(ys) and ends_meet<T>(xs, ys, target)
+  }
 
   proof addition_commutes<T>()
   proof spacing_commutes<T>()
@@ -132,7 +150,12 @@ fn narrowed_pieces<T: Float + Ordered>(a: Span, b: Span, target: Span) -> (Span,
 // Removes each x that falls short of the target with the greatest y, or passes it with the least.
 fn trimmed<T: Float + Ordered>(xs: Span, ys: Span, target: Span) -> Span? {
   proved require is_piece<T>(xs) and is_piece<T>(ys)
-  claim if result is some(kept) { xs.has_all(kept) }
+  claim if result is some(kept) {
+    xs.has_all(kept)
+      and result_rank<T>(:add, kept.low, ys.high) >= target.low
+      and result_rank<T>(:add, kept.high, ys.low) <= target.high
+  }
+
   claim every x: Rank, y: Rank {
     if solves<T>(xs, ys, target, x, y) { result is some(kept) and kept.has(x) }
   }
@@ -244,4 +267,37 @@ spec fn keeps_all<T: Float + Ordered>(
   every a in rows {
     every b in columns { keeps<T>(a, b, sums, left, right) }
   }
+}
+
+// Whether each value that `kept` promises gives one of the sums with one of the others.
+pub spec fn ends_have_partners<T: Float + Ordered>(
+  kept: [Span],
+  others: [Span],
+  sums: [Span],
+) -> Bool {
+  every x: Rank {
+    if promises<T>(kept, x) { has_partner<T>(x, others, sums) }
+  }
+}
+
+pub spec fn has_partner<T: Float + Ordered>(x: Rank, others: [Span], sums: [Span]) -> Bool {
+  any y: Rank {
+    covers(others, y)
+      and all_ranks<T>().has(x)
+      and all_ranks<T>().has(y)
+      and covers(sums, result_rank<T>(:add, x, y))
+  }
+}
+
+spec fn is_tight<T: Float + Ordered>(span: Span, others: Span, sums: [Span]) -> Bool {
+  is_piece<T>(span)
+    and has_partner<T>(span.low, [others], sums)
+    and has_partner<T>(span.high, [others], sums)
+}
+
+spec fn ends_meet<T: Float + Ordered>(xs: Span, ys: Span, target: Span) -> Bool {
+  is_piece<T>(xs)
+    and is_piece<T>(ys)
+    and target.has(result_rank<T>(:add, xs.low, ys.high))
+    and target.has(result_rank<T>(:add, xs.high, ys.low))
 }

@@ -212,3 +212,49 @@ proof fn results_share_sign<T: Float + Ordered>(a: T, b: T) {
   claim have_same_sign<T>(rank_of(a.sqrt()), rank_of(b.sqrt()))
   claim have_same_sign<F64>(rank_of(F64(a)), rank_of(F64(b)))
 }
+
+proof fn partner_is_a_value<T: Float + Ordered>(
+  kept: FloatSet<T>,
+  x: T,
+  others: FloatSet<T>,
+  sums: FloatSet<T>,
+) {
+  require kept.promises(x),
+    ends_have_partners<T>(kept.members.spans, others.members.spans, sums.members.spans)
+  claim any y: T { others.has(y) and sums.has(x + y) }
+  claim any y: T { others.has(y) and sums.has(y + x) }
+
+  rank_tells_kind(x)
+  prove has_partner<T>(rank_of(x), others.members.spans, sums.members.spans)
+  prove every rank: Rank {
+    if covers(others.members.spans, rank)
+        and covers(sums.members.spans, result_rank<T>(:add, rank_of(x), rank)) {
+      any y: T { others.has(y) and sums.has(x + y) and sums.has(y + x) }
+    }
+  } by {
+    spec y = value_at<T>(rank)
+    ranks_decide_result(:add, x, y)
+    prove rank_of(x + y) == rank_of(y + x)
+    prove others.has(y) and sums.has(x + y) and sums.has(y + x)
+  }
+}
+
+proof fn negation_keeps_promises<T: Float + Ordered>(
+  set: FloatSet<T>,
+  negations: FloatSet<T>,
+  y: T,
+) {
+  require negations.promises(y), every x: T { negations.has(-x) == set.has(x) }
+  claim set.promises(-y)
+
+  rank_tells_kind(y)
+  rank_tells_kind(-y)
+  prove negations.has(-(-y))
+  if not is_special(y) {
+    spec below = value_at<T>(rank_of(-y) - 1)
+    spec above = value_at<T>(rank_of(-y) + 1)
+    rank_tells_kind(below)
+    rank_tells_kind(above)
+    prove negations.has(-below) == set.has(below) and negations.has(-above) == set.has(above)
+  }
+}

@@ -1,4 +1,5 @@
-// Why no operand of a solution is dropped for being too coarse.
+// Why no operand of a solution is dropped for being too coarse, and why the ends of what's kept
+// are solutions.
 part of narrowing
 
 proof fn solutions_are_fine<T: Float + Ordered>(x: Rank, y: Rank, target: Span, at: Rank) {
@@ -61,4 +62,34 @@ proof fn lesser_operand_has_other_sign<T: Float + Ordered>(a: T, b: T) {
 proof fn multiples_keep_order<T: Float + Ordered>(a: T, b: T, step: T) {
   require 0.0 < a <= b, b.is_finite(), step > 0.0, step.is_finite()
   claim (a / step).floor() * step <= (b / step).floor() * step
+}
+
+proof fn ends_meet_is_tight<T: Float + Ordered>(
+  xs: Span,
+  ys: Span,
+  a: Span,
+  b: Span,
+  target: Span,
+  sums: [Span],
+) {
+  require a.has_all(xs), b.has_all(ys), ends_meet<T>(xs, ys, target), is_subset([target], sums)
+  claim is_tight<T>(xs, b, sums) and is_tight<T>(ys, a, sums)
+
+  addition_commutes<T>()
+  prove covers([b], ys.high) and covers(sums, result_rank<T>(:add, xs.low, ys.high))
+  prove covers([b], ys.low) and covers(sums, result_rank<T>(:add, xs.high, ys.low))
+  prove covers([a], xs.high) and covers(sums, result_rank<T>(:add, ys.low, xs.high))
+  prove covers([a], xs.low) and covers(sums, result_rank<T>(:add, ys.high, xs.low))
+}
+
+proof fn promises_have_partners<T: Float + Ordered>(
+  kept: [Span],
+  piece: Span,
+  others: [Span],
+  sums: [Span],
+) {
+  require is_subset([piece], others), every span in kept { is_tight<T>(span, piece, sums) }
+  claim ends_have_partners<T>(kept, others, sums)
+
+  prove ends_have_partners<T>(kept, [piece], sums)
 }
