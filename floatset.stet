@@ -230,6 +230,7 @@ pub fn FloatSet.least(self) -> T? {
 
   proof ranks_order_values<T>()
   rank = (try @members.spans.first()).low
+  prove covers(@members.spans, rank)
   if rank == nan_rank<T>() { none } else { value_at<T>(rank) }
 }
 
@@ -242,6 +243,7 @@ pub fn FloatSet.greatest(self) -> T? {
 
   proof ranks_order_values<T>()
   last = try @members.spans.last_where(span => span.low < nan_rank<T>())
+  prove covers(@members.spans, last.high)
   value_at<T>(min(last.high, infinity_rank<T>()))
 }
 

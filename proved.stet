@@ -1,20 +1,50 @@
 // A generic function's claims are proved for the types that it's called with. So this file, which
 // users can't import, calls everything with both F32 and F64.
-import ./floatset { FloatSet, narrow_difference, narrow_sum }
+import ./floatset { Comparison, FloatSet, narrow_difference, narrow_sum }
 
-pub fn with_f32(a: FloatSet<F32>, x: F32) { call_everything(a, x) }
+// No two arguments of a call are the same value, so the claims here cover any call.
+pub data Arguments<T: Float + Ordered> {
+  a: FloatSet<T>,
+  b: FloatSet<T>,
+  c: FloatSet<T>,
+  values: List<T>,
+  x: T,
+  y: T,
+  m: Int,
+  n: Int,
+  comparison: Comparison,
+}
 
-pub fn with_f64(a: FloatSet<F64>, x: F64) { call_everything(a, x) }
+pub fn with_f32(arguments: Arguments<F32>) {
+  claim never panics
+  claim terminates
 
-fn call_everything<T: Float + Ordered>(a: FloatSet<T>, x: T) {
-  _ = [FloatSet<T>.empty(), FloatSet<T>.all(), FloatSet<T>.finite(), FloatSet<T>.between(x, x)]
-  _ = [a.including([x]), a.intersection(a), a.without(a), a.coarsened()]
-  _ = (a.has_nan(), a.has_infinity(), a.is_empty(), a.count(), a.has_all(a))
-  _ = (a.ranges(), a.least(), a.greatest())
+  call_everything(arguments)
+}
+
+pub fn with_f64(arguments: Arguments<F64>) {
+  claim never panics
+  claim terminates
+
+  call_everything(arguments)
+}
+
+fn call_everything<T: Float + Ordered>(arguments: Arguments<T>) {
+  Arguments { a, b, c, values, x, y, m, n, comparison } = arguments
+  _ = [FloatSet<T>.empty(), FloatSet<T>.all(), FloatSet<T>.finite(), FloatSet.of(values)]
+  _ = [a.including(values), a.union(b), a.intersection(b), a.without(b), a.coarsened()]
+  _ = (a.has(x), a.has_nan(), a.has_infinity(), a.is_empty(), a.count(), a.has_all(b))
+  _ = (a.ranges(), a.least(), a.greatest(), a == b, "{a}")
   _ = [a.negated(), a.abs(), a.squared(), a.sqrt()]
   _ = [a.floor(), a.ceil(), a.trunc(), a.round(), a.round_half_even()]
-  _ = (a.to_f32(), a.to_f64(), a.to_ints(), FloatSet<T>.from_ints(0, 0))
-  _ = [a.plus(a), a.minus(a), a.times(a), a.divided_by(a)]
-  _ = [a.min(a), a.max(a), a.min_ignoring_nan(a), a.max_ignoring_nan(a)]
-  _ = (a.split(:less, x), narrow_sum(a, a, a), narrow_difference(a, a, a))
+  _ = (a.to_f32(), a.to_f64())
+  _ = [a.plus(b), a.minus(b), a.times(b), a.divided_by(b)]
+  _ = [a.min(b), a.max(b), a.min_ignoring_nan(b), a.max_ignoring_nan(b)]
+  _ = (a.split(comparison, x), a.split_against(comparison, b))
+  _ = (narrow_sum(a, b, c), narrow_difference(a, b, c))
+
+  // A failure mustn't skip the calls after it.
+  _ = FloatSet.between(x, y) catch _ {}
+  _ = FloatSet<T>.from_ints(m, n) catch _ {}
+  _ = a.to_ints(m, n) catch _ {}
 }

@@ -6,7 +6,8 @@ import ./pieces {
   promises, values_are_alike,
 }
 import ./ranks {
-  all_ranks, nan_rank, negated_rank, rank_of, rank_tells_kind, ranks_keep_order, value_at,
+  all_ranks, nan_rank, negated_rank, number_ranks, rank_of, rank_tells_kind, ranks_keep_order,
+  value_at,
 }
 import ./spacing {
   cancels, is_whole_steps, obeys_spacing, ranks_decide_spacing, ranks_obey_spacing,
@@ -156,6 +157,7 @@ fn differences<T: Float + Ordered>(a: Span, b: Span) -> List<Span> {
   if a.low < b.high {
     (y, x) = closest_pair(b, a)
     proof bounds_negative_differences<T>(a, b)
+    proof difference_grows<T>(a.low, b.high, x, y)  // So the span's ends are in order.
     proof difference_is_result<T>(a, b, a.low, b.high)
     proof difference_is_result<T>(a, b, x, y)
     found.push(Span { low: difference_rank<T>(a.low, b.high), high: difference_rank<T>(x, y) })
@@ -169,6 +171,7 @@ fn differences<T: Float + Ordered>(a: Span, b: Span) -> List<Span> {
   if a.high > b.low {
     (x, y) = closest_pair(a, b)
     proof bounds_positive_differences<T>(a, b)
+    proof difference_grows<T>(x, y, a.high, b.low)  // So the span's ends are in order.
     proof difference_is_result<T>(a, b, x, y)
     proof difference_is_result<T>(a, b, a.high, b.low)
     found.push(Span { low: difference_rank<T>(x, y), high: difference_rank<T>(a.high, b.low) })
@@ -195,6 +198,8 @@ fn closest_pair(a: Span, b: Span) -> (Rank, Rank) {
 }
 
 fn difference_rank<T: Float + Ordered>(x: Rank, y: Rank) -> Rank {
+  proved require number_ranks<T>().has(x) and number_ranks<T>().has(y)
+
   result_rank<T>(:add, x, negated_rank(y))
 }
 

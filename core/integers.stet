@@ -28,11 +28,13 @@ pub fn nearest_floats<T: Float + Ordered>(low: Int, high: Int) -> RankSet {
   proof nearest_keeps_sign<T>(high)
   var spans = List<Span>()
   if low < 0 {
+    proof nearest_keeps_order<T>(low, min(high, -1))
     spans.push(Span { low: rank_of(T(low)), high: rank_of(T(min(high, -1))) })
   }
 
   if low <= 0 <= high { spans.push(Span.at(0)) }
   if high > 0 {
+    proof nearest_keeps_order<T>(max(low, 1), high)
     spans.push(Span { low: rank_of(T(max(low, 1))), high: rank_of(T(high)) })
   }
 

@@ -160,6 +160,7 @@ fn trimmed<T: Float + Ordered>(xs: Span, ys: Span, target: Span) -> Span? {
     if solves<T>(xs, ys, target, x, y) { result is some(kept) and kept.has(x) }
   }
 
+  prove all_ranks<T>().has_all(xs) and all_ranks<T>().has_all(ys)
   low = xs.first_where(x => result_rank<T>(:add, x, ys.high) >= target.low)
   end = xs.first_where(x => result_rank<T>(:add, x, ys.low) > target.high)
   prove every x: Rank, y: Rank {

@@ -24,6 +24,7 @@ pub fn Span.first_where(self, is_past: fn(Rank) -> Bool) -> Int {
   var low: Int = @low, end = @high + 1
   while low < end {
     decreases end - low
+    invariant @low <= low <= end <= @high + 1
 
     middle = Int((i128(low) + end) >> 1)
     if is_past(middle) { end = middle } else { low = middle + 1 }
