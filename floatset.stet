@@ -12,11 +12,11 @@ import ./core/arithmetic {
 import ./core/integers {
   convertible, nearest_floats, truncated, truncation_keeps_order, whole_part, whole_part_decides,
 }
-import ./core/narrowing { ends_have_partners, has_partner, narrowed }
+import ./core/narrowing { ends_have_partners, narrowed }
 import ./core/ordering { Outcome, can_be, outcome_of, ranks_compare, values_that_are }
 import ./core/pieces {
-  are_alike, filled, have_same_sign, is_between, is_image, keeps_signs_together, mapped, mirrored,
-  moves_one_way, negatives, never_crosses_zero, positives, promises, rises_through,
+  are_alike, filled, is_between, keeps_signs_together, mapped, mirrored, moves_one_way, negatives,
+  never_crosses_zero, positives, promises, rises_through,
 }
 import ./core/ranks {
   all_ranks, infinity_rank, nan_rank, negated_rank, number_ranks, rank_of, rank_tells_kind,
@@ -496,7 +496,7 @@ pub fn FloatSet.plus(self, other: FloatSet<T>) -> FloatSet<T> {
   claim every x: T, y: T {
     if @has(x) and other.has(y) and is_special(x + y) { result.has(x + y) }
   } by {
-    special_sums_obey_spacing(x, y)
+    special_sums_obey_spacing(x, y)  // Such a sum doesn't cancel.
   }
 
   claim every z: T {

@@ -59,10 +59,6 @@ pub fn combined<T: Float + Ordered>(operation: Operation, a: RankSet, b: RankSet
   var found = Gatherer.new()
   for i, row in rows {
     invariant every rank: Int {
-      if covers(found.spans, rank) { all_ranks<T>().has(rank) }
-    }
-
-    invariant every rank: Int {
       if promises<T>(found.spans, rank) { is_result<T>(operation, a.spans, b.spans, rank) }
     }
 
@@ -71,9 +67,6 @@ pub fn combined<T: Float + Ordered>(operation: Operation, a: RankSet, b: RankSet
     for j, column in columns {
       invariant has_all_results<T>(operation, rows[..i], columns, found.spans)
       invariant has_all_results<T>(operation, [row], columns[..j], found.spans)
-      invariant every rank: Int {
-        if promises<T>(found.spans, rank) { is_result<T>(operation, a.spans, b.spans, rank) }
-      }
 
       results = results_of<T>(operation, row, column)
       proof promises_are_results<T>(operation, row, column, a.spans, b.spans, results)
@@ -158,7 +151,6 @@ fn differences<T: Float + Ordered>(a: Span, b: Span) -> List<Span> {
     (y, x) = closest_pair(b, a)
     proof bounds_negative_differences<T>(a, b)
     proof difference_grows<T>(a.low, b.high, x, y)  // So the span's ends are in order.
-    proof difference_is_result<T>(a, b, a.low, b.high)
     proof difference_is_result<T>(a, b, x, y)
     found.push(Span { low: difference_rank<T>(a.low, b.high), high: difference_rank<T>(x, y) })
   }

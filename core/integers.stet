@@ -1,6 +1,6 @@
 // Conversions between floats and Ints.
 import ./pieces { promises }
-import ./ranks { all_ranks, number_ranks, rank_of, rank_tells_kind, ranks_keep_order, value_at }
+import ./ranks { number_ranks, rank_of, ranks_keep_order, value_at }
 import ./spans { Rank, RankSet, Span, covers }
 
 // Bounds the floats nearest to some Ints. Each sign has its own span, since no Int becomes -0.0.
@@ -89,10 +89,7 @@ proof fn nearest_keeps_sign<T: Float + Ordered>(n: Int) {
   claim number_ranks<T>().has(rank_of(T(n))) and (rank_of(T(n)) < 0) == (n < 0)
   claim if n == 0 { rank_of(T(n)) == 0 }
 
-  prove if n < 0 { T(n) < 0.0 }
   prove if n > 0 { T(n) > 0.0 }
-
-  rank_tells_kind(T(n))
 }
 
 proof fn nearest_keeps_order<T: Float + Ordered>(a: Int, b: Int) {
@@ -102,11 +99,7 @@ proof fn nearest_keeps_order<T: Float + Ordered>(a: Int, b: Int) {
 
   prove T(a) <= T(b)
   prove if b < 0 { T(b) < 0.0 }
-  prove if a > 0 { T(a) > 0.0 }
-  prove if a < 0 { T(a) < 0.0 }
   prove if b > 0 { T(b) > 0.0 }
-
-  ranks_keep_order(T(a), T(b))
 }
 
 pub proof fn truncation_keeps_order<T: Float + Ordered>(x: Rank, y: Rank) {
@@ -115,8 +108,6 @@ pub proof fn truncation_keeps_order<T: Float + Ordered>(x: Rank, y: Rank) {
 
   spec a = value_at<T>(x)
   spec b = value_at<T>(y)
-  rank_tells_kind(a)
-  rank_tells_kind(b)
   ranks_keep_order(a, b)
   values_truncate_in_order(a, b)
 }
@@ -135,6 +126,4 @@ pub proof fn whole_part_decides<T: Float + Ordered>(x: T, low: Int, high: Int) {
   } else {
     x.is_nan() or not (low <= whole_part<T>(rank_of(x)) <= high)
   }
-
-  if not x.is_nan() { prove identical(value_at<T>(rank_of(x)), x) }
 }

@@ -31,11 +31,6 @@ pub fn narrowed<T: Float + Ordered>(a: RankSet, b: RankSet, sums: RankSet) -> (R
   (rows, columns) = (pieces_of<T>(a), pieces_of<T>(b))
   var left = Gatherer.new(), right = Gatherer.new()
   for i, row in rows {
-    invariant keeps_all<T>(rows[..i], columns, sums.spans, left.spans, right.spans)
-    invariant is_subset(left.spans, a.spans) and is_subset(right.spans, b.spans)
-    invariant ends_have_partners<T>(left.spans, b.spans, sums.spans)
-    invariant ends_have_partners<T>(right.spans, a.spans, sums.spans)
-
     for j, column in columns {
       invariant keeps_all<T>(rows[..i], columns, sums.spans, left.spans, right.spans)
       invariant keeps_all<T>([row], columns[..j], sums.spans, left.spans, right.spans)
@@ -88,8 +83,6 @@ fn solutions<T: Float + Ordered>(a: Span, b: Span, sums: RankSet) -> (List<Span>
   targets = reachable<T>(a, b, sums)
   for at, target in targets {
     invariant keeps<T>(a, b, targets[..at], left, right)
-    invariant every span in left { is_tight<T>(span, b, sums.spans) }
-    invariant every span in right { is_tight<T>(span, a, sums.spans) }
 
     (xs, ys) = narrowed_pieces<T>(a, b, target) else continue
     proof ends_meet_is_tight<T>(xs, ys, a, b, target, sums.spans)
@@ -160,7 +153,6 @@ fn trimmed<T: Float + Ordered>(xs: Span, ys: Span, target: Span) -> Span? {
     if solves<T>(xs, ys, target, x, y) { result is some(kept) and kept.has(x) }
   }
 
-  prove all_ranks<T>().has_all(xs) and all_ranks<T>().has_all(ys)
   low = xs.first_where(x => result_rank<T>(:add, x, ys.high) >= target.low)
   end = xs.first_where(x => result_rank<T>(:add, x, ys.low) > target.high)
   prove every x: Rank, y: Rank {

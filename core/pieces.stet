@@ -82,7 +82,6 @@ fn hull(set: RankSet, kind: Span) -> Span? {
   }
 
   sorted = set.within(kind)
-  prove every span in sorted { covers(sorted, span.low) and covers(sorted, span.high) }
   Span { low: (try sorted.first()).low, high: (try sorted.last()).high }
 }
 
@@ -283,8 +282,4 @@ proof fn ranks_follow_values<T: Float + Ordered>(low: T, x: T, high: T) {
     or (x == 0.0 and is_between(rank_of(low), rank_of(-x), rank_of(high)))
 
   ranks_keep_order(low, x)
-  ranks_keep_order(x, high)
-  rank_tells_kind(low)
-  rank_tells_kind(x)
-  rank_tells_kind(high)
 }

@@ -43,18 +43,13 @@ pub spec fn ranks_obey_spacing<T: Float + Ordered>(x: Rank, y: Rank) -> Bool {
 
 pub proof fn special_sums_obey_spacing<T: Float + Ordered>(x: T, y: T) {
   claim if x + y == 0.0 or not (x + y).is_finite() { obeys_spacing(x, y) }
-
-  unfold obeys_spacing(x, y)
 }
 
 pub proof fn ranks_decide_spacing<T: Float + Ordered>(x: T, y: T) {
   claim if obeys_spacing(x, y) { ranks_obey_spacing<T>(rank_of(x), rank_of(y)) }
 
-  unfold ranks_obey_spacing<T>(rank_of(x), rank_of(y))
   if not x.is_nan() and not y.is_nan() {
     prove identical(value_at<T>(rank_of(x)), x) and identical(value_at<T>(rank_of(y)), y)
-  } else {
-    prove not cancels(value_at<T>(rank_of(x)), value_at<T>(rank_of(y)))
   }
 }
 

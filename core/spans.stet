@@ -148,8 +148,7 @@ pub fn RankSet.count(self) -> u64 {
 
   var total: u64 = 0
   spec var from = -rank_limit
-  for at, span in @spans {
-    invariant from == if at == 0 { -rank_limit } else { @spans[at - 1].high + 1 }
+  for span in @spans {
     invariant total == count_below(@spans, from)
 
     proof count_run(@spans, from, span.low, false)          // The gap before a span adds nothing.

@@ -96,10 +96,6 @@ proof fn squares_move_one_way<T: Float + Ordered>() {
 proof fn roots_move_one_way<T: Float + Ordered>() {
   claim moves_one_way<T, T>(x => x.sqrt())
 
-  prove every x: T {
-    if x.is_nan() { (x.sqrt()).is_nan() }
-  }
-
   prove every a: T, x: T, b: T {
     if are_alike(a, x) and are_alike(x, b) {
       is_between(rank_of(a.sqrt()), rank_of(x.sqrt()), rank_of(b.sqrt()))
@@ -130,10 +126,6 @@ proof fn widening_moves_one_way<T: Float + Ordered>() {
 proof fn abs_moves_one_way<T: Float + Ordered>() {
   claim moves_one_way<T, T>(x => x.abs())
 
-  prove every x: T {
-    if x.is_nan() { x.abs().is_nan() }
-  }
-
   prove every a: T, x: T, b: T {
     if are_alike(a, x) and are_alike(x, b) {
       is_between(rank_of(a.abs()), rank_of(x.abs()), rank_of(b.abs()))
@@ -163,8 +155,6 @@ proof fn results_have_operands<T: Float + Ordered>(
     }
   } by {
     ranks_differ<T>()
-    prove a.has(value_at<T>(x)) and b.has(value_at<T>(y))
-    prove is_same(on_machine(operation, value_at<T>(x), value_at<T>(y)), z)
   }
 }
 
@@ -183,7 +173,6 @@ proof fn sums_are_differences<T: Float + Ordered>(
   } by {
     spec y = -negation
     prove rank_of(-y) == rank_of(negation)
-    prove b.has(y) and is_same(x - y, z)
   }
 }
 
@@ -192,25 +181,6 @@ proof fn signs_stay_together<T: Float + Ordered>() {
   claim keeps_signs_together<T, T>(x => x * x)
   claim keeps_signs_together<T, T>(x => x.sqrt())
   claim keeps_signs_together<T, F64>(x => F64(x))
-
-  prove every a: T, b: T {
-    if are_alike(a, b) {
-      have_same_sign<T>(rank_of(a.abs()), rank_of(b.abs()))
-        and have_same_sign<T>(rank_of(a * a), rank_of(b * b))
-        and have_same_sign<T>(rank_of(a.sqrt()), rank_of(b.sqrt()))
-        and have_same_sign<F64>(rank_of(F64(a)), rank_of(F64(b)))
-    }
-  } by {
-    results_share_sign(a, b)
-  }
-}
-
-proof fn results_share_sign<T: Float + Ordered>(a: T, b: T) {
-  require are_alike(a, b)
-  claim have_same_sign<T>(rank_of(a.abs()), rank_of(b.abs()))
-  claim have_same_sign<T>(rank_of(a * a), rank_of(b * b))
-  claim have_same_sign<T>(rank_of(a.sqrt()), rank_of(b.sqrt()))
-  claim have_same_sign<F64>(rank_of(F64(a)), rank_of(F64(b)))
 }
 
 proof fn partner_is_a_value<T: Float + Ordered>(
@@ -225,7 +195,6 @@ proof fn partner_is_a_value<T: Float + Ordered>(
   claim any y: T { others.has(y) and sums.has(y + x) }
 
   rank_tells_kind(x)
-  prove has_partner<T>(rank_of(x), others.members.spans, sums.members.spans)
   prove every rank: Rank {
     if covers(others.members.spans, rank)
         and covers(sums.members.spans, result_rank<T>(:add, rank_of(x), rank)) {
@@ -234,8 +203,6 @@ proof fn partner_is_a_value<T: Float + Ordered>(
   } by {
     spec y = value_at<T>(rank)
     ranks_decide_result(:add, x, y)
-    prove rank_of(x + y) == rank_of(y + x)
-    prove others.has(y) and sums.has(x + y) and sums.has(y + x)
   }
 }
 
@@ -248,13 +215,10 @@ proof fn negation_keeps_promises<T: Float + Ordered>(
   claim set.promises(-y)
 
   rank_tells_kind(y)
-  rank_tells_kind(-y)
-  prove negations.has(-(-y))
   if not is_special(y) {
     spec below = value_at<T>(rank_of(-y) - 1)
     spec above = value_at<T>(rank_of(-y) + 1)
     rank_tells_kind(below)
     rank_tells_kind(above)
-    prove negations.has(-below) == set.has(below) and negations.has(-above) == set.has(above)
   }
 }

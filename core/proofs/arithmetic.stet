@@ -203,7 +203,6 @@ proof fn negations_match<T: Float + Ordered>(x: Rank) {
   claim identical(value_at<T>(negated_rank(x)), -value_at<T>(x))
 
   rank_tells_kind(value_at<T>(x))
-  ranks_keep_order(-value_at<T>(x), value_at<T>(negated_rank(x)))
 }
 
 // Two different floats are at least as far apart as any lesser pair of neighbours.
@@ -220,7 +219,6 @@ proof fn differ_by_a_step<T: Float + Ordered>(x: Rank, y: Rank, at: Rank) {
   spec b = value_at<T>(y)
   spec above = value_at<T>(at)
   spec below = value_at<T>(at - 1)
-  unfold ranks_obey_spacing<T>(x, negated_rank(y))
   negations_match<T>(x)
   negations_match<T>(y)
   negations_match<T>(at)

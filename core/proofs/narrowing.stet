@@ -32,12 +32,10 @@ proof fn operand_is_fine<T: Float + Ordered>(x: Rank, y: Rank, target: Span, at:
     spec below = value_at<T>(at - 1)
     spec low = value_at<T>(target.low)
     spec high = value_at<T>(target.high)
-    unfold ranks_obey_spacing<T>(x, y)
     rank_tells_kind(a)
     rank_tells_kind(a + b)
     rank_tells_kind(above)
     rank_tells_kind(below)
-    rank_tells_kind(low)
     rank_tells_kind(high)
     prove target.has(rank_of((a + b).abs()))
     prove at <= rank_of(a.abs())
@@ -75,11 +73,8 @@ proof fn ends_meet_is_tight<T: Float + Ordered>(
   require a.has_all(xs), b.has_all(ys), ends_meet<T>(xs, ys, target), is_subset([target], sums)
   claim is_tight<T>(xs, b, sums) and is_tight<T>(ys, a, sums)
 
+  // The low end of each span is the partner of the other's high end.
   addition_commutes<T>()
-  prove covers([b], ys.high) and covers(sums, result_rank<T>(:add, xs.low, ys.high))
-  prove covers([b], ys.low) and covers(sums, result_rank<T>(:add, xs.high, ys.low))
-  prove covers([a], xs.high) and covers(sums, result_rank<T>(:add, ys.low, xs.high))
-  prove covers([a], xs.low) and covers(sums, result_rank<T>(:add, ys.high, xs.low))
 }
 
 proof fn promises_have_partners<T: Float + Ordered>(
@@ -90,6 +85,4 @@ proof fn promises_have_partners<T: Float + Ordered>(
 ) {
   require is_subset([piece], others), every span in kept { is_tight<T>(span, piece, sums) }
   claim ends_have_partners<T>(kept, others, sums)
-
-  prove ends_have_partners<T>(kept, [piece], sums)
 }

@@ -63,7 +63,6 @@ proof fn difference_is_result<T: Float + Ordered>(a: Span, b: Span, x: Rank, y: 
     equals_cancel<T>(x)
   } else {
     prove if x < y { first + -second < 0.0 } else { first + -second > 0.0 }
-    rank_tells_kind(first + -second)
   }
 }
 
@@ -79,9 +78,5 @@ proof fn promises_are_results<T: Float + Ordered>(
   require every span in results { is_tight<T>(operation, row, column, span) }
   claim every rank: Int {
     if promises<T>(results, rank) { is_result<T>(operation, a, b, rank) }
-  }
-
-  prove every rank: Int {
-    if promises<T>(results, rank) { gives<T>(operation, row, column, rank) }
   }
 }
