@@ -63,6 +63,26 @@ test "so do the smallest floats" {
   }
 }
 
+// This tries the fact as the claims state it, in case it asks more than the tests above do.
+fn check_as_stated<T: Float + Ordered>(x: T, y: T) {
+  tested claim obeys_spacing(x, y)
+
+  _ = x + y
+}
+
+fn check_drawn_as_stated<T: Float + Ordered>(edit rng: Rng) {
+  x = rng.below(infinity_rank<T>())
+  y = x + draw_distance(edit rng, infinity_rank<T>() - x)
+  check_as_stated(value_at<T>(x), -value_at<T>(y))
+  check_as_stated(value_at<T>(y), -value_at<T>(x))
+}
+
+test "the fact holds as it's stated, for operands near and far" (seed: u64) {
+  var rng = random.new(seed)
+  check_drawn_as_stated<F32>(edit rng)
+  check_drawn_as_stated<F64>(edit rng)
+}
+
 test "a sum that's part of a step, or doesn't cancel, is told apart" {
   expect is_whole_steps(32.0, 1e17) and is_whole_steps(-32.0, 1e17)
   expect not is_whole_steps(8.0, 1e17) and not is_whole_steps(-24.0, 1e17)

@@ -96,6 +96,12 @@ test "the fraction is dropped before the range is checked" {
   expect "{truncation.refused}" == "\{-1, 256, NaN}"
 }
 
+test "Ints between the ranges of a set are left out" {
+  scattered = FloatSet.between(0.5, 2.5).including([3.0, 5.0, 1e18])
+  expect scattered.to_ints().ints.map(range => (range.low, range.high))
+    == [(0, 3), (5, 5), (1_000_000_000_000_000_000, 1_000_000_000_000_000_000)]
+}
+
 test "everything is refused if no float truncates into the range" {
   everything = FloatSet<F32>.all()
   expect everything.to_ints(16_777_217, 16_777_217).refused == everything

@@ -113,6 +113,11 @@ test "a sum bounds operands that had no bounds" {
   expect xs.least() == -33_554_430.0 and xs.greatest() == 33_554_432.0 and not xs.has_nan()
 }
 
+test "values between those that give two required sums are removed" {
+  (xs, one) = (FloatSet.between(0.0, 100.0), FloatSet.of([1.0]))
+  expect narrow_sum(xs, one, FloatSet.of([6.0, 51.0])).0 == FloatSet.of([5.0, 50.0])
+}
+
 test "special sums have their own operands" {
   (everything, finite) = (FloatSet<F64>.all(), FloatSet<F64>.finite())
   (minus_zero, nan) = (FloatSet.of([-0.0]), FloatSet.of([F64.nan()]))

@@ -94,6 +94,11 @@ test "on a wide set, the ends and special values of a result can all be produced
   }
 }
 
+test "a conversion keeps the gaps between ranges" {
+  expect "{FloatSet.between(1.0, 2.0).including([4.0]).to_f32()}" == "\{[1, 2], 4}"
+  expect "{FloatSet<F32>.between(1.0, 2.0).including([4.0]).to_f64()}" == "\{[1, 2], 4}"
+}
+
 test "a square root is NaN only below -0.0" {
   expect "{FloatSet.between(-0.0, 4.0).sqrt()}" == "\{[-0, 0], [2.2227587494850775e-162, 2]}"
   expect FloatSet.between(-5e-324, 4.0).sqrt().has_nan()
