@@ -48,15 +48,21 @@ A `FloatSet<F32>` or a `FloatSet<F64>` can be any set of that type's values. -0.
 The work depends on the number of ranges and not of members. On a range or two, arithmetic takes a microsecond or two, and narrowing about 30. Two sets of 3,000 ranges each take about a second (bench/main.stet). Arithmetic on scattered values can multiply the number of ranges at each step, and nothing limits that unless you call `coarsened()`.
 
 ## What's proved
-Each of these is proved for both F32 and F64, for calls that return.
-- A set that's made or combined has exactly the values that it should. `count()` is the number of them, and `ranges()`, `least()` and `greatest()` describe them correctly. `coarsened()` loses none.
-- `times`, `divided_by`, `negated`, `abs`, `squared`, `sqrt`, `to_f64`, and the minimums and maximums have every result that the machine can produce.
-- So do `plus` and `minus`, given that the step between neighbouring floats never shrinks as they grow. That fact is only tested.
-- A split's sides have exactly the members that can pass and that can fail.
-- Narrowing adds no value. It keeps every solution, given the fact above and the rule that drops operands that are too large to cancel. That rule is only tested.
+Each of these is proved for both F32 and F64.
+- **Sets.** A set that's made or combined has exactly the values that it should, and `count()` is the number of them. `has_nan`, `has_infinity`, `has_all`, `is_empty`, `least` and `greatest` answer correctly. `ranges()` gives the members in order, in the fewest ranges. `coarsened()` loses no member, and adds no zero, infinity or NaN.
+- **No result is lost.** Arithmetic, square roots, minimums, maximums, rounding and conversions have every result that the machine can produce, with the two limits below.
+- **No warning is false.** Each zero, infinity or NaN in such a result, and each end of its ranges, really comes from members of the operands. `to_ints` refuses exactly the members that don't convert, and its ranges are in order and never touch.
+- **Comparisons.** A split's sides have exactly the members that can pass and that can fail.
+- **Narrowing** adds no value, and keeps every solution, with the first limit below. Each end and special value that it keeps is part of a solution, so an impossible sum gives empty sets.
+- **No call panics or runs forever,** unless memory runs out. This covers the calls in the table above, which proved.stet lists.
+
+The proofs stop in two places, where the prover knows too little about floats.
+1. **Sums that cancel.** If x + y is smaller in size than both x and y, and isn't zero, then `plus`, `minus` and narrowing are only proved to keep it given one fact: what's left is a whole number of the steps between floats of their size, or of any smaller size. core/spacing.stet states that fact, and it's only tested. No other pair of operands depends on it, so no overflow, NaN or zero does.
+2. **The sign of a rounded zero.** For `floor`, `ceil`, `trunc`, `round`, `round_half_even` and `to_f32`, the proofs let either zero stand for the other. So they show whether a result has a zero, and which one it has is only tested.
 
 ## What's only tested
 The tests try every member of small sets on the machine, and samples of wide ones, mostly near the places where floats overflow, underflow or change their spacing.
-- That rounding, `to_f32`, `from_ints` and `to_ints` have every result. slow/every_f32.stet also tries the rounding functions on every finite F32.
-- That the ends of a result's ranges and its special values can really be produced, and that those of a narrowed set are part of a solution. So narrowing gives empty sets exactly when the sum is impossible.
-- That `coarsened()` adds no special value, that `==` and printing are right, and that no call panics.
+- The fact about sums that cancel. It's tried for every size of step, at every power of two and on drawn pairs.
+- The sign of a rounded zero. slow/every_f32.stet also tries the five rounding functions on every finite F32.
+- That a result keeps its gaps. The proofs pin the ends of its ranges, but would allow two ranges of the same sign to be joined.
+- That `==` and printing are right, and which `BadRange` a call fails with.
