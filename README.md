@@ -57,7 +57,7 @@ Each of these is proved for both F32 and F64.
 - **No call panics or runs forever,** unless memory runs out. This covers the calls in the table above, which proved.stet lists.
 
 The proofs stop in two places, where the prover knows too little about floats.
-1. **Sums that cancel.** If x + y is smaller in size than both x and y, and isn't zero, then `plus`, `minus` and narrowing are only proved to keep it given one fact: what's left is a whole number of the steps between floats of their size, or of any smaller size. core/spacing.stet states that fact, and it's only tested. No other pair of operands depends on it, so no overflow, NaN or zero does.
+1. **Sums that cancel.** If x + y is smaller in size than both x and y, and isn't zero, then `plus`, `minus` and narrowing are only proved to keep it given one fact: what's left is a whole number of the steps between floats, taken at the smaller operand or anywhere below it. core/spacing.stet states that fact, and it's only tested. No other pair of operands depends on it, so no overflow, NaN or zero does.
 2. **The sign of a rounded zero.** For `floor`, `ceil`, `trunc`, `round`, `round_half_even` and `to_f32`, the proofs let either zero stand for the other. So they show whether a result has a zero, and which one it has is only tested.
 
 ## What's only tested
