@@ -34,3 +34,13 @@ test "the widest set is counted without overflow" {
   expect everything.count() == 0xfff0_0000_0000_0001
   expect everything.difference(everything).count() == 0
 }
+
+test "a gatherer's memory follows the size of the set, and not the number of spans added" {
+  var found = Gatherer.new()
+  for i in 0..10_000 {
+    found.add_all([Span.at(2 * (i % 100))])
+    expect found.spans.size <= 300
+  }
+
+  expect found.finish().count() == 100
+}

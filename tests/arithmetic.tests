@@ -137,6 +137,12 @@ test "sets with many ranges agree with trying every pair" {
   expect FloatSet.of(xs).times(FloatSet.of(xs)) == FloatSet.of(every_result(:times, xs, xs))
 }
 
+// This runs out of time if the work grows with the square of the result's number of ranges.
+test "a result can have a quarter of a million ranges" {
+  units = FloatSet.of(List.filled_by(500, i => F64(i)))
+  expect units.times(FloatSet.of([500.0])).plus(units).count() == 250_000
+}
+
 test "a sum is rounded as the machine rounds it" {
   expect FloatSet.of([0.1]).plus(FloatSet.of([0.2])) == FloatSet.of([0.30000000000000004])
   expect FloatSet.of([1e16]).plus(FloatSet.between(-1.0, 1.0)) == FloatSet.of([1e16])
