@@ -1,5 +1,7 @@
 # Notes
 ## Open questions
+- **Should a result's number of ranges be limited?** It isn't, so a weighted sum of some 30 inputs that are each 0 or 1 can use up a machine's memory, unless the caller uses `coarsened()`. Arithmetic could coarsen by itself past some limit. That would keep the rules below, but would fill gaps without saying so.
+- **Should rounding leave out the numbers between 0 and 1?** The `floor()` of [0, 10] has them, which SPEC.md allows. So dividing by it seems to overflow even after a test of `n != 0`. Leaving them out would end that false warning, for up to two more ranges in a result.
 - **Which machine?** SPEC.md doesn't say. It's taken to be the one that runs Stet's own F32 and F64: IEEE 754, rounding to the nearest with ties to even, with subnormal numbers, and with no fused operations. Other rounding modes and flush-to-zero aren't modelled.
 - **How many members is NaN?** One. Its sign and payload aren't tracked, since IEEE 754 doesn't say which NaN an operation gives.
 - **Does a range from 0.0 include -0.0?** No. SPEC.md keeps the zeros distinct, so in a range -0.0 comes just before 0.0. Comparisons still treat them as equal, as the machine does.
@@ -16,4 +18,5 @@
 - `min` and `max` are Stet's own: NaN if either operand is, with -0.0 below 0.0. The `_ignoring_nan` forms give their first operand when both are zeros.
 - `to_ints` follows `to_int`: it drops the fraction and then checks the range, so -0.9 converts to 0 in a range from 0.
 - `least()` and `greatest()` ignore NaN, and give none for a set that has nothing else.
+- `ranges()`, `least()` and `greatest()` give plain floats. A zero among them has the right sign, but Stet's own printing and `==` don't show it, as a set's do.
 - Remainders, fused multiply-add and functions such as `exp` aren't offered, and only sums and differences can be narrowed.

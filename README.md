@@ -44,8 +44,12 @@ A `FloatSet<F32>` or a `FloatSet<F64>` can be any set of that type's values. -0.
 - **"No" is certain.** If a result has no NaN, then no input gives one. The same goes for any other value. Look at each step for an overflow, since a later one can hide it, as 1 / Infinity does.
 - **"Yes" is exact for one operation.** The ends of a result's ranges, and any zero, infinity or NaN in it, really come from members of the operands. Other numbers inside a range may not, so a result's `count()` is an upper bound on how many can be produced.
 - **Over a whole formula, "yes" means "maybe".** Operands are taken to be independent, so `x.minus(x)` isn't just 0. Use `squared()` for x * x, and split an input into smaller sets for a closer answer.
+- **A set doesn't know that its members are whole.** The `floor()` of [0, 10] is [0, 10], so after a test of `n > 0` it still has 5e-324, and 1 / n seems to overflow. Test `n >= 1` instead.
 
-The work depends on the number of ranges and not of members. On a range or two, arithmetic takes a microsecond or two, and narrowing about 30. Two sets of 3,000 ranges each take about a second (bench/main.stet). Arithmetic on scattered values can multiply the number of ranges at each step, and nothing limits that unless you call `coarsened()`.
+## Time and memory
+The work depends on the number of ranges and not of members. On a range or two, arithmetic takes a microsecond or two, and narrowing about 30. Two sets of 3,000 ranges each take about a second. Narrowing a wide range against 3,000 operands and 3,000 sums takes about 15 seconds, since it keeps millions of ranges (bench/main.stet).
+
+**The number of ranges can multiply at each step, and nothing limits it.** Inputs with just two values, such as `from_ints(0, 1)`, are enough. A weighted sum of 26 of them can take 2 GB, and each further term nearly doubles that. In a long formula or a loop, call `coarsened()` after each step.
 
 ## What's proved
 Each of these is proved for both F32 and F64.

@@ -22,4 +22,7 @@ fn main() {
   time("3,000 by 3,000 ranges, sum", 1, _ => thousands.plus(thousands))
   time("3,000 by 3,000 ranges, product", 1, _ => thousands.times(thousands))
   time("3,000 by 3,000 ranges, narrowing", 1, _ => narrow_sum(thousands, thousands, thousands).0)
+
+  roots = thousands.sqrt()
+  time("narrowing everything by 3,000 and 3,000", 1, _ => narrow_sum(everything, roots, roots).0)
 }

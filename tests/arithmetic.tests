@@ -143,6 +143,19 @@ test "a result can have a quarter of a million ranges" {
   expect units.times(FloatSet.of([500.0])).plus(units).count() == 250_000
 }
 
+test "a weighted sum of many flags stays small if it's coarsened after each step" {
+  flag = FloatSet<F64>.from_ints(0, 1)
+  var totals = FloatSet.of([0.0]), greatest = 0.0
+  for i in 1..=100 {
+    weight = F64(i).sqrt()
+    totals = totals.plus(flag.times(FloatSet.of([weight]))).coarsened()
+    greatest += weight
+    expect totals.ranges().size == 2
+  }
+
+  expect totals == FloatSet.between(1.0, greatest).including([0.0])
+}
+
 test "a sum is rounded as the machine rounds it" {
   expect FloatSet.of([0.1]).plus(FloatSet.of([0.2])) == FloatSet.of([0.30000000000000004])
   expect FloatSet.of([1e16]).plus(FloatSet.between(-1.0, 1.0)) == FloatSet.of([1e16])

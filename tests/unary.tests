@@ -121,6 +121,11 @@ test "a number that rounds to zero keeps its sign" {
   expect "{FloatSet.between(-1.0, -5e-324).to_f32()}" == "\{[-1, -0]}"
 }
 
+test "a rounded divisor that's at least 1 gives no warning of an overflow" {
+  divisors = FloatSet.between(0.0, 10.0).floor().split(:greater_or_equal, 1.0).passing
+  expect FloatSet.of([1.0]).divided_by(divisors) == FloatSet.between(0.1, 1.0)
+}
+
 test "converting to F32 overflows from halfway past the largest F32" {
   halfway = F64(F32.max_value()) + 1.0.ldexp(103)
   expect FloatSet.between(1.0, halfway).to_f32().has_infinity()
