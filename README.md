@@ -60,8 +60,8 @@ Each of these is proved for both F32 and F64.
 - **Narrowing** adds no value, and keeps every solution, with the first limit below. Each end and special value that it keeps is part of a solution, so an impossible sum gives empty sets.
 - **No call panics or runs forever,** unless memory runs out. This covers the calls in the table above, which proved.stet lists.
 
-The proofs stop in two places, where the prover knows too little about floats.
-1. **Sums that cancel.** If x + y is smaller in size than both x and y, and isn't zero, then `plus`, `minus` and narrowing are only proved to keep it given one fact: what's left is a whole number of the steps between floats, taken at the smaller operand or anywhere below it. core/spacing.stet states that fact, and it's only tested. No other pair of operands depends on it, so no overflow, NaN or zero does.
+The proofs stop in two places, where the prover knows too little about floats. Later steps of a formula share these limits. An answer that 1 / (x - y) can't overflow may rest on the first, and the sign of an infinity from 1 / x.floor() rests on the second.
+1. **Sums that cancel.** If x + y is smaller in size than both x and y, and isn't zero, then `plus`, `minus` and narrowing are only proved to keep it given one fact: what's left is a whole number of the steps between floats, taken at the smaller operand or anywhere below it. core/spacing.stet states that fact, and it's only tested. No other sum depends on it, so a sum that overflows, or is NaN or zero, is always found.
 2. **The sign of a rounded zero.** For `floor`, `ceil`, `trunc`, `round`, `round_half_even` and `to_f32`, the proofs let either zero stand for the other. So they show whether a result has a zero, and which one it has is only tested.
 
 ## What's only tested
@@ -69,4 +69,5 @@ The tests try every member of small sets on the machine, and samples of wide one
 - The fact about sums that cancel. It's tried for every size of step, at every power of two and on drawn pairs.
 - The sign of a rounded zero. slow/every_f32.stet also tries the five rounding functions on every finite F32.
 - That a result keeps its gaps. The proofs pin the ends of its ranges, but would allow two ranges of the same sign to be joined.
+- That calls are quick, and that `coarsened()` leaves few ranges. The proof that a call ends puts no limit on its time or memory.
 - That `==` and printing are right, and which `BadRange` a call fails with.
