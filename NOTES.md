@@ -1,10 +1,6 @@
 # Notes
 ## Open questions
-- **Should a result's number of ranges be limited?** It isn't, so a weighted sum of some 30 inputs that are each 0 or 1 can use up a machine's memory, unless the caller uses `coarsened()`. Arithmetic could coarsen by itself past some limit. That would keep the rules below, but would fill gaps without saying so.
-- **Should rounding leave out the numbers between 0 and 1?** The `floor()` of [0, 10] has them, which SPEC.md allows. So dividing by it seems to overflow even after a test of `n != 0`. Leaving them out would end that false warning, for up to two more ranges in a result.
-- **Which machine?** SPEC.md doesn't say. It's taken to be the one that runs Stet's own F32 and F64: IEEE 754, rounding to the nearest with ties to even, with subnormal numbers, and with no fused operations. Other rounding modes and flush-to-zero aren't modelled.
-- **How many members is NaN?** One. Its sign and payload aren't tracked, since IEEE 754 doesn't say which NaN an operation gives.
-- **Does a range from 0.0 include -0.0?** No. SPEC.md keeps the zeros distinct, so in a range -0.0 comes just before 0.0. Comparisons still treat them as equal, as the machine does.
+- **What if understanding every guard would take more than linear time?** A step that's reused under many different guards has to be bounded once for each, and that can double with each choice. The ticket asks for both, and there time wins. Past 16 times the formula's size, such a step is bounded once for several branches, under the guards that they share. The check may then need to split the inputs, but it's never wrong.
 
 ## Rules that must always hold
 1. Whatever the machine can get from members of my operands is in the set that I get back.
@@ -12,11 +8,22 @@
 3. A set has exactly the values that I put in it, and counts each once, with the two zeros apart.
 4. A comparison puts each member on the side where the machine would put it, and loses none.
 5. Narrowing never removes a value that could give the sum that I asked for, and never adds one.
+6. A check never clears an input that goes wrong: safe means that there's none, and undecided leaves each in one of its parts. A safe answer's set has every result.
+7. Unsafe is never a false alarm. The values given are allowed, and on the machine they go wrong just as I'm told.
 
 ## Other rules
+- The machine is the one that runs Stet's own F32 and F64: IEEE 754, rounding to the nearest with ties to even, with subnormal numbers, and with no fused operations.
 - An operation with an empty operand gives an empty set, and a split against an empty set has two empty sides.
 - `min` and `max` are Stet's own: NaN if either operand is, with -0.0 below 0.0. The `_ignoring_nan` forms give their first operand when both are zeros.
 - `to_ints` follows `to_int`: it drops the fraction and then checks the range, so -0.9 converts to 0 in a range from 0.
 - `least()` and `greatest()` ignore NaN, and give none for a set that has nothing else.
 - `ranges()`, `least()` and `greatest()` give plain floats. A zero among them has the right sign, but Stet's own printing and `==` don't show it, as a set's do.
 - Remainders, fused multiply-add and functions such as `exp` aren't offered, and only sums and differences can be narrowed.
+- A formula's step runs once, operands run left to right, and a choice runs only the branch that it takes.
+- A run goes wrong at its first division by zero, overflow or invalid step, or else if its result is NaN.
+- In a branch, the two things compared have only the values that reach it, and their difference has only the signs that the comparison allows.
+- A check is undecided only when its budget is spent. It always gives the same answer, a larger budget never undoes a decision, and twice the number of combinations of input values always decides.
+- A check's time and memory grow in step with its budget and the formula's size.
+- An input that's missing, given twice or not in the formula is an error that names it. A budget below 1 is an error too. Both are errors even if a set is empty.
+- A formula has only the steps and inputs that its result is built from, so an input that was named but never used is "not in the formula". One that's only in a branch that's never taken is still needed.
+- Writing the same step twice gives one step, so a guard on one covers the other.
