@@ -24,6 +24,9 @@ import ./core/ranks {
 }
 import ./core/spacing { obeys_spacing, special_sums_obey_spacing }
 import ./core/spans { Rank, RankSet, Span, count_below, covers, rank_limit }
+import ./formula/builder
+import ./formula/formula
+import ./formula/inputs
 
 // T is F32 or F64.
 pub type FloatSet<T: Float + Ordered> { members: RankSet }
@@ -958,6 +961,13 @@ pub fn FloatSet.to_ints(
 
   Truncation { ints, refused: FloatSet { members: @members.difference(RankSet.of([window])) } }
 }
+
+// Whole formulas
+
+pub type FormulaBuilder<T> = builder.FormulaBuilder<T>
+pub type Step = builder.Step
+pub type Formula<T> = formula.Formula<T>
+pub type BadInput = inputs.BadInput
 
 // The claims above use these definitions.
 

@@ -1,0 +1,11 @@
+// A whole formula, which a FormulaBuilder makes.
+import ./inputs { BadInput, in_order }
+import ./running { run_steps }
+import ./steps { Node }
+
+pub type Formula<T: Float + Ordered> { internal names: List<Text>, internal nodes: List<Node> }
+
+// The machine's result for these values of the inputs, whether or not the run goes wrong.
+pub fn Formula.run(self, values: [(Text, T)]) -> T fails BadInput {
+  run_steps(@nodes, in_order(@names, values))[@nodes.size - 1]
+}

@@ -1,0 +1,32 @@
+// Matches what a caller gives, by name, to a formula's inputs.
+
+pub type BadInput = missing(Text) | given_twice(Text) | not_in_formula(Text)
+
+BadInput is Shown {
+  fn text(self) -> Text {
+    match self {
+      :missing(name) => "the input {name} is missing"
+      :given_twice(name) => "the input {name} is given twice"
+      :not_in_formula(name) => "the input {name} is not in the formula"
+    }
+  }
+}
+
+// Returns what was given for each name, in the order of the names.
+pub fn in_order<V: Copy + Owned>(names: [Text], given: [(Text, V)]) -> List<V> fails BadInput {
+  known = Set.of(names)
+  var positions = Map<Text, Size>()
+  for at, (name, _) in given {
+    if not known.has(name) { fail :not_in_formula(name) }
+    if positions.has(name) { fail :given_twice(name) }
+    positions[name] = at
+  }
+
+  var items = List<V>()
+  for name in names {
+    at = positions.get(name) else fail :missing(name)
+    items.push(given[at].1)
+  }
+
+  items
+}

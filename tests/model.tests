@@ -1,0 +1,172 @@
+// Draws formulas, and runs them as plainly as it can. It shares no code with the package.
+import floatset { Comparison, Formula, FormulaBuilder, Step }
+import random { Rng }
+import ./samples { draw_number, special_values }
+
+pub type Unary = negated | abs | squared | sqrt | floor | ceil | trunc | round | round_half_even
+
+pub type Binary =
+  | plus
+  | minus
+  | times
+  | divided_by
+  | min
+  | max
+  | min_ignoring_nan
+  | max_ignoring_nan
+
+// A recipe is a list of these. The numbers are those of earlier lines, and the last is the result.
+pub type Line<T: Float + Ordered> =
+  | input(Text)
+  | constant(T)
+  | unary(Unary, Int)
+  | binary(Binary, Int, Int)
+  | choice(Int, Comparison, Int, Int, Int)
+
+pub fn draw_value<T: Float + Ordered>(edit rng: Rng) -> T {
+  match rng.below(8) {
+    0 => special_values<T>()[rng.below(5)]
+    1..=4 => T(rng.below(9) - 3) / 2.0
+    else => draw_number<T>(edit rng)
+  }
+}
+
+// Recent lines are likelier, so that most lines are used.
+fn draw_line(edit rng: Rng, count: Int) -> Int { max(rng.below(count), rng.below(count)) }
+
+pub fn draw_recipe<T: Float + Ordered>(edit rng: Rng, size: Int) -> List<Line<T>> {
+  var lines: List<Line<T>> = [:constant(draw_value<T>(edit rng)), :input("x"), :input("y")]
+  for _ in 0..size {
+    (a, b) = (draw_line(edit rng, lines.size), rng.below(lines.size))
+    match rng.below(8) {
+      0 => lines.extend([:constant(draw_value<T>(edit rng)), :binary(:times, a, lines.size)])
+      1 | 2 => lines.push(:unary(Unary.all[rng.below(Unary.all.size)], a))
+      3 | 4 => lines.push(:binary(Binary.all[rng.below(Binary.all.size)], a, b))
+      else => {
+        if rng.below(2) == 0 {
+          lines.push(if rng.below(2) == 0 { :binary(:minus, a, b) } else { :binary(:minus, b, a) })
+          last = lines.size - 1
+          lines.push(
+            if rng.below(2) == 0 { :unary(:sqrt, last) } else { :binary(:divided_by, 0, last) }
+          )
+        }
+
+        comparison = Comparison.all[rng.below(Comparison.all.size)]
+        var branches = [lines.size - 1, draw_line(edit rng, lines.size)]
+        rng.shuffle(edit branches)
+        lines.push(:choice(a, comparison, b, branches[0], branches[1]))
+      }
+    }
+  }
+
+  lines
+}
+
+// The names of the inputs that the result is built from.
+pub fn inputs_of<T: Float + Ordered>(lines: [Line<T>]) -> List<Text> {
+  var used = Set.of([lines.size - 1]), names = List<Text>()
+  for at, line in reverse lines {
+    if not used.has(at) { continue }
+
+    match line {
+      :input(name) => names.push(name)
+      :constant(_) => {}
+      :unary(_, a) => used.extend([a])
+      :binary(_, a, b) => used.extend([a, b])
+      :choice(a, _, b, c, d) => used.extend([a, b, c, d])
+    }
+  }
+
+  names
+}
+
+// Returns a recipe's formula, and the step for each line.
+pub fn built<T: Float + Ordered>(lines: [Line<T>]) -> (Formula<T>, List<Step>) {
+  var f = FormulaBuilder<T>(), steps = List<Step>()
+  for line in lines {
+    steps.push(match line {
+      :input(name) => f.input(name)
+      :constant(value) => f.constant(value)
+      :unary(:negated, a) => f.negated(steps[a])
+      :unary(:abs, a) => f.abs(steps[a])
+      :unary(:squared, a) => f.squared(steps[a])
+      :unary(:sqrt, a) => f.sqrt(steps[a])
+      :unary(:floor, a) => f.floor(steps[a])
+      :unary(:ceil, a) => f.ceil(steps[a])
+      :unary(:trunc, a) => f.trunc(steps[a])
+      :unary(:round, a) => f.round(steps[a])
+      :unary(:round_half_even, a) => f.round_half_even(steps[a])
+      :binary(:plus, a, b) => f.plus(steps[a], steps[b])
+      :binary(:minus, a, b) => f.minus(steps[a], steps[b])
+      :binary(:times, a, b) => f.times(steps[a], steps[b])
+      :binary(:divided_by, a, b) => f.divided_by(steps[a], steps[b])
+      :binary(:min, a, b) => f.min(steps[a], steps[b])
+      :binary(:max, a, b) => f.max(steps[a], steps[b])
+      :binary(:min_ignoring_nan, a, b) => f.min_ignoring_nan(steps[a], steps[b])
+      :binary(:max_ignoring_nan, a, b) => f.max_ignoring_nan(steps[a], steps[b])
+      :choice(a, comparison, b, c, d) =>
+        f.choice(steps[a], comparison, steps[b], steps[c], steps[d])
+    })
+  }
+
+  (f.build(steps[steps.size - 1]), steps)
+}
+
+pub type Model<T: Float + Ordered> { inputs: Map<Text, T>, done: Map<Int, T> = Map() }
+
+pub fn Model.new(values: [(Text, T)]) -> Model<T> { Model { inputs: Map.of_pairs(values) } }
+
+pub fn Model.run(edit self, lines: [Line<T>], at: Int) -> T {
+  if @done.get(at) is some(earlier) { return earlier }
+
+  value = match lines[at] {
+    :input(name) => @inputs.get(name) else panic("each input has a value")
+    :constant(constant) => constant
+    :unary(operation, a) => unary_result(operation, @run(lines, a))
+    :binary(operation, a, b) => binary_result(operation, @run(lines, a), @run(lines, b))
+    :choice(a, comparison, b, c, d) => {
+      @run(lines, if passes(comparison, @run(lines, a), @run(lines, b)) { c } else { d })
+    }
+  }
+
+  @done[at] = value
+  value
+}
+
+fn unary_result<T: Float + Ordered>(operation: Unary, x: T) -> T {
+  match operation {
+    :negated => -x
+    :abs => x.abs()
+    :squared => x * x
+    :sqrt => x.sqrt()
+    :floor => x.floor()
+    :ceil => x.ceil()
+    :trunc => x.trunc()
+    :round => x.round()
+    :round_half_even => x.round_half_even()
+  }
+}
+
+fn binary_result<T: Float + Ordered>(operation: Binary, x: T, y: T) -> T {
+  match operation {
+    :plus => x + y
+    :minus => x - y
+    :times => x * y
+    :divided_by => x / y
+    :min => min(x, y)
+    :max => max(x, y)
+    :min_ignoring_nan => x.min_ignoring_nan(y)
+    :max_ignoring_nan => x.max_ignoring_nan(y)
+  }
+}
+
+pub fn passes<T: Float + Ordered>(comparison: Comparison, x: T, y: T) -> Bool {
+  match comparison {
+    :less => x < y
+    :less_or_equal => x <= y
+    :equal => x == y
+    :not_equal => x != y
+    :greater_or_equal => x >= y
+    :greater => x > y
+  }
+}
