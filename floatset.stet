@@ -265,7 +265,7 @@ fn range_text<T: Float + Ordered>(range: Range<T>) -> Text {
 }
 
 // An interpolation would print both zeros as 0.
-fn float_text<T: Float + Ordered>(x: T) -> Text {
+internal fn float_text<T: Float + Ordered>(x: T) -> Text {
   if rank_of(x) == -1 { "-0" } else { "{x}" }
 }
 

@@ -34,7 +34,11 @@ pub data Choice { left: Size, comparison: Comparison, right: Size, passing: Size
 pub fn Node.operands(self) -> List<Size> {
   match self {
     :input(_) | :constant(_) => []
-    :apply(_, left, right) => [left, right]
+    :apply(operation, left, right) => if operation.operand_count == 1 {
+      [left]
+    } else {
+      [left, right]
+    }
     :choice(choice) => [choice.left, choice.right, choice.passing, choice.failing]
   }
 }
