@@ -27,9 +27,12 @@ import ./core/spans { Rank, RankSet, Span, count_below, covers, rank_limit }
 import ./formula/builder
 import ./formula/formula
 import ./formula/inputs
+import ./formula/running
+import ./formula/steps
+import ./formula/verdict
 
 // T is F32 or F64.
-pub type FloatSet<T: Float + Ordered> { members: RankSet }
+pub type FloatSet<T: Float + Ordered> { internal readonly members: RankSet }
   claim every rank: Int {
     if covers(@members.spans, rank) { all_ranks<T>().has(rank) }
   }
@@ -140,6 +143,15 @@ pub fn FloatSet.coarsened(self) -> FloatSet<T> {
   }
 
   FloatSet { members: filled<T>(@members) }
+}
+
+// The members up to a rank, and those above it.
+internal fn FloatSet.cut_after(self, rank: Rank) -> (FloatSet<T>, FloatSet<T>) {
+  lower = RankSet.of([Span { low: -rank_limit, high: rank }])
+  (
+    FloatSet { members: @members.intersection(lower) },
+    FloatSet { members: @members.difference(lower) },
+  )
 }
 
 // Reading a set
@@ -968,6 +980,11 @@ pub type FormulaBuilder<T> = builder.FormulaBuilder<T>
 pub type Step = builder.Step
 pub type Formula<T> = formula.Formula<T>
 pub type BadInput = inputs.BadInput
+pub type Verdict<T> = verdict.Verdict<T>
+pub type Counterexample<T> = verdict.Counterexample<T>
+pub type FailingStep<T> = verdict.FailingStep<T>
+pub type Problem = running.Problem
+pub type StepOperation = steps.Operation
 
 // The claims above use these definitions.
 

@@ -94,11 +94,12 @@ pub fn FormulaBuilder.choice(
 pub fn FormulaBuilder.build(self, last: Step) -> Formula<T> {
   (all_names, all_nodes) = (@names.keys(), @steps.keys())
   is_needed = leading_to(all_nodes, [@position(last)])
-  var names = List<Text>(), nodes = List<Node>(), positions = List<Size>()
+  var names = List<Text>(), nodes = List<Node>(), steps = List<Step>(), positions = List<Size>()
   for at, node in all_nodes {
     positions.push(nodes.size)
     if not is_needed[at] { continue }
 
+    steps.push(Step { at, history: @histories[at] })
     nodes.push(match node {
       :input(position) => {
         names.push(all_names[position])
@@ -116,7 +117,7 @@ pub fn FormulaBuilder.build(self, last: Step) -> Formula<T> {
     })
   }
 
-  Formula { names, nodes }
+  Formula { names, nodes, steps }
 }
 
 fn FormulaBuilder.apply(edit self, operation: Operation, a: Step, b: Step) -> Step {

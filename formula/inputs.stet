@@ -1,6 +1,6 @@
 // Matches what a caller gives, by name, to a formula's inputs.
 
-pub type BadInput = missing(Text) | given_twice(Text) | not_in_formula(Text)
+pub type BadInput = missing(Text) | given_twice(Text) | not_in_formula(Text) | budget_below_one
 
 BadInput is Shown {
   fn text(self) -> Text {
@@ -8,6 +8,7 @@ BadInput is Shown {
       :missing(name) => "the input {name} is missing"
       :given_twice(name) => "the input {name} is given twice"
       :not_in_formula(name) => "the input {name} is not in the formula"
+      :budget_below_one => "a check needs a budget of at least 1"
     }
   }
 }
@@ -29,4 +30,8 @@ pub fn in_order<V: Copy + Owned>(names: [Text], given: [(Text, V)]) -> List<V> f
   }
 
   items
+}
+
+pub fn named<V: Copy + Owned>(names: [Text], items: [V]) -> List<(Text, V)> {
+  List.filled_by(names.size, at => (copy names[at], copy items[at]))
 }

@@ -38,6 +38,8 @@ pub fn wording<T: Float + Ordered>(names: [Text], nodes: [Node]) -> Wording {
   words
 }
 
+pub fn Wording.of_step(self, at: Size) -> Text { @texts[at] }
+
 pub fn Wording.of_formula(self) -> Text {
   var text = @texts[@texts.size - 1]
   for definition in @definitions { text.add("\n  where {definition}") }

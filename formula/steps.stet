@@ -31,6 +31,10 @@ pub type Node =
 
 pub data Choice { left: Size, comparison: Comparison, right: Size, passing: Size, failing: Size }
 
+pub fn Choice.branch(self, passes: Bool) -> Size {
+  if passes { @passing } else { @failing }
+}
+
 pub fn Node.operands(self) -> List<Size> {
   match self {
     :input(_) | :constant(_) => []

@@ -1,5 +1,5 @@
 // Draws formulas, and runs them as plainly as it can. It shares no code with the package.
-import floatset { Comparison, Formula, FormulaBuilder, Step }
+import floatset { Comparison, Formula, FormulaBuilder, Problem, Step }
 import random { Rng }
 import ./samples { draw_number, special_values }
 
@@ -112,7 +112,18 @@ pub fn built<T: Float + Ordered>(lines: [Line<T>]) -> (Formula<T>, List<Step>) {
   (f.build(steps[steps.size - 1]), steps)
 }
 
-pub type Model<T: Float + Ordered> { inputs: Map<Text, T>, done: Map<Int, T> = Map() }
+pub data Fault<T: Float + Ordered> {
+  line: Int,
+  problem: Problem,
+  operation: Text,
+  operands: List<T>,
+}
+
+pub type Model<T: Float + Ordered> {
+  inputs: Map<Text, T>,
+  done: Map<Int, T> = Map(),
+  pub readonly faults: List<Fault<T>> = [],  // In the order that they happened.
+}
 
 pub fn Model.new(values: [(Text, T)]) -> Model<T> { Model { inputs: Map.of_pairs(values) } }
 
@@ -122,14 +133,39 @@ pub fn Model.run(edit self, lines: [Line<T>], at: Int) -> T {
   value = match lines[at] {
     :input(name) => @inputs.get(name) else panic("each input has a value")
     :constant(constant) => constant
-    :unary(operation, a) => unary_result(operation, @run(lines, a))
-    :binary(operation, a, b) => binary_result(operation, @run(lines, a), @run(lines, b))
+    :unary(operation, a) => {
+      x = @run(lines, a)
+      @watch(at, operation.name, [x], unary_result(operation, x))
+    }
+    :binary(operation, a, b) => {
+      (x, y) = (@run(lines, a), @run(lines, b))
+      @watch(at, operation.name, [x, y], binary_result(operation, x, y))
+    }
     :choice(a, comparison, b, c, d) => {
       @run(lines, if passes(comparison, @run(lines, a), @run(lines, b)) { c } else { d })
     }
   }
 
   @done[at] = value
+  value
+}
+
+// Notes any fault in a step, and passes its value on.
+fn Model.watch(edit self, line: Int, operation: Str, operands: [T], value: T) -> T {
+  problem = if operation == "divided_by"
+      and operands[0].is_finite()
+      and operands[0] != 0.0
+      and operands[1] == 0.0 {
+    Problem.division_by_zero
+  } else if value.abs() == T.infinity() and operands.all(x => x.is_finite()) {
+    Problem.overflow
+  } else if value.is_nan() and not operands.any(x => x.is_nan()) {
+    Problem.invalid
+  } else {
+    return value
+  }
+
+  @faults.push(Fault { line, problem, operation, operands })
   value
 }
 
