@@ -1,8 +1,10 @@
 // Splits the allowed inputs until each part is cleared, or a point in one goes wrong.
 import ../floatset { FloatSet }
+import ./bounds { limited }
 import ./parts { Part }
 import ./running { safe_result }
 import ./steps { Node }
+import ./walk { bound_formula }
 
 pub type Finding<T: Float + Ordered> =
   | cleared(FloatSet<T>)  // Nothing goes wrong, and this has every result.
@@ -17,7 +19,7 @@ pub fn search<T: Float + Ordered>(nodes: [Node], sets: [FloatSet<T>], budget: In
   for _ in 0..budget {
     part = pending.pop_back() else break
     match take examine(nodes, part) {
-      :cleared(values) => results = results.union(values)
+      :cleared(values) => results = limited(results.union(values))
       :wrong_at(point) => return :wrong_at(point)
       :left_over(halves) => for half in take halves { pending.push_back(half) }
     }
@@ -30,6 +32,9 @@ fn examine<T: Float + Ordered>(nodes: [Node], part: Part<T>) -> Finding<T> {
   point = part.least()
   value = safe_result(nodes, point) else return :wrong_at(point)
   input = part.open_inputs().first() else return :cleared(FloatSet.of([value]))
+  bound = bound_formula(nodes, part.sets)
+  if bound.suspect is none and not bound.values.has_nan() { return :cleared(bound.values) }
+
   (lower, upper) = part.halves(input)
   :left_over([lower, upper])
 }

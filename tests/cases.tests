@@ -1,0 +1,82 @@
+// The owner's cases for checking a formula.
+import floatset { Counterexample, FloatSet, Formula, FormulaBuilder, Step, Verdict }
+
+pub const budget = 100_000
+
+pub fn results_of<T: Float + Ordered>(verdict: Verdict<T>) -> FloatSet<T> {
+  :safe(results) = verdict else panic("it isn't safe")
+  results
+}
+
+pub fn counterexample_of<T: Float + Ordered>(verdict: Verdict<T>) -> Counterexample<T> {
+  :unsafe(counterexample) = verdict else panic("it isn't unsafe")
+  counterexample
+}
+
+test "sqrt(x - x*x) is safe up to 1, and no further" {
+  var f = FormulaBuilder<F64>()
+  x = f.input("x")
+  formula = f.build(f.sqrt(f.minus(x, f.times(x, x))))
+  expect results_of(formula.check([("x", FloatSet.between(0.0, 1.0))], budget)).has(0.5)
+  expect "{formula.check([("x", FloatSet.between(0.0, 1.0000000000000002))], budget)}"
+    == "unsafe: invalid at sqrt(x - x * x), with operand -2.220446049250313e-16, "
+      + "when x = 1.0000000000000002"
+}
+
+test "an overflow is found even though a later step hides it" {
+  var f = FormulaBuilder<F32>()
+  product = f.times(f.input("x"), f.input("x"))
+  (formula, large) = (f.build(f.divided_by(f.constant(1.0), product)), F32(1.0).ldexp(64))
+  told = counterexample_of(formula.check([("x", FloatSet<F32>.between(1.0, large))], budget))
+  expect told.values == [("x", large)] and told.problem == :overflow
+  expect told.failing?.step == product and formula.run(told.values) == 0.0
+}
+
+test "a NaN input only goes wrong if it reaches the result" {
+  var f = FormulaBuilder<F64>()
+  (x, xs) = (f.input("x"), FloatSet.between(0.0, 1.0).including([F64.nan()]))
+  expect "{f.build(f.sqrt(x)).check([("x", xs)], budget)}"
+    == "unsafe: a NaN result with no failing step, when x = NaN"
+  expect f.build(f.max_ignoring_nan(x, f.constant(0.0))).check([("x", xs)], budget) is :safe(_)
+}
+
+test "an infinite input may pass through, but not cancel" {
+  var f = FormulaBuilder<F64>()
+  (x, xs) = (f.input("x"), FloatSet.between(0.0, 1.0).including([F64.infinity()]))
+  sum = f.build(f.plus(x, f.constant(1.0)))
+  expect "{sum.check([("x", xs)], budget)}" == "safe, with results in \{[1, 2], Infinity}"
+  expect "{f.build(f.minus(x, x)).check([("x", xs)], budget)}"
+    == "unsafe: invalid at x - x, with operands Infinity and Infinity, when x = Infinity"
+}
+
+test "a weighted sum of 1,000 inputs is safe with a budget of 1" {
+  var f = FormulaBuilder<F64>(), total = f.constant(0.0), sets = List<(Text, FloatSet<F64>)>()
+  var greatest = 0.0
+  for i in 1..=1000 {
+    total = f.plus(total, f.times(f.sqrt(f.constant(F64(i))), f.input("x_{i}")))
+    sets.push(("x_{i}", FloatSet.of([0.0, 1.0])))
+    greatest += F64(i).sqrt()
+  }
+
+  verdict = f.build(total).check(sets, 1)
+  expect "{verdict}" == "safe, with results in \{0, [1, {greatest}]}"
+}
+
+// Returns the formula, and its first sum.
+fn repeated_mean() -> (Formula<F64>, Step) {
+  var f = FormulaBuilder<F64>(), y = f.input("x")
+  first_sum = f.plus(y, y)
+  for _ in 0..200 { y = f.divided_by(f.plus(y, y), f.constant(2.0)) }
+  (f.build(y), first_sum)
+}
+
+test "y = (y + y) / 2, taken 200 times, is safe with a budget of 1" {
+  verdict = repeated_mean().0.check([("x", FloatSet.between(1.0, 2.0))], 1)
+  expect "{verdict}" == "safe, with results in \{[1, 2]}"
+}
+
+test "on large inputs it overflows at the first sum" {
+  (formula, first_sum) = repeated_mean()
+  told = counterexample_of(formula.check([("x", FloatSet.between(1.0, 1e308))], budget))
+  expect told.failing?.step == first_sum and "{told}".starts_with("an overflow at x + x, ")
+}
