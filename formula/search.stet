@@ -2,6 +2,7 @@
 import ../floatset { FloatSet }
 import ./bounds { limited }
 import ./parts { Part }
+import ./plan { Plan, plan_for }
 import ./running { safe_result }
 import ./steps { Node }
 import ./walk { bound_formula }
@@ -14,11 +15,12 @@ pub type Finding<T: Float + Ordered> =
 // The budget only says when to stop, so a larger one goes the same way as a smaller one, but
 // further.
 pub fn search<T: Float + Ordered>(nodes: [Node], sets: [FloatSet<T>], budget: Int) -> Finding<T> {
+  plan = plan_for(nodes)
   var results = FloatSet<T>.empty(), pending = Deque<Part<T>>()
   if not sets.any(set => set.is_empty()) { pending.push_back(Part { sets }) }
   for _ in 0..budget {
     part = pending.pop_back() else break
-    match take examine(nodes, part) {
+    match take examine(nodes, plan, part) {
       :cleared(values) => results = limited(results.union(values))
       :wrong_at(point) => return :wrong_at(point)
       :left_over(halves) => for half in take halves { pending.push_back(half) }
@@ -28,11 +30,11 @@ pub fn search<T: Float + Ordered>(nodes: [Node], sets: [FloatSet<T>], budget: In
   if pending.is_empty() { :cleared(results) } else { :left_over(pending.into_list()) }
 }
 
-fn examine<T: Float + Ordered>(nodes: [Node], part: Part<T>) -> Finding<T> {
+fn examine<T: Float + Ordered>(nodes: [Node], plan: Plan, part: Part<T>) -> Finding<T> {
   point = part.least()
   value = safe_result(nodes, point) else return :wrong_at(point)
   input = part.open_inputs().first() else return :cleared(FloatSet.of([value]))
-  bound = bound_formula(nodes, part.sets)
+  bound = bound_formula(nodes, plan, part.sets)
   if bound.suspect is none and not bound.values.has_nan() { return :cleared(bound.values) }
 
   (lower, upper) = part.halves(input)

@@ -1,5 +1,5 @@
 // The owner's cases for checking a formula.
-import floatset { Counterexample, FloatSet, Formula, FormulaBuilder, Step, Verdict }
+import floatset { Comparison, Counterexample, FloatSet, Formula, FormulaBuilder, Step, Verdict }
 
 pub const budget = 100_000
 
@@ -30,6 +30,44 @@ test "an overflow is found even though a later step hides it" {
   told = counterexample_of(formula.check([("x", FloatSet<F32>.between(1.0, large))], budget))
   expect told.values == [("x", large)] and told.problem == :overflow
   expect told.failing?.step == product and formula.run(told.values) == 0.0
+}
+
+test "a quadratic's root is only safe under a guard" {
+  var f = FormulaBuilder<F64>()
+  (a, b, c, zero) = (f.input("a"), f.input("b"), f.input("c"), f.constant(0.0))
+  d = f.minus(f.times(b, b), f.times(f.times(f.constant(4.0), a), c))
+  root = f.divided_by(f.minus(f.sqrt(d), b), f.times(f.constant(2.0), a))
+  sets = ["a", "b", "c"].map(name => (Text(name), FloatSet.between(1.0, 100.0)))
+  told = counterexample_of(f.build(root).check(sets, budget))
+  expect told.problem == :invalid and told.failing?.operation == :sqrt
+  expect f.build(f.choice(d, :greater_or_equal, zero, root, zero)).check(sets, 1) is :safe(_)
+}
+
+fn check_rate(comparison: Comparison, low: F64, parts: Int) -> Verdict<F64> {
+  var f = FormulaBuilder<F64>()
+  (end, start, times) = (f.input("end"), f.input("start"), FloatSet.between(low, 1000.0))
+  rate = f.divided_by(f.constant(1.0), f.minus(end, start))
+  formula = f.build(f.choice(end, comparison, start, rate, f.constant(0.0)))
+  formula.check([("end", times), ("start", times)], parts)
+}
+
+test "1 / (end - start) is safe if end > start, away from zero" {
+  results = results_of(check_rate(:greater, 1.0, 1))
+  expect results.has(0.0) and results.has(1.0.ldexp(52))
+
+  equal = counterexample_of(check_rate(:greater_or_equal, 1.0, budget))
+  expect equal.problem == :division_by_zero and equal.values[0].1 == equal.values[1].1
+
+  tiny = counterexample_of(check_rate(:greater, 0.0, budget))
+  expect tiny.problem == :overflow and tiny.failing?.operation == :divided_by
+}
+
+test "a floor that isn't 0 is safe to divide by" {
+  var f = FormulaBuilder<F64>()
+  (n, zero) = (f.floor(f.input("x")), f.constant(0.0))
+  formula = f.build(f.choice(n, :not_equal, zero, f.divided_by(f.constant(1.0), n), zero))
+  verdict = formula.check([("x", FloatSet.between(0.0, 10.0))], each(1, budget))
+  expect "{verdict}" == "safe, with results in \{0, [0.1, 1]}"
 }
 
 test "a NaN input only goes wrong if it reaches the result" {

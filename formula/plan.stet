@@ -1,0 +1,96 @@
+// Decides in which branches each step is bounded. A step that several branches use is bounded again
+// in each, under that branch's guards.
+import ./steps { Node }
+
+// One branch of a choice, as it's reached from its parent scope.
+pub data Scope { parent: Size, choice: Size, passes: Bool }
+
+// The scope that's outside every choice.
+pub const outermost = 0
+
+pub type Task =
+  | bound(Size)  // Bound a step that isn't a choice.
+  | enter(Size)
+  | leave(Size)
+  | join(Size, Size)  // Bound a choice, from the scopes of its passing and its failing branch.
+
+pub data Plan {
+  scopes: List<Scope>,
+  tasks: List<Task>,
+  differences: Map<(Size, Size), Size>,  // The step a - b, by its operands.
+}
+
+pub fn plan_for(nodes: [Node]) -> Plan {
+  can_vary = varies_by_branch(nodes)
+  var scopes: List<Scope> = [Scope { parent: outermost, choice: nodes.size, passes: true }]
+  var agendas: List<List<Task>> = [[]]  // Each scope's tasks, from the last to the first.
+  var wanted_in = List.filled(nodes.size, Set<Size>())
+  wanted_in[nodes.size - 1].add(outermost)
+  for at, node in reverse nodes {
+    wanted = replace(edit wanted_in[at], Set()).keys()
+    places: List<Size> = if can_vary[at] {
+      wanted.filter(scope => not is_compared(nodes, scopes[scope], at))
+    } else {
+      [outermost]
+    }
+
+    for scope in places {
+      if node is :choice(choice) {
+        agendas[scope].push(:join(scopes.size, scopes.size + 1))
+        for operand in [choice.left, choice.right] { wanted_in[operand].add(scope) }
+        for passes in [true, false] {
+          branch = scopes.size
+          scopes.push(Scope { parent: scope, choice: at, passes })
+          agendas[scope].push(:enter(branch))
+          agendas.push([:leave(branch)])
+          wanted_in[choice.branch(passes)].add(branch)
+        }
+      } else {
+        agendas[scope].push(:bound(at))
+        for operand in node.operands() { wanted_in[operand].add(scope) }
+      }
+    }
+  }
+
+  Plan { tasks: in_sequence(scopes, agendas), scopes, differences: differences_in(nodes) }
+}
+
+// Whether a guard could narrow something that each step is built from.
+fn varies_by_branch(nodes: [Node]) -> List<Bool> {
+  var is_narrowed = List.filled(nodes.size, false), can_vary = List<Bool>()
+  for node in nodes {
+    :choice(choice) = node else continue
+    for at in [choice.left, choice.right] { is_narrowed[at] = nodes[at] is not :constant(_) }
+  }
+
+  for node in nodes {
+    can_vary.push(node.operands().any(at => is_narrowed[at] or can_vary[at]))
+  }
+
+  can_vary
+}
+
+// Whether a scope's own guard compares this step. Entering the scope then bounds it.
+fn is_compared(nodes: [Node], scope: Scope, at: Size) -> Bool {
+  nodes.get(scope.choice) is some(:choice(choice)) and (at == choice.left or at == choice.right)
+}
+
+fn in_sequence(scopes: [Scope], take agendas: List<List<Task>>) -> List<Task> {
+  var tasks = List<Task>(), scope: Size = outermost
+  while agendas[scope].pop() is some(task) {
+    tasks.push(task)
+    if task is :enter(branch) { scope = branch }
+    if task is :leave(branch) { scope = scopes[branch].parent }
+  }
+
+  tasks
+}
+
+fn differences_in(nodes: [Node]) -> Map<(Size, Size), Size> {
+  var differences = Map<(Size, Size), Size>()
+  for at, node in nodes {
+    if node is :apply(:minus, left, right) { differences[(left, right)] = at }
+  }
+
+  differences
+}

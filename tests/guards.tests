@@ -1,0 +1,90 @@
+// With a budget of 1 nothing can be split, so these show what a check understands by itself.
+import floatset { Comparison, FloatSet, FormulaBuilder }
+import random
+import ./cases { results_of }
+import ./model { passes }
+import ./samples { draw_small }
+
+test "each thing compared has just the values that reach a branch" (seed: u64) {
+  var rng = random.new(seed), f = FormulaBuilder<F64>()
+  (xs, ys) = (draw_small<F64>(edit rng).members + [1.0], draw_small<F64>(edit rng).members + [1.0])
+  sets: List<(Text, FloatSet<F64>)> = [("x", FloatSet.of(xs)), ("y", FloatSet.of(ys))]
+
+  // NaN mustn't be the result, so it shows as 77. The other branch gives 99.
+  (x, y, other) = (f.input("x"), f.input("y"), f.constant(99.0))
+  shown = f.choice(x, :equal, x, x, f.constant(77.0))
+  for comparison in Comparison.all {
+    for (step, expected) in [
+      (
+        f.choice(x, comparison, y, shown, other),
+        xs.filter(a => ys.any(b => passes(comparison, a, b))),
+      ),
+      (
+        f.choice(y, comparison, x, shown, other),
+        xs.filter(a => ys.any(b => passes(comparison, b, a))),
+      ),
+      (
+        f.choice(x, comparison, y, other, shown),
+        xs.filter(a => not ys.all(b => passes(comparison, a, b))),
+      ),
+      (
+        f.choice(y, comparison, x, other, shown),
+        xs.filter(a => not ys.all(b => passes(comparison, b, a))),
+      ),
+    ] {
+      expect results_of(f.build(step).check(sets, 1)).without(FloatSet.of([99.0]))
+        == FloatSet.of(expected.map(a => if a.is_nan() { 77.0 } else { a }))
+    }
+  }
+}
+
+test "a difference has just the signs that a comparison allows, either way round" {
+  var f = FormulaBuilder<F64>()
+  (x, y, other) = (f.input("x"), f.input("y"), f.constant(99.0))
+  (comparison, answer, sign) = (each(Comparison.all), each(true, false), each(1.0, -1.0))
+  difference = if sign > 0.0 { f.minus(x, y) } else { f.minus(y, x) }
+  (c, d) = if answer { (difference, other) } else { (other, difference) }
+  set = FloatSet.between(1.0, 3.0)
+  results = results_of(f.build(f.choice(x, comparison, y, c, d)).check([("x", set), ("y", set)], 1))
+  for gap in [-1.0, 0.0, 1.0] {
+    expect results.has(sign * gap + 0.0) == (passes(comparison, gap, 0.0) == answer)
+  }
+}
+
+test "infinities only cancel in a branch where they can be equal" {
+  var f = FormulaBuilder<F64>()
+  (x, y, set) = (f.input("x"), f.input("y"), FloatSet.between(1.0, F64.infinity()))
+  sets: List<(Text, FloatSet<F64>)> = [("x", set), ("y", set)]
+  expect f.build(f.choice(x, :greater, y, f.minus(x, y), x)).check(sets, 1) is :safe(_)
+  expect f.build(f.choice(x, :less_or_equal, y, x, f.minus(x, y))).check(sets, 1) is :safe(_)
+  expect f.build(f.choice(x, :less, y, x, f.minus(x, y))).check(sets, 1000) is :unsafe(_)
+}
+
+test "a guard covers a difference that has already been used" {
+  var f = FormulaBuilder<F32>()
+  (x, y, set) = (f.input("x"), f.input("y"), FloatSet<F32>.between(1.0, 9.0))
+  sum = f.plus(f.minus(x, y), f.choice(x, :less, y, x, f.sqrt(f.minus(x, y))))
+  expect f.build(sum).check([("x", set), ("y", set)], 1) is :safe(_)
+}
+
+test "a reused step is covered by each branch's guard, and by none outside" {
+  var f = FormulaBuilder<F64>()
+  (x, zero, set) = (f.input("x"), f.constant(0.0), FloatSet.between(-9.0, 9.0))
+  triple = f.times(x, f.constant(3.0))
+  root = f.choice(x, :less, zero, f.sqrt(f.negated(triple)), f.sqrt(triple))
+  expect f.build(root).check([("x", set)], 1) is :safe(_)
+  expect f.build(f.plus(root, f.sqrt(triple))).check([("x", set)], 1000) is :unsafe(_)
+}
+
+test "a step that meets itself gives no false alarm" {
+  var f = FormulaBuilder<F64>()
+  (x, set) = (f.input("x"), FloatSet.of([-2.0, 2.0]))
+  for (step, expected) in [
+    (f.plus(x, x), "\{-4, 4}"),
+    (f.minus(x, x), "\{0}"),
+    (f.times(x, x), "\{4}"),
+    (f.divided_by(x, x), "\{1}"),
+  ] {
+    expect "{results_of(f.build(step).check([("x", set)], 1))}" == expected
+  }
+}
