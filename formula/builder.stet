@@ -17,10 +17,11 @@ pub type FormulaBuilder<T: Float + Ordered> {
   names: Map<Text, Size>,
   steps: Map<Node, Step>,
   histories: List<u64>,
+  times_written: List<Size>,
 }
 
 pub fn FormulaBuilder.new() -> FormulaBuilder<T> {
-  FormulaBuilder { names: Map(), steps: Map(), histories: [] }
+  FormulaBuilder { names: Map(), steps: Map(), histories: [], times_written: [] }
 }
 
 // The same name always gives the same input.
@@ -95,10 +96,12 @@ pub fn FormulaBuilder.build(self, last: Step) -> Formula<T> {
   (all_names, all_nodes) = (@names.keys(), @steps.keys())
   is_needed = leading_to(all_nodes, [@position(last)])
   var names = List<Text>(), nodes = List<Node>(), steps = List<Step>(), positions = List<Size>()
+  var written_size = 0
   for at, node in all_nodes {
     positions.push(nodes.size)
     if not is_needed[at] { continue }
 
+    written_size += @times_written[at]
     steps.push(Step { at, history: @histories[at] })
     nodes.push(match node {
       :input(position) => {
@@ -117,7 +120,7 @@ pub fn FormulaBuilder.build(self, last: Step) -> Formula<T> {
     })
   }
 
-  Formula { names, nodes, steps }
+  Formula { names, nodes, steps, written_size }
 }
 
 fn FormulaBuilder.apply(edit self, operation: Operation, a: Step, b: Step) -> Step {
@@ -126,12 +129,16 @@ fn FormulaBuilder.apply(edit self, operation: Operation, a: Step, b: Step) -> St
 
 // A step that's written twice is kept once, so that a check knows that both have the same value.
 fn FormulaBuilder.add(edit self, node: Node, name: Str = "") -> Step {
-  if @steps.get(node) is some(earlier) { return earlier }
+  if @steps.get(node) is some(earlier) {
+    @times_written[earlier.at] += 1
+    return earlier
+  }
 
   history = fnv.hash_64("{@histories.last_items(1)} {node} {name}")
   step = Step { at: @steps.size, history }
   @steps[node] = step
   @histories.push(history)
+  @times_written.push(1)
   step
 }
 

@@ -2,6 +2,7 @@
 import ../floatset { FloatSet }
 import ./builder { Step }
 import ./inputs { BadInput, in_order, named }
+import ./plan { plan_for }
 import ./printing { wording }
 import ./running { problem_of, run_steps }
 import ./search { search }
@@ -11,7 +12,8 @@ import ./verdict { Counterexample, FailingStep, Verdict }
 pub type Formula<T: Float + Ordered> {
   internal names: List<Text>,
   internal nodes: List<Node>,
-  internal steps: List<Step>,  // What the builder returned for each node.
+  internal steps: List<Step>,   // What the builder returned for each node.
+  internal written_size: Size,  // This counts a step each time that it was written.
 }
 
 // A formula prints as in sqrt(x - x * x), with a further line for each step that's reused or long.
@@ -29,7 +31,7 @@ pub fn Formula.run(self, values: [(Text, T)]) -> T fails BadInput {
 pub fn Formula.check(self, sets: [(Text, FloatSet<T>)], budget: Int) -> Verdict<T> fails BadInput {
   whole = in_order(@names, sets)
   if budget < 1 { fail :budget_below_one }
-  match search(@nodes, whole, budget) {
+  match search(@nodes, plan_for(@nodes, @written_size), whole, budget) {
     :cleared(results) => :safe(results)
     :wrong_at(point) => :unsafe(@counterexample(point))
     :left_over(parts) => :undecided(parts.map(part => named(@names, part.sets)))

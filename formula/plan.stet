@@ -1,5 +1,6 @@
 // Decides in which branches each step is bounded. A step that several branches use is bounded again
-// in each, under that branch's guards.
+// in each, under that branch's guards. That could double the work with each choice, so it's
+// limited.
 import ./steps { Node }
 
 // One branch of a choice, as it's reached from its parent scope.
@@ -20,20 +21,46 @@ pub data Plan {
   differences: Map<(Size, Size), Size>,  // The step a - b, by its operands.
 }
 
-pub fn plan_for(nodes: [Node]) -> Plan {
+// The most scopes in which any one step is bounded.
+data Limits { for_choice: Int, for_other: Int }
+
+// A plan may bound each step this many times, on average.
+const effort = 16
+
+// The first that fits is used, and the last always does. A choice's limit is the lower one, so that
+// a step that both of its branches use can still be bounded in each.
+const limits_to_try = [
+  Limits { for_choice: Int.max_value(), for_other: Int.max_value() },
+  Limits { for_choice: 4, for_other: Int.max_value() },
+  Limits { for_choice: 4, for_other: effort },
+]
+
+// `size` counts a step each time that it was written, so a formula that reuses none meets no limit.
+pub fn plan_for(nodes: [Node], size: Size) -> Plan {
+  for limits in limits_to_try {
+    if plan_within(nodes, limits, effort * size) is some(plan) { return plan }
+  }
+
+  panic("the last limits always fit")
+}
+
+fn plan_within(nodes: [Node], limits: Limits, most_bounds: Int) -> Plan? {
   can_vary = varies_by_branch(nodes)
   var scopes: List<Scope> = [Scope { parent: outermost, choice: nodes.size, passes: true }]
   var agendas: List<List<Task>> = [[]]  // Each scope's tasks, from the last to the first.
-  var wanted_in = List.filled(nodes.size, Set<Size>())
+  var wanted_in = List.filled(nodes.size, Set<Size>()), bounds = 0
   wanted_in[nodes.size - 1].add(outermost)
   for at, node in reverse nodes {
     wanted = replace(edit wanted_in[at], Set()).keys()
+    limit = if node is :choice(_) { limits.for_choice } else { limits.for_other }
     places: List<Size> = if can_vary[at] {
-      wanted.filter(scope => not is_compared(nodes, scopes[scope], at))
+      merged(scopes, wanted.filter(scope => not is_compared(nodes, scopes[scope], at)), limit)
     } else {
       [outermost]
     }
 
+    bounds += places.size
+    if bounds > most_bounds { return none }
     for scope in places {
       if node is :choice(choice) {
         agendas[scope].push(:join(scopes.size, scopes.size + 1))
@@ -53,6 +80,21 @@ pub fn plan_for(nodes: [Node]) -> Plan {
   }
 
   Plan { tasks: in_sequence(scopes, agendas), scopes, differences: differences_in(nodes) }
+}
+
+// Replaces the innermost scopes by their parents, until few enough are left. A guard that covers
+// every use of a step is never lost, since its own choice was within the limit.
+fn merged(scopes: [Scope], take wanted: List<Size>, limit: Int) -> List<Size> {
+  if wanted.size <= limit { return wanted }
+
+  // A scope's number is above those of the scopes of every later choice.
+  var seen = Set.of(wanted), kept = Heap.of(wanted, (a, b) => a > b)
+  while kept.size > limit and kept.pop((a, b) => a > b) is some(innermost) {
+    parent = scopes[innermost].parent
+    if seen.add(parent) { kept.push(parent, (a, b) => a > b) }
+  }
+
+  kept.into_list()
 }
 
 // Whether a guard could narrow something that each step is built from.

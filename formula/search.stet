@@ -2,7 +2,7 @@
 import ../floatset { FloatSet }
 import ./bounds { limited }
 import ./parts { Part }
-import ./plan { Plan, plan_for }
+import ./plan { Plan }
 import ./running { safe_result }
 import ./steps { Node }
 import ./walk { bound_formula }
@@ -14,8 +14,12 @@ pub type Finding<T: Float + Ordered> =
 
 // The budget only says when to stop, so a larger one goes the same way as a smaller one, but
 // further.
-pub fn search<T: Float + Ordered>(nodes: [Node], sets: [FloatSet<T>], budget: Int) -> Finding<T> {
-  plan = plan_for(nodes)
+pub fn search<T: Float + Ordered>(
+  nodes: [Node],
+  plan: Plan,
+  sets: [FloatSet<T>],
+  budget: Int,
+) -> Finding<T> {
   var results = FloatSet<T>.empty(), pending = Deque<Part<T>>()
   if not sets.any(set => set.is_empty()) { pending.push_back(Part { sets }) }
   for _ in 0..budget {

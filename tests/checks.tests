@@ -1,7 +1,7 @@
 // Compares the answers for drawn formulas with the model's runs.
-import floatset { Counterexample, FloatSet, FormulaBuilder, Verdict }
+import floatset { Comparison, Counterexample, FloatSet, FormulaBuilder, Verdict }
 import random { Rng }
-import ./model { Line, Model, built, draw_recipe, draw_value, inputs_of }
+import ./model { Line, Model, Unary, built, draw_recipe, draw_value, inputs_of }
 import ./samples { Sample, draw_wide, is_same, run_from }
 
 // Every way to take one listed member for each input.
@@ -69,8 +69,7 @@ fn draw_few<T: Float + Ordered>(edit rng: Rng) -> Sample<T> {
   Sample { set: FloatSet.of(members), members }
 }
 
-fn check_small<T: Float + Ordered>(edit rng: Rng) {
-  lines = draw_recipe<T>(edit rng, rng.below(8))
+fn check_small<T: Float + Ordered>(edit rng: Rng, lines: [Line<T>]) {
   inputs = inputs_of(lines).map(name => (copy name, draw_few<T>(edit rng)))
   var enough = 2
   for (_, sample) in inputs { enough *= Int(sample.set.count()) }
@@ -85,9 +84,21 @@ fn check_small<T: Float + Ordered>(edit rng: Rng) {
 test "on small sets, a check agrees with running every combination" (seed: u64) {
   var rng = random.new(seed)
   for _ in 0..10 {
-    check_small<F32>(edit rng)
-    check_small<F64>(edit rng)
+    check_small(edit rng, draw_recipe<F32>(edit rng, rng.below(8)))
+    check_small(edit rng, draw_recipe<F64>(edit rng, rng.below(8)))
   }
+}
+
+test "so it does when there are too many ways through the choices to follow each" (seed: u64) {
+  var rng = random.new(seed), lines = draw_recipe<F64>(edit rng, 2)
+  first_lines = lines.size
+  for _ in 0..12 {
+    (a, b, last) = (rng.below(first_lines), rng.below(first_lines), lines.size - 1)
+    lines.push(:unary(Unary.all[rng.below(Unary.all.size)], last))
+    lines.push(:choice(a, Comparison.all[rng.below(Comparison.all.size)], b, last, last + 1))
+  }
+
+  check_small(edit rng, lines)
 }
 
 fn check_wide<T: Float + Ordered>(edit rng: Rng) {

@@ -88,3 +88,39 @@ test "a step that meets itself gives no false alarm" {
     expect "{results_of(f.build(step).check([("x", set)], 1))}" == expected
   }
 }
+
+test "a step that 200 branches share is covered by each one's guard" {
+  var f = FormulaBuilder<F64>(), total = f.constant(0.0)
+  (x, root) = (f.input("x"), f.sqrt(f.input("x")))
+  for i in 0..200 {
+    total = f.plus(total, f.choice(x, :greater, f.constant(F64(i)), root, x))
+  }
+
+  expect f.build(total).check([("x", FloatSet.between(-999.0, 999.0))], 1) is :safe(_)
+}
+
+test "200 choices that each use the last in both branches keep their guards, without doubling" {
+  var f = FormulaBuilder<F64>(), total = f.sqrt(f.input("x"))
+  (zero, set) = (f.constant(0.0), FloatSet.between(-9.0, 9.0))
+  var sets: List<(Text, FloatSet<F64>)> = [("x", set)]
+  for i in 0..200 {
+    x = f.input("x_{i}")
+    triple = f.times(x, f.constant(3.0))
+    (down, up) = (f.minus(total, f.sqrt(f.negated(triple))), f.plus(total, f.sqrt(triple)))
+    total = f.choice(x, :less, zero, down, up)
+    sets.push(("x_{i}", set))
+  }
+
+  expect f.build(f.choice(f.input("x"), :less, zero, zero, total)).check(sets, 1) is :safe(_)
+}
+
+test "choices can nest 10,000 deep" {
+  var f = FormulaBuilder<F64>(), inner = f.constant(0.0)
+  x = f.input("x")
+  for i in 0..10_000 {
+    start = f.constant(F64(i))
+    inner = f.choice(x, :greater, start, f.sqrt(f.minus(x, start)), inner)
+  }
+
+  expect f.build(inner).check([("x", FloatSet.between(-1e6, 1e6))], 1) is :safe(_)
+}
