@@ -1,12 +1,37 @@
-// A part of the allowed inputs, and where to split it.
-import ../core/ranks { value_at }
+// A part of the allowed inputs, the points to try in it, and where to split it.
+import random { Rng }
+import ../core/ranks { rank_of, value_at }
 import ../core/spans { Rank, Span }
 import ../floatset { FloatSet }
 
-// It has a set for each input, and none is empty.
-pub data Part<T: Float + Ordered> { sets: List<FloatSet<T>> }
+pub data Part<T: Float + Ordered> {
+  sets: List<FloatSet<T>>,  // There's one for each input, and none is empty.
+  splits: List<Int>,        // How many times each has been split.
+}
 
-pub fn Part.least(self) -> List<T> { @sets.map(set => value_at<T>(extent(set).low)) }
+pub fn Part.least(self) -> List<T> { @sets.map(set => member_near(set, extent(set).low)) }
+
+// NaN counts as the greatest.
+pub fn Part.greatest(self) -> List<T> { @sets.map(set => member_near(set, extent(set).high)) }
+
+// Runs tend to go wrong at an end or near zero, but errors of rounding need untidy numbers.
+pub fn Part.drawn(self, edit rng: Rng) -> List<T> {
+  var point = List<T>()
+  for set in @sets {
+    span = extent(set)
+    rank = match rng.below(8) {
+      0 => span.low
+      1 => span.high
+      2 => rng.between(-2, 1)
+      3 => Int(span.low + i128(rng.next()) % (i128(span.high) - span.low + 1))
+      else => rank_of(part_way<T>(span, T(rng.float())))
+    }
+
+    point.push(member_near(set, rank))
+  }
+
+  point
+}
 
 // The inputs that have more than one value.
 pub fn Part.open_inputs(self) -> List<Size> {
@@ -20,11 +45,29 @@ pub fn Part.open_inputs(self) -> List<Size> {
 
 // Splits an open input. Neither half is empty, so n points can only make 2n - 1 parts.
 pub fn Part.halves(self, input: Size) -> (Part<T>, Part<T>) {
-  (below, above) = @sets[input].cut_after(middle(extent(@sets[input])))
-  var lower = self, upper = self
-  lower.sets[input] = below
-  upper.sets[input] = above
-  (lower, upper)
+  (below, above) = @sets[input].cut_after(cut<T>(extent(@sets[input]), @splits[input]))
+  (@with_split(input, below), @with_split(input, above))
+}
+
+fn Part.with_split(take self, input: Size, take set: FloatSet<T>) -> Part<T> {
+  @sets[input] = set
+  @splits[input] += 1
+  self
+}
+
+// The last rank of the lower half. Halving the width soon separates numbers of ordinary sizes, and
+// halving the ranks gets to any one float in 64 splits, so they take turns.
+fn cut<T: Float + Ordered>(span: Span, splits: Int) -> Rank {
+  if not value_at<T>(span.high).is_finite() { return span.high - 1 }
+  if not value_at<T>(span.low).is_finite() { return span.low }
+
+  halfway = rank_of(part_way<T>(span, 0.5))
+  if splits % 2 == 0 and span.low <= halfway < span.high { return halfway }
+  Int((i128(span.low) + span.high) >> 1)
+}
+
+fn part_way<T: Float + Ordered>(span: Span, fraction: T) -> T {
+  value_at<T>(span.low) * (1.0 - fraction) + value_at<T>(span.high) * fraction
 }
 
 // The span from a set's first member to its last.
@@ -33,4 +76,9 @@ fn extent<T: Float + Ordered>(set: FloatSet<T>) -> Span {
   Span { low: spans[0].low, high: spans[spans.size - 1].high }
 }
 
-fn middle(span: Span) -> Rank { Int((i128(span.low) + span.high) >> 1) }
+// The first member at or above a rank, or else the last.
+fn member_near<T: Float + Ordered>(set: FloatSet<T>, rank: Int) -> T {
+  spans = set.members.spans
+  span = spans[min(spans.partition_point(each => each.high < rank), spans.size - 1)]
+  value_at<T>(rank.clamp(span.low, span.high))
+}

@@ -1,5 +1,7 @@
 // Splits the allowed inputs until each part is cleared, or a point in one goes wrong.
+import random { Rng }
 import ../floatset { FloatSet }
+import ./blame { input_to_split }
 import ./bounds { limited }
 import ./parts { Part }
 import ./plan { Plan }
@@ -12,6 +14,9 @@ pub type Finding<T: Float + Ordered> =
   | wrong_at(List<T>)
   | left_over(List<Part<T>>)
 
+// An input can be split about 128 times, and each split makes two parts.
+const turn_size = 256
+
 // The budget only says when to stop, so a larger one goes the same way as a smaller one, but
 // further.
 pub fn search<T: Float + Ordered>(
@@ -21,10 +26,15 @@ pub fn search<T: Float + Ordered>(
   budget: Int,
 ) -> Finding<T> {
   var results = FloatSet<T>.empty(), pending = Deque<Part<T>>()
-  if not sets.any(set => set.is_empty()) { pending.push_back(Part { sets }) }
-  for _ in 0..budget {
-    part = pending.pop_back() else break
-    match take examine(nodes, plan, part) {
+  var rng = random.new(0)  // The seed is fixed, so that a question always gets the same answer.
+  if not sets.any(set => set.is_empty()) {
+    pending.push_back(Part { sets, splits: List.filled(sets.size, 0) })
+  }
+
+  for examined in 0..budget {
+    next = if is_diving(examined, sets.size) { pending.pop_back() } else { pending.pop_front() }
+    part = next else break
+    match take examine(nodes, plan, part, edit rng) {
       :cleared(values) => results = limited(results.union(values))
       :wrong_at(point) => return :wrong_at(point)
       :left_over(halves) => for half in take halves { pending.push_back(half) }
@@ -34,13 +44,30 @@ pub fn search<T: Float + Ordered>(
   if pending.is_empty() { :cleared(results) } else { :left_over(pending.into_list()) }
 }
 
-fn examine<T: Float + Ordered>(nodes: [Node], plan: Plan, part: Part<T>) -> Finding<T> {
-  point = part.least()
-  value = safe_result(nodes, point) else return :wrong_at(point)
-  input = part.open_inputs().first() else return :cleared(FloatSet.of([value]))
+// Taking the newest part follows a doubt down to a single point, but can get stuck among safe parts
+// that are hard to clear. Taking the oldest covers the inputs evenly. So they take turns, and a
+// dive has time to split every input all the way.
+fn is_diving(examined: Int, inputs: Size) -> Bool { examined / turn_size % (inputs + 1) != 0 }
+
+fn examine<T: Float + Ordered>(
+  nodes: [Node],
+  plan: Plan,
+  part: Part<T>,
+  edit rng: Rng,
+) -> Finding<T> {
+  least = part.least()
+  value = safe_result(nodes, least) else return :wrong_at(least)
+  if part.open_inputs().is_empty() { return :cleared(FloatSet.of([value])) }
+
   bound = bound_formula(nodes, plan, part.sets)
   if bound.suspect is none and not bound.values.has_nan() { return :cleared(bound.values) }
 
-  (lower, upper) = part.halves(input)
-  :left_over([lower, upper])
+  drawn = part.drawn(edit rng)
+  for point in [part.greatest(), drawn, part.drawn(edit rng)] {
+    if safe_result(nodes, point) is none { return :wrong_at(point) }
+  }
+
+  (lower, upper) =
+    part.halves(input_to_split(nodes, part, bound.suspect else (nodes.size - 1), drawn))
+  :left_over(if rng.chance(0.5) { [lower, upper] } else { [upper, lower] })
 }

@@ -87,6 +87,30 @@ test "an infinite input may pass through, but not cancel" {
     == "unsafe: invalid at x - x, with operands Infinity and Infinity, when x = Infinity"
 }
 
+test "1 / (3*x - 1) divides by zero at just two floats" {
+  var f = FormulaBuilder<F64>()
+  (one, xs) = (f.constant(1.0), FloatSet.between(0.0, 1.0))
+  formula = f.build(f.divided_by(one, f.minus(f.times(f.constant(3.0), f.input("x")), one)))
+  thirds = [0.3333333333333333, 0.33333333333333337]
+  told = counterexample_of(formula.check([("x", xs)], budget))
+  expect told.problem == :division_by_zero and thirds.has(told.values[0].1)
+
+  :undecided(parts) = formula.check([("x", xs)], 1) else panic("one part is too few")
+  part = try parts.first_where(sets => sets[0].1.has_all(FloatSet.of(thirds)))
+  expect formula.check(part, budget) is :unsafe(_)
+}
+
+test "rounding makes the variance of two large numbers negative" {
+  var f = FormulaBuilder<F64>()
+  (x, y, two) = (f.input("x"), f.input("y"), f.constant(2.0))
+  m = f.divided_by(f.plus(x, y), two)
+  root = f.sqrt(f.minus(f.divided_by(f.plus(f.times(x, x), f.times(y, y)), two), f.times(m, m)))
+  large = FloatSet.between(100000000.0, 100000001.0)
+  told = counterexample_of(f.build(root).check([("x", large), ("y", large)], budget))
+  expect told.problem == :invalid and told.failing?.step == root
+  expect f.build(root).run([("x", 100000000.1), ("y", 100000000.2)]).is_nan()
+}
+
 test "a weighted sum of 1,000 inputs is safe with a budget of 1" {
   var f = FormulaBuilder<F64>(), total = f.constant(0.0), sets = List<(Text, FloatSet<F64>)>()
   var greatest = 0.0
