@@ -147,6 +147,9 @@ pub fn FloatSet.coarsened(self) -> FloatSet<T> {
 
 // The members up to a rank, and those above it.
 internal fn FloatSet.cut_after(self, rank: Rank) -> (FloatSet<T>, FloatSet<T>) {
+  claim every x: T { result.0.has(x) == (@has(x) and rank_of(x) <= rank) }
+  claim every x: T { result.1.has(x) == (@has(x) and rank_of(x) > rank) }
+
   lower = RankSet.of([Span { low: -rank_limit, high: rank }])
   (
     FloatSet { members: @members.intersection(lower) },

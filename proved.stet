@@ -1,6 +1,6 @@
 // A generic function's claims are proved for the types that it's called with. So this file, which
 // users can't import, calls everything with both F32 and F64.
-import ./floatset { Comparison, FloatSet, narrow_difference, narrow_sum }
+import ./floatset { Comparison, FloatSet, Formula, narrow_difference, narrow_sum }
 
 // No two arguments of a call are the same value, so the claims here cover any call.
 pub data Arguments<T: Float + Ordered> {
@@ -47,4 +47,21 @@ fn call_everything<T: Float + Ordered>(arguments: Arguments<T>) {
   _ = FloatSet.between(x, y) catch _ {}
   _ = FloatSet<T>.from_ints(m, n) catch _ {}
   _ = a.to_ints(m, n) catch _ {}
+}
+
+pub data Question<T: Float + Ordered> {
+  formula: Formula<T>,
+  values: List<(Text, T)>,
+  sets: List<(Text, FloatSet<T>)>,
+  budget: Int,
+}
+
+pub fn ask_with_both(narrow: Question<F32>, wide: Question<F64>) {
+  ask(narrow)
+  ask(wide)
+}
+
+fn ask<T: Float + Ordered>(question: Question<T>) {
+  _ = question.formula.run(question.values) catch _ {}
+  _ = question.formula.check(question.sets, question.budget) catch _ {}
 }

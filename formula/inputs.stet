@@ -15,18 +15,35 @@ BadInput is Shown {
 
 // Returns what was given for each name, in the order of the names.
 pub fn in_order<V: Copy + Owned>(names: [Text], given: [(Text, V)]) -> List<V> fails BadInput {
+  claim if succeeds {
+    result.size == names.size and every at, name in names {
+      (any entry in given { entry.0 == name }) and every entry in given {
+        if entry.0 == name { identical(entry.1, result[at]) }
+      }
+    }
+  }
+
   known = Set.of(names)
   var positions = Map<Text, Size>()
   for at, (name, _) in given {
+    invariant every done in 0..at { positions.get(given[done].0) == done }
+    invariant every key, position in positions { position < at and given[position].0 == key }
+
     if not known.has(name) { fail :not_in_formula(name) }
     if positions.has(name) { fail :given_twice(name) }
     positions[name] = at
   }
 
   var items = List<V>()
-  for name in names {
-    at = positions.get(name) else fail :missing(name)
-    items.push(given[at].1)
+  for at, name in names {
+    invariant items.size == at and every done in 0..at {
+      positions.get(names[done]) is some(position)
+        and position < given.size
+        and identical(given[position].1, items[done])
+    }
+
+    position = positions.get(name) else fail :missing(name)
+    items.push(given[position].1)
   }
 
   items

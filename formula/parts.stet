@@ -9,15 +9,27 @@ pub data Part<T: Float + Ordered> {
   splits: List<Int>,        // How many times each has been split.
 }
 
-pub fn Part.least(self) -> List<T> { @sets.map(set => member_near(set, extent(set).low)) }
+pub fn Part.least(self) -> List<T> {
+  claim has_point(@sets, result)
+
+  @sets.map(set => member_near(set, extent(set).low))
+}
 
 // NaN counts as the greatest.
-pub fn Part.greatest(self) -> List<T> { @sets.map(set => member_near(set, extent(set).high)) }
+pub fn Part.greatest(self) -> List<T> {
+  claim has_point(@sets, result)
+
+  @sets.map(set => member_near(set, extent(set).high))
+}
 
 // Runs tend to go wrong at an end or near zero, but errors of rounding need untidy numbers.
 pub fn Part.drawn(self, edit rng: Rng) -> List<T> {
+  claim has_point(@sets, result)
+
   var point = List<T>()
-  for set in @sets {
+  for input, set in @sets {
+    invariant has_point(@sets[..input], point)
+
     span = extent(set)
     rank = match rng.below(8) {
       0 => span.low
@@ -45,6 +57,10 @@ pub fn Part.open_inputs(self) -> List<Size> {
 
 // Splits an open input. Neither half is empty, so n points can only make 2n - 1 parts.
 pub fn Part.halves(self, input: Size) -> (Part<T>, Part<T>) {
+  claim every point: List<T> {
+    has_point(@sets, point) == (has_point(result.0.sets, point) or has_point(result.1.sets, point))
+  }
+
   (below, above) = @sets[input].cut_after(cut<T>(extent(@sets[input]), @splits[input]))
   (@with_split(input, below), @with_split(input, above))
 }
@@ -78,7 +94,13 @@ fn extent<T: Float + Ordered>(set: FloatSet<T>) -> Span {
 
 // The first member at or above a rank, or else the last.
 fn member_near<T: Float + Ordered>(set: FloatSet<T>, rank: Int) -> T {
+  claim set.has(result)
+
   spans = set.members.spans
   span = spans[min(spans.partition_point(each => each.high < rank), spans.size - 1)]
   value_at<T>(rank.clamp(span.low, span.high))
+}
+
+pub spec fn has_point<T: Float + Ordered>(sets: [FloatSet<T>], point: [T]) -> Bool {
+  point.size == sets.size and every input in 0..sets.size { sets[input].has(point[input]) }
 }

@@ -1,4 +1,5 @@
 // Runs a formula on a point, which is a value for each input.
+import ./meaning { fault, first_failure, goes_wrong, looks_back, result_of, value_of }
 import ./steps { Node, Operation, applied, compares, constant_of }
 
 // How a run goes wrong.
@@ -16,13 +17,24 @@ pub data StepRun<T: Float + Ordered> {
 // Floats don't trap, so it's harmless to work out the steps of a branch that isn't taken. Their
 // failures just aren't passed on.
 pub fn run_steps<T: Float + Ordered>(nodes: [Node], point: [T]) -> List<StepRun<T>> {
+  claim result.size == nodes.size and are_runs(nodes, point, result)
+
   var runs = List<StepRun<T>>()
-  for node in nodes { runs.push(run_step(node, point, runs)) }
+  for at in 0..nodes.size {
+    invariant runs.size == at and are_runs(nodes, point, runs)
+
+    runs.push(run_next(nodes, point, runs))
+  }
+
   runs
 }
 
-fn run_step<T: Float + Ordered>(node: Node, point: [T], earlier: [StepRun<T>]) -> StepRun<T> {
-  match node {
+fn run_next<T: Float + Ordered>(nodes: [Node], point: [T], earlier: [StepRun<T>]) -> StepRun<T> {
+  proved require are_runs(nodes, point, earlier)
+  claim identical(result.value, value_of(nodes, earlier.size, point))
+  claim result.first_failing == first_failure(nodes, earlier.size, point)
+
+  match nodes[earlier.size] {
     :input(position) => StepRun { value: point[position], first_failing: none }
     :constant(bits) => StepRun { value: constant_of<T>(bits), first_failing: none }
     :apply(operation, left, right) => {
@@ -35,7 +47,8 @@ fn run_step<T: Float + Ordered>(node: Node, point: [T], earlier: [StepRun<T>]) -
     }
     :choice(choice) => {
       (a, b) = (earlier[choice.left], earlier[choice.right])
-      taken = earlier[choice.branch(compares(choice.comparison, a.value, b.value))]
+      (c, d) = (earlier[choice.passing], earlier[choice.failing])
+      taken = if compares(choice.comparison, a.value, b.value) { c } else { d }
       StepRun {
         value: taken.value,
         first_failing: a.first_failing else b.first_failing else taken.first_failing,
@@ -45,6 +58,8 @@ fn run_step<T: Float + Ordered>(node: Node, point: [T], earlier: [StepRun<T>]) -
 }
 
 pub fn problem_of<T: Float + Ordered>(operation: Operation, x: T, y: T) -> Problem? {
+  claim result == fault(operation, x, y)
+
   z = applied(operation, x, y)
   if z.is_nan() {
     return if x.is_nan() or y.is_nan() { none } else { :invalid }
@@ -56,6 +71,16 @@ pub fn problem_of<T: Float + Ordered>(operation: Operation, x: T, y: T) -> Probl
 
 // The formula's result, or none if the run goes wrong.
 pub fn safe_result<T: Float + Ordered>(nodes: [Node], point: [T]) -> T? {
+  claim (result is none) == goes_wrong(nodes, point)
+  claim if result is some(value) { identical(value, result_of(nodes, point)) }
+
   last = run_steps(nodes, point)[nodes.size - 1]
   if last.first_failing is none and not last.value.is_nan() { last.value } else { none }
+}
+
+pub spec fn are_runs<T: Float + Ordered>(nodes: [Node], point: [T], runs: [StepRun<T>]) -> Bool {
+  every at, run in runs {
+    identical(run.value, value_of(nodes, at, point))
+      and run.first_failing == first_failure(nodes, at, point)
+  }
 }

@@ -3,7 +3,8 @@ import random { Rng }
 import ../floatset { FloatSet }
 import ./blame { input_to_split }
 import ./bounds { limited }
-import ./parts { Part }
+import ./meaning { goes_wrong }
+import ./parts { Part, has_point }
 import ./plan { Plan }
 import ./running { safe_result }
 import ./steps { Node }
@@ -25,6 +26,8 @@ pub fn search<T: Float + Ordered>(
   sets: [FloatSet<T>],
   budget: Int,
 ) -> Finding<T> {
+  claim if result is :wrong_at(point) { has_point(sets, point) and goes_wrong(nodes, point) }
+
   var results = FloatSet<T>.empty(), pending = Deque<Part<T>>()
   var rng = random.new(0)  // The seed is fixed, so that a question always gets the same answer.
   if not sets.any(set => set.is_empty()) {
@@ -32,10 +35,12 @@ pub fn search<T: Float + Ordered>(
   }
 
   for examined in 0..budget {
+    invariant every waiting in pending.items() { is_inside(waiting.sets, sets) }
+
     next = if is_diving(examined, sets.size) { pending.pop_back() } else { pending.pop_front() }
     part = next else break
     match take examine(nodes, plan, part, edit rng) {
-      :cleared(values) => results = limited(results.union(values))
+      :cleared(values) => results = limited(values.union(copy results))
       :wrong_at(point) => return :wrong_at(point)
       :left_over(halves) => for half in take halves { pending.push_back(half) }
     }
@@ -55,6 +60,11 @@ fn examine<T: Float + Ordered>(
   part: Part<T>,
   edit rng: Rng,
 ) -> Finding<T> {
+  claim if result is :wrong_at(point) { has_point(part.sets, point) and goes_wrong(nodes, point) }
+  claim if result is :left_over(halves) {
+    every half in halves { is_inside(half.sets, part.sets) }
+  }
+
   least = part.least()
   value = safe_result(nodes, least) else return :wrong_at(least)
   if part.open_inputs().is_empty() { return :cleared(FloatSet.of([value])) }
@@ -70,4 +80,10 @@ fn examine<T: Float + Ordered>(
   (lower, upper) =
     part.halves(input_to_split(nodes, part, bound.suspect else (nodes.size - 1), drawn))
   :left_over(if rng.chance(0.5) { [lower, upper] } else { [upper, lower] })
+}
+
+spec fn is_inside<T: Float + Ordered>(part: [FloatSet<T>], whole: [FloatSet<T>]) -> Bool {
+  every point: List<T> {
+    if has_point(part, point) { has_point(whole, point) }
+  }
 }
