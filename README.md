@@ -22,6 +22,24 @@ fn main() {
 ```
 demo/main.stet checks some more formulas, and `stet run demo/main.stet` builds and runs it.
 
+## Checking a whole formula
+```stet
+var f = FormulaBuilder<F64>()
+x = f.input("x")
+formula = f.build(f.sqrt(f.minus(x, f.times(x, x))))
+Console.print("{formula} gives {formula.run([("x", 0.5)])}")  // sqrt(x - x * x) gives 0.5
+Console.print("{formula.check([("x", FloatSet.between(0.0, 2.0))], 100_000)}")
+// unsafe: invalid at sqrt(x - x * x), with operand -2, when x = 2
+```
+A builder has `input`, `constant`, `choice(a, comparison, b, c, d)`, and the calls below that do arithmetic, choose or round. Giving it another builder's step panics.
+
+A run goes wrong at its first division by zero, overflow or invalid step, or else if its result is NaN. `check` examines at most its budget's number of parts of the inputs, and answers:
+- `:safe(results)`, with a set that has every possible result.
+- `:unsafe(counterexample)`, with the inputs' `values`, the `problem` and any `failing` step.
+- `:undecided(parts)`, when the budget is spent. Each part can be passed to `check` again.
+
+`run` and `check` fail with a `BadInput` for an input that's missing, given twice or not in the formula, or a budget below 1. A check's time and memory follow its budget times the size of the formula and its sets. Guards need no splitting, within the limit that NOTES.md gives.
+
 ## The calls
 A `FloatSet<F32>` or a `FloatSet<F64>` can be any set of that type's values. -0.0 and 0.0 are different members, so `between(0.0, 1.0)` leaves out -0.0. Every NaN counts as the same member.
 
@@ -40,10 +58,10 @@ A `FloatSet<F32>` or a `FloatSet<F64>` can be any set of that type's values. -0.
 
 `between`, `from_ints` and `to_ints` fail with a `BadRange` if the ends are swapped or one is NaN.
 
-## Reading an answer
+## Reading an operation's answer
 - **"No" is certain.** If a result has no NaN, then no input gives one. The same goes for any other value. Look at each step for an overflow, since a later one can hide it, as 1 / Infinity does.
 - **"Yes" is exact for one operation.** The ends of a result's ranges, and any zero, infinity or NaN in it, really come from members of the operands. Other numbers inside a range may not, so a result's `count()` is an upper bound on how many can be produced.
-- **Over a whole formula, "yes" means "maybe".** Operands are taken to be independent, so `x.minus(x)` isn't just 0. Use `squared()` for x * x, and split an input into smaller sets for a closer answer.
+- **Over a whole formula, "yes" means "maybe".** Operands are taken to be independent, so `x.minus(x)` isn't just 0. Use `squared()` for x * x, or have the whole formula checked.
 - **A set doesn't know that its members are whole.** The `floor()` of [0, 10] is [0, 10], so after a test of `n > 0` it still has 5e-324, and 1 / n seems to overflow. Test `n >= 1` instead.
 
 ## Time and memory
@@ -58,7 +76,8 @@ Each of these is proved for both F32 and F64.
 - **No warning is false.** Each zero, infinity or NaN in such a result, and each end of its ranges, really comes from members of the operands. `to_ints` refuses exactly the members that don't convert, and its ranges are in order and never touch.
 - **Comparisons.** A split's sides have exactly the members that can pass and that can fail.
 - **Narrowing** adds no value, and keeps every solution, with the first limit below. Each end and special value that it keeps is part of a solution, so an impossible sum gives empty sets.
-- **No call panics or runs forever,** unless memory runs out. This covers the calls in the table above, which proved.stet lists.
+- **Unsafe is never a false alarm.** The values are allowed, and the run goes wrong in the way, at the step and with the operands given. `run` gives the built formula's result on the machine.
+- **No call on sets panics or runs forever,** unless memory runs out. This covers the calls in the table above, which proved.stet lists.
 
 The proofs stop in two places, where the prover knows too little about floats. Later steps of a formula share these limits. An answer that 1 / (x - y) can't overflow may rest on the first, and the sign of an infinity from 1 / x.floor() rests on the second.
 1. **Sums that cancel.** If x + y is smaller in size than both x and y, and isn't zero, then `plus`, `minus` and narrowing are only proved to keep it given one fact: what's left is a whole number of the steps between floats, taken at the smaller operand or anywhere below it. core/spacing.stet states that fact, and it's only tested. No other sum depends on it, so a sum that overflows, or is NaN or zero, is always found.
@@ -71,3 +90,6 @@ The tests try every member of small sets on the machine, and samples of wide one
 - That a result keeps its gaps. The proofs pin the ends of its ranges, but would allow two ranges of the same sign to be joined.
 - That calls are quick, and that `coarsened()` leaves few ranges. The proof that a call ends puts no limit on its time or memory.
 - That `==` and printing are right, and which `BadRange` a call fails with.
+- That a check never clears an input that goes wrong, and that a safe answer has every result.
+- That a builder makes the formula that you described, which `BadInput` a call fails with, and that a formula's calls end and don't panic.
+- That a check decides when it should: how it uses its budget, and how much it sees of a guard.
