@@ -76,6 +76,7 @@ Each of these is proved for both F32 and F64.
 - **No warning is false.** Each zero, infinity or NaN in such a result, and each end of its ranges, really comes from members of the operands. `to_ints` refuses exactly the members that don't convert, and its ranges are in order and never touch.
 - **Comparisons.** A split's sides have exactly the members that can pass and that can fail.
 - **Narrowing** adds no value, and keeps every solution, with the first limit below. Each end and special value that it keeps is part of a solution, so an impossible sum gives empty sets.
+- **A check never clears an input that goes wrong.** Safe means that there's none, and its set has every result. Undecided leaves each in one of its parts. This takes as given the fact about sums below, and that rounding keeps a number's sign and gives nothing between 0 and 1 in size (core/rounding.stet).
 - **Unsafe is never a false alarm.** The values are allowed, and the run goes wrong in the way, at the step and with the operands given. `run` gives the built formula's result on the machine.
 - **No call on sets panics or runs forever,** unless memory runs out. This covers the calls in the table above, which proved.stet lists.
 
@@ -90,6 +91,6 @@ The tests try every member of small sets on the machine, and samples of wide one
 - That a result keeps its gaps. The proofs pin the ends of its ranges, but would allow two ranges of the same sign to be joined.
 - That calls are quick, and that `coarsened()` leaves few ranges. The proof that a call ends puts no limit on its time or memory.
 - That `==` and printing are right, and which `BadRange` a call fails with.
-- That a check never clears an input that goes wrong, and that a safe answer has every result.
+- That rounding gives nothing between 0 and 1 in size.
 - That a builder makes the formula that you described, which `BadInput` a call fails with, and that a formula's calls end and don't panic.
 - That a check decides when it should: how it uses its budget, and how much it sees of a guard.

@@ -22,6 +22,7 @@ import ./core/ranks {
   all_ranks, infinity_rank, nan_rank, negated_rank, number_ranks, rank_of, rank_tells_kind,
   value_at,
 }
+import ./core/rounding { obeys_rounding, rounds_well }
 import ./core/spacing { obeys_spacing, special_sums_obey_spacing }
 import ./core/spans { Rank, RankSet, Span, count_below, covers, rank_limit }
 import ./formula/builder
@@ -359,6 +360,14 @@ pub fn FloatSet.floor(self) -> FloatSet<T> {
     }
   }
 
+  claim if obeys_rounding<T>() {
+    every x: T {
+      if @has(x) { result.has(x.floor()) }
+    }
+  } by {
+    rounding_moves_one_way<T>()
+  }
+
   proof rounding_never_crosses_zero<T>()
   @map(x => x.floor())
 }
@@ -376,6 +385,14 @@ pub fn FloatSet.ceil(self) -> FloatSet<T> {
     }
   }
 
+  claim if obeys_rounding<T>() {
+    every x: T {
+      if @has(x) { result.has(x.ceil()) }
+    }
+  } by {
+    rounding_moves_one_way<T>()
+  }
+
   proof rounding_never_crosses_zero<T>()
   @map(x => x.ceil())
 }
@@ -391,6 +408,14 @@ pub fn FloatSet.trunc(self) -> FloatSet<T> {
     if result.promises(z) {
       any x: T { @has(x) and is_equal(x.trunc(), z) }
     }
+  }
+
+  claim if obeys_rounding<T>() {
+    every x: T {
+      if @has(x) { result.has(x.trunc()) }
+    }
+  } by {
+    rounding_moves_one_way<T>()
   }
 
   proof rounding_never_crosses_zero<T>()
@@ -411,6 +436,14 @@ pub fn FloatSet.round(self) -> FloatSet<T> {
     }
   }
 
+  claim if obeys_rounding<T>() {
+    every x: T {
+      if @has(x) { result.has(x.round()) }
+    }
+  } by {
+    rounding_moves_one_way<T>()
+  }
+
   proof rounding_never_crosses_zero<T>()
   @map(x => x.round())
 }
@@ -426,6 +459,14 @@ pub fn FloatSet.round_half_even(self) -> FloatSet<T> {
     if result.promises(z) {
       any x: T { @has(x) and is_equal(x.round_half_even(), z) }
     }
+  }
+
+  claim if obeys_rounding<T>() {
+    every x: T {
+      if @has(x) { result.has(x.round_half_even()) }
+    }
+  } by {
+    rounding_moves_one_way<T>()
   }
 
   proof rounding_never_crosses_zero<T>()

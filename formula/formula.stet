@@ -2,7 +2,7 @@
 import ../floatset { FloatSet }
 import ./builder { Step }
 import ./inputs { BadInput, in_order, named }
-import ./meaning { fault, first_failure, goes_wrong, result_of, value_of }
+import ./meaning { fault, first_failure, goes_wrong, obeys_facts, result_of, value_of }
 import ./parts { has_point }
 import ./plan { plan_for }
 import ./printing { wording }
@@ -35,6 +35,23 @@ pub fn Formula.run(self, values: [(Text, T)]) -> T fails BadInput {
 // Finds out whether a run can go wrong, given a set of values for each input. The budget is the
 // most parts of those inputs that it may examine, with the whole counting as one.
 pub fn Formula.check(self, sets: [(Text, FloatSet<T>)], budget: Int) -> Verdict<T> fails BadInput {
+  // No input that goes wrong is cleared, and a safe answer has every result.
+  claim if succeeds and result is :safe(results) {
+    every point: List<T> {
+      if @allows(sets, point) and obeys_facts(@nodes, point) {
+        not goes_wrong(@nodes, point) and results.has(result_of(@nodes, point))
+      }
+    }
+  }
+
+  claim if succeeds and result is :undecided(parts) {
+    every point: List<T> {
+      if @allows(sets, point) and obeys_facts(@nodes, point) and goes_wrong(@nodes, point) {
+        any part in parts { @allows(part, point) }
+      }
+    }
+  }
+
   // Unsafe is never a false alarm.
   claim if succeeds and result is :unsafe(told) {
     any point: List<T> { @allows(sets, point) and @goes_wrong_as_told(point, told) }

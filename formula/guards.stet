@@ -24,6 +24,10 @@ pub fn Guard.admits<T: Float + Ordered>(self, x: T, y: T) -> Bool {
 
 // Keeps the values that can reach the branch.
 pub fn Guard.narrowed<T: Float + Ordered>(self, compared: Operands<T>) -> Operands<T> {
+  claim every x: T, y: T {
+    if compared.has(x, y) and @admits(x, y) { result.has(x, y) }
+  }
+
   Operands { xs, ys, are_one_step } = compared
   if are_one_step {
     nan = FloatSet.of([T.nan()])
@@ -39,6 +43,12 @@ pub fn Guard.narrowed<T: Float + Ordered>(self, compared: Operands<T>) -> Operan
 // Bounds x - y in the branch. It compares with 0 as x does with y, since unequal floats never
 // differ by zero. The exception is that equal infinities give NaN.
 pub fn Guard.differences<T: Float + Ordered>(self, can_be_unordered: Bool) -> FloatSet<T> {
+  claim every x: T, y: T {
+    if @admits(x, y) and (can_be_unordered or not (x.is_nan() or y.is_nan())) { result.has(x - y) }
+  } by {
+    difference_compares(x, y)
+  }
+
   nan = FloatSet.of([T.nan()])
   signs = @admitted(FloatSet<T>.all(), FloatSet.of([T(0.0)]))
   if @admits(T.infinity(), T.infinity()) {
@@ -51,6 +61,17 @@ pub fn Guard.differences<T: Float + Ordered>(self, can_be_unordered: Bool) -> Fl
 }
 
 fn Guard.admitted<T: Float + Ordered>(self, xs: FloatSet<T>, ys: FloatSet<T>) -> FloatSet<T> {
+  claim every x: T, y: T {
+    if xs.has(x) and ys.has(y) and @admits(x, y) { result.has(x) }
+  }
+
   split = xs.split_against(@comparison, ys)
   if @passes { split.passing } else { split.failing }
+}
+
+proof fn difference_compares<T: Float + Ordered>(x: T, y: T) {
+  claim if x < y { x - y < 0.0 }
+  claim if x > y { x - y > 0.0 }
+  claim if x == y { x - y == 0.0 or (x - y).is_nan() }
+  claim if x.is_nan() or y.is_nan() { (x - y).is_nan() }
 }

@@ -1,5 +1,7 @@
 // What a formula means, for the claims about running and checking it.
-import ../floatset { holds }
+import ../core/rounding { obeys_rounding }
+import ../core/spacing { obeys_spacing }
+import ../floatset { holds, is_same }
 import ./running { Problem }
 import ./steps { Node, Operation, applied, constant_of }
 
@@ -80,4 +82,59 @@ pub spec fn looks_back(node: Node, at: Int) -> Bool {
     :choice(choice) =>
       choice.left < at and choice.right < at and choice.passing < at and choice.failing < at
   }
+}
+
+// Whether a run obeys the two facts about floats that the proofs take as given.
+pub spec fn obeys_facts<T: Float + Ordered>(nodes: [Node], point: [T]) -> Bool {
+  opaque
+
+  every node in nodes {
+    if node is :apply(operation, left, right) {
+      step_obeys_facts(operation, value_of(nodes, left, point), value_of(nodes, right, point))
+    }
+  }
+}
+
+pub spec fn step_obeys_facts<T: Float + Ordered>(operation: Operation, x: T, y: T) -> Bool {
+  match operation {
+    :plus => obeys_spacing(x, y)
+    :minus => obeys_spacing(x, -y)
+    :floor | :ceil | :trunc | :round | :round_half_even => obeys_rounding<T>()
+    else => true
+  }
+}
+
+// Which NaN an input is makes no difference to a run.
+pub proof fn nans_run_alike<T: Float + Ordered>(nodes: [Node], at: Int, point: [T], other: [T]) {
+  require point.size == other.size,
+    every input in 0..point.size { is_same(point[input], other[input]) }
+  decreases at
+  claim is_same(value_of(nodes, at, point), value_of(nodes, at, other))
+  claim first_failure(nodes, at, point) == first_failure(nodes, at, other)
+
+  if not (0 <= at < nodes.size and looks_back(nodes[at], at)) { return }
+  if nodes[at] is :apply(operation, left, right) {
+    nans_run_alike(nodes, left, point, other)
+    nans_run_alike(nodes, right, point, other)
+    nans_apply_alike(
+      operation,
+      value_of(nodes, left, point),
+      value_of(nodes, right, point),
+      value_of(nodes, left, other),
+      value_of(nodes, right, other),
+    )
+  }
+
+  if nodes[at] is :choice(choice) {
+    nans_run_alike(nodes, choice.left, point, other)
+    nans_run_alike(nodes, choice.right, point, other)
+    nans_run_alike(nodes, choice.passing, point, other)
+    nans_run_alike(nodes, choice.failing, point, other)
+  }
+}
+
+proof fn nans_apply_alike<T: Float + Ordered>(operation: Operation, x: T, y: T, u: T, v: T) {
+  require is_same(x, u), is_same(y, v)
+  claim is_same(applied(operation, x, y), applied(operation, u, v)) by { cases operation }
+  claim fault(operation, x, y) == fault(operation, u, v)
 }

@@ -2,7 +2,7 @@
 import random { Rng }
 import ../core/ranks { rank_of, value_at }
 import ../core/spans { Rank, Span }
-import ../floatset { FloatSet }
+import ../floatset { FloatSet, is_same }
 
 pub data Part<T: Float + Ordered> {
   sets: List<FloatSet<T>>,  // There's one for each input, and none is empty.
@@ -47,8 +47,16 @@ pub fn Part.drawn(self, edit rng: Rng) -> List<T> {
 
 // The inputs that have more than one value.
 pub fn Part.open_inputs(self) -> List<Size> {
+  claim if result.is_empty() {
+    every set in @sets { is_single(set) }
+  }
+
   var inputs = List<Size>()
   for input, set in @sets {
+    invariant if inputs.is_empty() {
+      every done in 0..input { is_single(@sets[done]) }
+    }
+
     if extent(set).low < extent(set).high { inputs.push(input) }
   }
 
@@ -88,6 +96,10 @@ fn part_way<T: Float + Ordered>(span: Span, fraction: T) -> T {
 
 // The span from a set's first member to its last.
 fn extent<T: Float + Ordered>(set: FloatSet<T>) -> Span {
+  claim every x: T {
+    if set.has(x) { result.has(rank_of(x)) }
+  }
+
   spans = set.members.spans
   Span { low: spans[0].low, high: spans[spans.size - 1].high }
 }
@@ -103,4 +115,10 @@ fn member_near<T: Float + Ordered>(set: FloatSet<T>, rank: Int) -> T {
 
 pub spec fn has_point<T: Float + Ordered>(sets: [FloatSet<T>], point: [T]) -> Bool {
   point.size == sets.size and every input in 0..sets.size { sets[input].has(point[input]) }
+}
+
+pub spec fn is_single<T: Float + Ordered>(set: FloatSet<T>) -> Bool {
+  every x: T, y: T {
+    if set.has(x) and set.has(y) { is_same(x, y) }
+  }
 }

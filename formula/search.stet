@@ -3,7 +3,7 @@ import random { Rng }
 import ../floatset { FloatSet }
 import ./blame { input_to_split }
 import ./bounds { limited }
-import ./meaning { goes_wrong }
+import ./meaning { goes_wrong, nans_run_alike, obeys_facts, result_of }
 import ./parts { Part, has_point }
 import ./plan { Plan }
 import ./running { safe_result }
@@ -26,6 +26,7 @@ pub fn search<T: Float + Ordered>(
   sets: [FloatSet<T>],
   budget: Int,
 ) -> Finding<T> {
+  claim misses_nothing(nodes, sets, result)
   claim if result is :wrong_at(point) { has_point(sets, point) and goes_wrong(nodes, point) }
 
   var results = FloatSet<T>.empty(), pending = Deque<Part<T>>()
@@ -36,13 +37,28 @@ pub fn search<T: Float + Ordered>(
 
   for examined in 0..budget {
     invariant every waiting in pending.items() { is_inside(waiting.sets, sets) }
+    invariant every point: List<T> {
+      if has_point(sets, point) and obeys_facts(nodes, point) {
+        is_cleared(nodes, point, results) or is_in_any(pending.items(), point)
+      }
+    }
 
     next = if is_diving(examined, sets.size) { pending.pop_back() } else { pending.pop_front() }
     part = next else break
     match take examine(nodes, plan, part, edit rng) {
       :cleared(values) => results = limited(values.union(copy results))
       :wrong_at(point) => return :wrong_at(point)
-      :left_over(halves) => for half in take halves { pending.push_back(half) }
+      :left_over(halves) => {
+        [first, second] = halves else panic("a part is split in two")
+        spec waiting = pending.items()
+        pending.push_back(first)
+        pending.push_back(second)
+        prove every point: List<T> {
+          if is_in_any(waiting, point) or is_in_any(halves, point) {
+            is_in_any(pending.items(), point)
+          }
+        }
+      }
     }
   }
 
@@ -60,6 +76,13 @@ fn examine<T: Float + Ordered>(
   part: Part<T>,
   edit rng: Rng,
 ) -> Finding<T> {
+  claim misses_nothing(nodes, part.sets, result)
+  claim if result is :left_over(halves) {
+    every point: List<T> {
+      if has_point(part.sets, point) { is_in_any(halves, point) }
+    }
+  }
+
   claim if result is :wrong_at(point) { has_point(part.sets, point) and goes_wrong(nodes, point) }
   claim if result is :left_over(halves) {
     every half in halves { is_inside(half.sets, part.sets) }
@@ -67,7 +90,17 @@ fn examine<T: Float + Ordered>(
 
   least = part.least()
   value = safe_result(nodes, least) else return :wrong_at(least)
-  if part.open_inputs().is_empty() { return :cleared(FloatSet.of([value])) }
+  if part.open_inputs().is_empty() {
+    prove every point: List<T> {
+      if has_point(part.sets, point) {
+        not goes_wrong(nodes, point) and identical(result_of(nodes, point), value)
+      }
+    } by {
+      nans_run_alike(nodes, nodes.size - 1, point, least)
+    }
+
+    return :cleared(FloatSet.of([value]))
+  }
 
   bound = bound_formula(nodes, plan, part.sets)
   if bound.suspect is none and not bound.values.has_nan() { return :cleared(bound.values) }
@@ -86,4 +119,32 @@ spec fn is_inside<T: Float + Ordered>(part: [FloatSet<T>], whole: [FloatSet<T>])
   every point: List<T> {
     if has_point(part, point) { has_point(whole, point) }
   }
+}
+
+pub spec fn misses_nothing<T: Float + Ordered>(
+  nodes: [Node],
+  sets: [FloatSet<T>],
+  finding: Finding<T>,
+) -> Bool {
+  every point: List<T> {
+    if has_point(sets, point) and obeys_facts(nodes, point) {
+      match finding {
+        :cleared(results) => is_cleared(nodes, point, results)
+        :wrong_at(_) => true
+        :left_over(parts) => is_in_any(parts, point) or not goes_wrong(nodes, point)
+      }
+    }
+  }
+}
+
+pub spec fn is_cleared<T: Float + Ordered>(
+  nodes: [Node],
+  point: [T],
+  results: FloatSet<T>,
+) -> Bool {
+  not goes_wrong(nodes, point) and results.has(result_of(nodes, point))
+}
+
+pub spec fn is_in_any<T: Float + Ordered>(parts: [Part<T>], point: [T]) -> Bool {
+  any part in parts { has_point(part.sets, point) }
 }

@@ -1,32 +1,55 @@
 // Bounds a whole formula, for all the points of a part at once, by following a plan.
-import ../floatset { FloatSet }
+part proofs/walk
+
+import ../floatset { FloatSet, holds }
 import ./bounds { Bound, Operands, limited }
 import ./guards { Guard }
+import ./meaning {
+  fault, first_failure, looks_back, obeys_facts, result_of, step_obeys_facts, value_of,
+}
+import ./parts { has_point }
 import ./plan { Plan, Scope, outermost }
-import ./steps { Node, constant_of }
+import ./steps { Choice, Node, Operation, applied, constant_of }
 
 // A step's bound for the points that reach a scope.
 data Fact<T: Float + Ordered> { scope: Size, bound: Bound<T> }
 
+data Scene<T: Float + Ordered> { nodes: [Node], scopes: [Scope], sets: [FloatSet<T>] }
+
+// Its bounds hold whatever plan it follows. A wrong plan can only make them loose, or panic.
 type Walk<T: Float + Ordered> {
-  nodes: [Node],
-  scopes: [Scope],
-  sets: [FloatSet<T>],
+  scene: Scene<T>,
   scope: Size,
   is_open: List<Bool>,         // For each scope, whether it's been entered and not yet left.
   facts: List<List<Fact<T>>>,  // For each step, with the newest last.
   outcomes: List<Bound<T>?>,   // For each scope that's finished, the bound of its branch.
 }
+  claim every outer, is_open in @is_open {
+    if is_open { encloses(@scene.scopes, outer, @scope) }
+  }
+  claim every at, known in @facts {
+    every fact in known { @scene.is_bound(fact.scope, at, fact.bound) }
+  }
+  claim every branch, outcome in @outcomes {
+    if outcome is some(bound) { @scene.is_outcome(branch, bound) }
+  }
+  claim every method { identical(@scene, old @scene) }
 
 pub fn bound_formula<T: Float + Ordered>(
   nodes: [Node],
   plan: Plan,
   sets: [FloatSet<T>],
 ) -> Bound<T> {
+  claim every point: List<T> {
+    if has_point(sets, point) and obeys_facts(nodes, point) {
+      result.values.has(result_of(nodes, point))
+        and (result.suspect is not none or first_failure(nodes, nodes.size - 1, point) is none)
+    }
+  }
+
+  scene = Scene<T> { nodes, scopes: plan.scopes, sets }
   var walk = Walk<T> {
-    nodes,
-    scopes: plan.scopes,
-    sets,
+    scene,
     scope: outermost,
     is_open: List.filled_by(plan.scopes.size, scope => scope == outermost),
     facts: List.filled(nodes.size, List<Fact<T>>()),
@@ -35,6 +58,8 @@ pub fn bound_formula<T: Float + Ordered>(
 
   var skipped: Size? = none  // A branch that no point reaches.
   for task in plan.tasks {
+    invariant identical(walk.scene, scene)
+
     if skipped is some(branch) {
       if task == :leave(branch) { skipped = none }
       continue
@@ -53,13 +78,23 @@ pub fn bound_formula<T: Float + Ordered>(
 }
 
 fn Walk.learn(edit self, at: Size, take bound: Bound<T>) {
+  proved require @scene.is_bound(@scope, at, bound)
+  claim @scope == old @scope
+
   @facts[at].push(Fact { scope: @scope, bound })
 }
 
 // The closest bound on a step that holds in this scope. Those of finished scopes are dropped.
 fn Walk.recall(edit self, at: Size) -> Bound<T>? {
+  claim @scope == old @scope
+  claim if result is some(bound) { @scene.is_bound(@scope, at, bound) }
+
   while @facts[at].last() is some(fact) {
-    if @is_open[fact.scope] { return fact.bound }
+    if @is_open[fact.scope] {
+      proof holds_further_in(@scene, fact.scope, @scope, at, fact.bound)
+      return fact.bound
+    }
+
     @facts[at].pop()
   }
 
@@ -67,44 +102,75 @@ fn Walk.recall(edit self, at: Size) -> Bound<T>? {
 }
 
 fn Walk.operand(edit self, at: Size) -> Bound<T> {
+  claim @scope == old @scope
+  claim @scene.is_bound(@scope, at, result)
+
   @recall(at) else panic("a plan bounds each step before it's used")
 }
 
 // Leaves out the values that a guard has already ruled out for a step.
 fn Walk.within_known(edit self, at: Size, take values: FloatSet<T>) -> FloatSet<T> {
+  proved require @scene.has_values(@scope, at, values)
+  claim @scope == old @scope
+  claim @scene.has_values(@scope, at, result)
+
   if @recall(at) is some(known) { values.intersection(limited(known.values)) } else { values }
 }
 
 fn Walk.bound(edit self, at: Size) {
-  bound = match @nodes[at] {
-    :input(position) => Bound { values: limited(@sets[position]), suspect: none }
+  bound = match @scene.nodes[at] {
+    :input(position) => Bound { values: limited(@scene.sets[position]), suspect: none }
     :constant(bits) => Bound { values: FloatSet.of([constant_of<T>(bits)]), suspect: none }
-    :apply(operation, left, right) => {
-      (a, b) = (@operand(left), @operand(right))
-      operands = Operands { xs: a.values, ys: b.values, are_one_step: left == right }
-      values = @within_known(at, limited(operands.results(operation)))
-      own: Size? = if operands.may_fail(operation, values) { at } else { none }
-      Bound { values, suspect: a.suspect else b.suspect else own }
-    }
+    :apply(operation, left, right) => @bound_operation(at, operation, left, right)
     :choice(_) => panic("a choice is bounded by joining its branches")
   }
 
   @learn(at, bound)
 }
 
+fn Walk.bound_operation(
+  edit self,
+  at: Size,
+  operation: Operation,
+  left: Size,
+  right: Size,
+) -> Bound<T> {
+  require left < at and right < at
+  proved require @scene.nodes.get(at) == Node.apply(operation, left, right)
+  claim @scope == old @scope
+  claim @scene.is_bound(@scope, at, result)
+
+  (a, b) = (@operand(left), @operand(right))
+  proof operands_are_bounded(@scene, @scope, left, right, a, b)
+  proof operation_follows_operands(@scene, at, operation, left, right)
+  operands = Operands { xs: a.values, ys: b.values, are_one_step: left == right }
+  values = @within_known(at, limited(operands.results(operation)))
+  own: Size? = if operands.may_fail(operation, values) { at } else { none }
+  Bound { values, suspect: a.suspect else b.suspect else own }
+}
+
 // Returns false, and stays outside, if no point reaches the branch.
 fn Walk.enter(edit self, branch: Size, differences: Map<(Size, Size), Size>) -> Bool {
-  require @scopes[branch].parent == @scope and @scope < branch
+  require @scene.scopes[branch].parent == @scope and @scope < branch
 
-  :choice(choice) = @nodes[@scopes[branch].choice] else panic("a branch belongs to a choice")
+  :choice(choice) =
+    @scene.nodes[@scene.scopes[branch].choice] else panic("a branch belongs to a choice")
   (left, right) = (choice.left, choice.right)
-  guard = Guard { comparison: choice.comparison, passes: @scopes[branch].passes }
+  guard = Guard { comparison: choice.comparison, passes: @scene.scopes[branch].passes }
   (a, b) = (@operand(left), @operand(right))
   kept = guard.narrowed(Operands {
     xs: limited(a.values),
     ys: limited(b.values),
     are_one_step: left == right,
   })
+
+  proof operands_are_bounded(@scene, @scope, left, right, a, b)
+  prove every point: List<T> {
+    if @scene.covers(branch, point) {
+      (x, y) = (value_of(@scene.nodes, left, point), value_of(@scene.nodes, right, point))
+      guard.admits(x, y) and guard.mirrored().admits(y, x) and kept.has(x, y)
+    }
+  }
 
   if kept.xs.is_empty() {
     @outcomes[branch] = Bound { values: FloatSet<T>.empty(), suspect: none }
@@ -116,26 +182,50 @@ fn Walk.enter(edit self, branch: Size, differences: Map<(Size, Size), Size>) -> 
   can_be_unordered = kept.xs.has_nan() or kept.ys.has_nan()
   @narrow(left, kept.xs)
   @narrow(right, kept.ys)
-  if differences.get((left, right)) is some(at) {
-    @narrow(at, guard.differences<T>(can_be_unordered))
-  }
+  for (first, second, order) in [(left, right, guard), (right, left, guard.mirrored())] {
+    invariant @scope == branch and identical(@scene, old @scene)
 
-  if differences.get((right, left)) is some(at) {
-    @narrow(at, guard.mirrored().differences<T>(can_be_unordered))
+    at = differences.get((first, second)) else continue
+    @narrow_difference(at, first, second, order, can_be_unordered)
   }
 
   true
 }
 
+fn Walk.narrow_difference(
+  edit self,
+  at: Size,
+  left: Size,
+  right: Size,
+  guard: Guard,
+  can_be_unordered: Bool,
+) {
+  require @scene.nodes[at] == :apply(:minus, left, right) and left < at and right < at
+  proved require every point: List<T> {
+    if @scene.covers(@scope, point) {
+      (x, y) = (value_of(@scene.nodes, left, point), value_of(@scene.nodes, right, point))
+      guard.admits(x, y) and (can_be_unordered or not (x.is_nan() or y.is_nan()))
+    }
+  }
+
+  claim @scope == old @scope
+
+  proof operation_follows_operands(@scene, at, :minus, left, right)
+  @narrow(at, guard.differences<T>(can_be_unordered))
+}
+
 // Notes that a step has one of these values in this scope, even if it hasn't been bounded yet.
 fn Walk.narrow(edit self, at: Size, values: FloatSet<T>) {
+  proved require @scene.has_values(@scope, at, values)
+  claim @scope == old @scope
+
   suspect: Size? = if @recall(at) is some(known) { known.suspect } else { at }
   @learn(at, Bound { values: @within_known(at, values), suspect })
 }
 
 fn Walk.leave(edit self) {
-  Scope { parent, choice: at, passes } = @scopes[@scope]
-  :choice(choice) = @nodes[at] else panic("a branch belongs to a choice")
+  Scope { parent, choice: at, passes } = @scene.scopes[@scope]
+  :choice(choice) = @scene.nodes[at] else panic("a branch belongs to a choice")
   outcome = @operand(choice.branch(passes))
   @outcomes[@scope] = outcome
   @is_open[@scope] = false
@@ -143,14 +233,23 @@ fn Walk.leave(edit self) {
 }
 
 fn Walk.join(edit self, passing: Size, failing: Size) {
-  require @scopes[passing].parent == @scope and @scopes[passing].passes
-  require @scopes[failing] == Scope { ..@scopes[passing], passes: false }
+  require @scene.scopes[passing].parent == @scope and @scene.scopes[passing].passes
+  require @scene.scopes[failing] == Scope { ..@scene.scopes[passing], passes: false }
+  require @scope < passing and @scope < failing
 
-  at = @scopes[passing].choice
-  :choice(choice) = @nodes[at] else panic("a branch belongs to a choice")
+  at = @scene.scopes[passing].choice
+  :choice(choice) = @scene.nodes[at] else panic("a branch belongs to a choice")
+  if @scene.nodes[at].operands().any(operand => operand >= at) { panic("operands come first") }
+  proof branches_cover(@scene, passing, failing, choice)
   (a, b) = (@operand(choice.left), @operand(choice.right))
   c = @outcomes[passing] else panic("a branch is finished before it's joined")
   d = @outcomes[failing] else panic("a branch is finished before it's joined")
+  proof {
+    unfold @scene.is_bound(passing, choice.passing, c)
+    unfold @scene.is_bound(failing, choice.failing, d)
+    operands_are_bounded(@scene, @scope, choice.left, choice.right, a, b)
+  }
+
   values = @within_known(at, limited(c.values.union(d.values)))
   @learn(at, Bound { values, suspect: a.suspect else b.suspect else c.suspect else d.suspect })
 }

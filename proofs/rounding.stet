@@ -142,3 +142,53 @@ proof fn rounding_keeps_side<T: Float + Ordered>(x: T) {
   claim is_on_side(x, x.round_half_even())
   claim is_on_side(x, F32(x))
 }
+
+// Given that a rounded zero keeps its sign, the zeros are in order too.
+proof fn rounding_moves_one_way<T: Float + Ordered>() {
+  require obeys_rounding<T>()
+  claim moves_one_way<T, T>(x => x.floor())
+  claim moves_one_way<T, T>(x => x.ceil())
+  claim moves_one_way<T, T>(x => x.trunc())
+  claim moves_one_way<T, T>(x => x.round())
+  claim moves_one_way<T, T>(x => x.round_half_even())
+
+  prove every nan: T {
+    if nan.is_nan() { rounds_to_nan(nan) }
+  } by {
+    rounding_keeps_nan(nan)
+  }
+
+  prove every a: T, b: T {
+    if are_alike(a, b) { round_in_rank_order(a, b) }
+  } by {
+    rounding_keeps_rank_order(a, b)
+  }
+}
+
+spec fn round_in_rank_order<T: Float + Ordered>(a: T, b: T) -> Bool {
+  rank_of(a.floor()) <= rank_of(b.floor())
+    and rank_of(a.ceil()) <= rank_of(b.ceil())
+    and rank_of(a.trunc()) <= rank_of(b.trunc())
+    and rank_of(a.round()) <= rank_of(b.round())
+    and rank_of(a.round_half_even()) <= rank_of(b.round_half_even())
+}
+
+proof fn rounding_keeps_rank_order<T: Float + Ordered>(a: T, b: T) {
+  require obeys_rounding<T>(), are_alike(a, b)
+  claim round_in_rank_order(a, b)
+
+  prove rounds_well(a) and rounds_well(b) by { unfold obeys_rounding<T>() }
+  prove (rank_of(a) < 0) == (rank_of(b) < 0)
+
+  rounding_keeps_order(a, b)
+  one_sign_keeps_order(a.floor(), b.floor())
+  one_sign_keeps_order(a.ceil(), b.ceil())
+  one_sign_keeps_order(a.trunc(), b.trunc())
+  one_sign_keeps_order(a.round(), b.round())
+  one_sign_keeps_order(a.round_half_even(), b.round_half_even())
+}
+
+proof fn one_sign_keeps_order<T: Float + Ordered>(a: T, b: T) {
+  require a <= b, (rank_of(a) < 0) == (rank_of(b) < 0)
+  claim rank_of(a) <= rank_of(b)
+}

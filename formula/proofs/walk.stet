@@ -1,0 +1,162 @@
+// What it means for a bound to hold in a scope, and why each of a walk's moves finds such a bound.
+part of walk
+
+// Whether a point passes the guards of a scope, and of all those around it.
+spec fn Scene.reaches(self, scope: Int, point: [T]) -> Bool {
+  decreases scope
+
+  if scope == outermost { return true }
+  if not (0 < scope < @scopes.size and @scopes[scope].parent < scope) { return false }
+  some(:choice(choice)) = @nodes.get(@scopes[scope].choice) else return false
+  (a, b) = (value_of(@nodes, choice.left, point), value_of(@nodes, choice.right, point))
+  holds(choice.comparison, a, b) == @scopes[scope].passes and @reaches(@scopes[scope].parent, point)
+}
+
+// Whether a point is one of those that a scope's bounds are about.
+spec fn Scene.covers(self, scope: Int, point: [T]) -> Bool {
+  has_point(@sets, point) and obeys_facts(@nodes, point) and @reaches(scope, point)
+}
+
+spec fn Scene.has_values(self, scope: Int, at: Int, values: FloatSet<T>) -> Bool {
+  every point: List<T> {
+    if @covers(scope, point) { values.has(value_of(@nodes, at, point)) }
+  }
+}
+
+spec fn Scene.never_fails(self, scope: Int, at: Int) -> Bool {
+  every point: List<T> {
+    if @covers(scope, point) { first_failure(@nodes, at, point) is none }
+  }
+}
+
+spec fn Scene.is_bound(self, scope: Int, at: Int, bound: Bound<T>) -> Bool {
+  opaque
+
+  @has_values(scope, at, bound.values) and (bound.suspect is not none or @never_fails(scope, at))
+}
+
+spec fn Scene.is_outcome(self, branch: Int, bound: Bound<T>) -> Bool {
+  scope = @scopes.get(branch) else return false
+  some(:choice(choice)) = @nodes.get(scope.choice) else return false
+  @is_bound(branch, choice.branch(scope.passes), bound)
+}
+
+spec fn encloses(scopes: [Scope], outer: Int, inner: Int) -> Bool {
+  decreases inner
+
+  outer == inner
+    or (0 < inner < scopes.size
+      and scopes[inner].parent < inner
+      and encloses(scopes, outer, scopes[inner].parent))
+}
+
+proof fn reaches_outer<T: Float + Ordered>(
+  scene: Scene<T>,
+  outer: Int,
+  inner: Int,
+  point: List<T>,
+) {
+  require encloses(scene.scopes, outer, inner), scene.reaches(inner, point)
+  decreases inner
+  claim scene.reaches(outer, point)
+
+  if outer != inner {
+    reaches_outer(scene, outer, scene.scopes[inner].parent, point)
+  }
+}
+
+proof fn holds_further_in<T: Float + Ordered>(
+  scene: Scene<T>,
+  outer: Int,
+  inner: Int,
+  at: Int,
+  bound: Bound<T>,
+) {
+  require encloses(scene.scopes, outer, inner), scene.is_bound(outer, at, bound)
+  claim scene.is_bound(inner, at, bound)
+
+  unfold scene.is_bound(outer, at, bound)
+  unfold scene.is_bound(inner, at, bound)
+  prove every point: List<T> {
+    if scene.reaches(inner, point) { scene.reaches(outer, point) }
+  } by {
+    reaches_outer(scene, outer, inner, point)
+  }
+}
+
+// Every point that reaches a choice takes one of its branches.
+proof fn branches_cover<T: Float + Ordered>(
+  scene: Scene<T>,
+  passing: Size,
+  failing: Size,
+  choice: Choice,
+) {
+  require passing < scene.scopes.size, failing < scene.scopes.size
+
+  spec fork = scene.scopes[passing]
+
+  require fork.passes, scene.scopes[failing] == Scope { ..fork, passes: false }
+  require fork.parent < passing, fork.parent < failing
+  require scene.nodes.get(fork.choice) == Node.choice(choice),
+    looks_back(:choice(choice), fork.choice)
+
+  claim every point: List<T> {
+    if scene.reaches(fork.parent, point) {
+      (scene.reaches(passing, point)
+          and takes(scene.nodes, fork.choice, choice, choice.passing, point))
+        or (scene.reaches(failing, point)
+          and takes(scene.nodes, fork.choice, choice, choice.failing, point))
+    }
+  }
+}
+
+spec fn takes<T: Float + Ordered>(
+  nodes: [Node],
+  at: Int,
+  choice: Choice,
+  branch: Int,
+  point: [T],
+) -> Bool {
+  identical(value_of(nodes, at, point), value_of(nodes, branch, point))
+    and if first_failure(nodes, choice.left, point) is none
+        and first_failure(nodes, choice.right, point) is none {
+          first_failure(nodes, at, point) == first_failure(nodes, branch, point)
+        }
+}
+
+proof fn operands_are_bounded<T: Float + Ordered>(
+  scene: Scene<T>,
+  scope: Int,
+  left: Int,
+  right: Int,
+  a: Bound<T>,
+  b: Bound<T>,
+) {
+  require scene.is_bound(scope, left, a), scene.is_bound(scope, right, b)
+  claim scene.has_values(scope, left, a.values) and scene.has_values(scope, right, b.values)
+  claim if a.suspect is none and b.suspect is none {
+    scene.never_fails(scope, left) and scene.never_fails(scope, right)
+  }
+}
+
+proof fn operation_follows_operands<T: Float + Ordered>(
+  scene: Scene<T>,
+  at: Size,
+  operation: Operation,
+  left: Size,
+  right: Size,
+) {
+  require scene.nodes.get(at) == Node.apply(operation, left, right), left < at, right < at
+
+  spec nodes = scene.nodes
+
+  claim every point: List<T> {
+    (x, y) = (value_of(nodes, left, point), value_of(nodes, right, point))
+    identical(value_of(nodes, at, point), applied(operation, x, y))
+      and (if obeys_facts(nodes, point) { step_obeys_facts(operation, x, y) })
+      and if first_failure(nodes, left, point) is none
+          and first_failure(nodes, right, point) is none {
+            (first_failure(nodes, at, point) is none) == (fault(operation, x, y) is none)
+          }
+  }
+}
