@@ -1,5 +1,5 @@
 // Times the operations on single ranges and on sets with many ranges.
-import floatset { FloatSet, narrow_sum }
+import floatset { FloatSet, FormulaBuilder, narrow_sum }
 
 fn time(title: Str, repeats: Int, work: fn(F64) -> FloatSet<F64>) {
   start = Clock.monotonic()
@@ -10,7 +10,25 @@ fn time(title: Str, repeats: Int, work: fn(F64) -> FloatSet<F64>) {
 
 fn scattered(size: Size) -> FloatSet<F64> { FloatSet.of(List.filled_by(size, i => F64(i))) }
 
+// With a doubt, the formula is safe but only single points can be cleared, so the budget is spent.
+fn time_check(terms: Int, has_doubt: Bool) {
+  var f = FormulaBuilder<F64>(), total = f.input("x")
+  var sets: List<(Text, FloatSet<F64>)> = [("x", FloatSet.between(1.0, 2.0))]
+  if has_doubt { total = f.sqrt(f.minus(f.abs(total), total)) }
+  for i in 1..=terms {
+    total = f.plus(total, f.times(f.constant(F64(i).sqrt()), f.input("x_{i}")))
+    sets.push(("x_{i}", FloatSet.of([0.0, 1.0])))
+  }
+
+  start = Clock.monotonic()
+  answer = "{f.build(total).check(sets, 100_000)}"
+  Console.print("checking {terms} terms: {Clock.monotonic() - start}, {answer.cut(',').0}")
+}
+
 fn main() {
+  for terms in [1000, 100_000] { time_check(terms, false) }
+  time_check(10, true)
+
   (everything, near_zero) = (FloatSet<F64>.all(), FloatSet.between(-10.0, 10.0))
   time("a range plus a range", 100_000, x => near_zero.plus(near_zero.including([x])))
   time("everything times everything", 100_000, x => everything.times(everything.including([x])))
