@@ -1,6 +1,7 @@
 // Decides in which branches each step is bounded. A step that several branches use is bounded again
 // in each, under that branch's guards. That could double the work with each choice, so it's
 // limited.
+import ./sizes { as_size }
 import ./steps { Node }
 
 // One branch of a choice, as it's reached from its parent scope.
@@ -102,7 +103,9 @@ fn varies_by_branch(nodes: [Node]) -> List<Bool> {
   var is_narrowed = List.filled(nodes.size, false), can_vary = List<Bool>()
   for node in nodes {
     :choice(choice) = node else continue
-    for at in [choice.left, choice.right] { is_narrowed[at] = nodes[at] is not :constant(_) }
+    for compared in [choice.left, choice.right] {
+      for at in narrowed_with(nodes, compared) { is_narrowed[at] = nodes[at] is not :constant(_) }
+    }
   }
 
   for node in nodes {
@@ -110,6 +113,12 @@ fn varies_by_branch(nodes: [Node]) -> List<Bool> {
   }
 
   can_vary
+}
+
+// A step that a guard compares, and if that's a size, the step that it's the size of.
+fn narrowed_with(nodes: [Node], compared: Size) -> List<Size> {
+  (_, step) = as_size(nodes[compared]) else return [compared]
+  [compared, step]
 }
 
 // Whether a scope's own guard compares this step. Entering the scope then bounds it.

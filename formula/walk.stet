@@ -9,6 +9,7 @@ import ./meaning {
 }
 import ./parts { has_point }
 import ./plan { Plan, Scope, outermost }
+import ./sizes { as_size }
 import ./steps { Choice, Node, Operation, applied, constant_of }
 
 // A step's bound for the points that reach a scope.
@@ -182,6 +183,8 @@ fn Walk.enter(edit self, branch: Size, differences: Map<(Size, Size), Size>) -> 
   can_be_unordered = kept.xs.has_nan() or kept.ys.has_nan()
   @narrow(left, kept.xs)
   @narrow(right, kept.ys)
+  @narrow_sized(left, kept.xs)
+  @narrow_sized(right, kept.ys)
   for (first, second, order) in [(left, right, guard), (right, left, guard.mirrored())] {
     invariant @scope == branch and identical(@scene, old @scene)
 
@@ -190,6 +193,15 @@ fn Walk.enter(edit self, branch: Size, differences: Map<(Size, Size), Size>) -> 
   }
 
   true
+}
+
+// If a compared step is a size, narrows the step that it's the size of.
+fn Walk.narrow_sized(edit self, at: Size, sizes: FloatSet<T>) {
+  proved require @scene.has_values(@scope, at, sizes)
+  claim @scope == old @scope
+
+  (measure, step) = as_size(@scene.nodes[at]) else return
+  @narrow(step, measure.giving(sizes))
 }
 
 fn Walk.narrow_difference(

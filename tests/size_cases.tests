@@ -1,0 +1,75 @@
+// The owner's cases for a guard on a size.
+import floatset { FloatSet, FormulaBuilder, Step }
+import ./cases { budget, counterexample_of, results_of }
+
+fn inputs<T: Float + Ordered>(names: [Str], low: T = -1000.0) -> List<(Text, FloatSet<T>)> {
+  names.map(name => (Text(name), FloatSet.between(low, 1000.0)))
+}
+
+fn difference(edit f: FormulaBuilder<F64>) -> Step { f.minus(f.input("b"), f.input("a")) }
+
+// If size > limit then 1 / d, else 0.
+fn inverse_above(edit f: FormulaBuilder<F64>, d: Step, size: Step, limit: Step) -> Step {
+  f.choice(size, :greater, limit, f.divided_by(f.constant(1.0), d), f.constant(0.0))
+}
+
+test "a test of abs(d) protects a division by d" {
+  var f = FormulaBuilder<F64>()
+  d = difference(edit f)
+  share = f.divided_by(f.minus(f.input("x"), f.input("a")), d)
+  formula = f.build(f.choice(f.abs(d), :less, f.constant(1e-9), f.constant(0.0), share))
+  results = results_of(formula.check(inputs<F64>(["a", "b", "x"]), 1))
+  expect results.has_all(FloatSet.of([0.0, 0.5, -0.5]))
+  expect FloatSet.between(-2.1e12, 2.1e12).has_all(results)
+}
+
+test "a test of abs(det) protects a division by det, in 32 bits" {
+  var f = FormulaBuilder<F32>()
+  (p, q, r, s) = (f.input("p"), f.input("q"), f.input("r"), f.input("s"))
+  (det, zero) = (f.minus(f.times(p, s), f.times(q, r)), f.constant(0.0))
+  last = f.choice(f.abs(det), :greater_or_equal, f.constant(1e-6), f.divided_by(p, det), zero)
+  expect f.build(last).check(inputs<F32>(["p", "q", "r", "s"]), 1) is :safe(_)
+}
+
+test "sqrt(2 + d) is safe if abs(d) <= 1" {
+  var f = FormulaBuilder<F64>()
+  d = difference(edit f)
+  root = f.sqrt(f.plus(f.constant(2.0), d))
+  formula = f.build(f.choice(f.abs(d), :less_or_equal, f.constant(1.0), root, f.constant(0.0)))
+  expect results_of(formula.check(inputs<F64>(["a", "b"]), 1)).has_all(FloatSet.of([0.0, 1.0]))
+}
+
+test "a size can be compared with a step that isn't a constant" {
+  var f = FormulaBuilder<F64>()
+  (d, tolerance) = (difference(edit f), f.times(f.constant(1e-9), f.input("a")))
+  formula = f.build(inverse_above(edit f, d, f.abs(d), tolerance))
+  expect formula.check(inputs(["a", "b"], 1.0), 1) is :safe(_)
+}
+
+test "a size says nothing about a sign" {
+  var f = FormulaBuilder<F64>()
+  d = difference(edit f)
+  formula = f.build(f.choice(f.abs(d), :greater, f.constant(1e-9), f.sqrt(d), f.constant(0.0)))
+  told = counterexample_of(formula.check(inputs<F64>(["a", "b"]), budget))
+  expect told.problem == :invalid and told.failing?.step == f.sqrt(d)
+}
+
+test "a guard on a size protects nothing outside its choice" {
+  var f = FormulaBuilder<F64>()
+  d = difference(edit f)
+  guarded = inverse_above(edit f, d, f.abs(d), f.constant(1e-9))
+  formula = f.build(f.plus(guarded, f.divided_by(f.constant(1.0), d)))
+  told = counterexample_of(formula.check(inputs(["a", "b"], 1.0), budget))
+  expect told.problem == :division_by_zero and told.values[0].1 == told.values[1].1
+}
+
+test "a sum of 1,000 guarded divisions is safe with a budget of 1" {
+  var f = FormulaBuilder<F64>(), total = f.constant(0.0), sets = List<(Text, FloatSet<F64>)>()
+  for i in 0..1000 {
+    d = f.minus(f.input("b_{i}"), f.input("a_{i}"))
+    total = f.plus(total, inverse_above(edit f, d, f.abs(d), f.constant(1e-9)))
+    sets.append(inputs<F64>(["a_{i}", "b_{i}"]))
+  }
+
+  expect f.build(total).check(sets, 1) is :safe(_)
+}

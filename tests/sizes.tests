@@ -1,0 +1,109 @@
+// What a check understands of a guard on a size. With a budget of 1, nothing can be split.
+import floatset { Comparison, FloatSet, FormulaBuilder, Step }
+import random { Rng }
+import ./cases { results_of }
+import ./model { passes }
+import ./samples { draw_small }
+
+// The ways to write one side of a guard.
+type Form = plain | abs
+
+const sizes: List<Form> = [:abs]
+
+fn Form.written<T: Float + Ordered>(self, edit f: FormulaBuilder<T>, x: Step) -> Step {
+  match self {
+    :plain => x
+    :abs => f.abs(x)
+  }
+}
+
+fn Form.of<T: Float + Ordered>(self, x: T) -> T {
+  match self {
+    :plain => x
+    :abs => x.abs()
+  }
+}
+
+// One branch of a choice.
+data Branch { comparison: Comparison, is_passing: Bool, is_swapped: Bool }
+
+fn all_branches() -> List<Branch> {
+  Comparison.all.flat_map(comparison => [true, false].flat_map(is_passing => {
+    [true, false].map(is_swapped => Branch { comparison, is_passing, is_swapped })
+  }))
+}
+
+fn Branch.is_taken<T: Float + Ordered>(self, x: T, y: T) -> Bool {
+  (left, right) = if @is_swapped { (y, x) } else { (x, y) }
+  passes(@comparison, left, right) == @is_passing
+}
+
+// Gives `inside` in this branch, and 99 in the other.
+fn Branch.written<T: Float + Ordered>(
+  self,
+  edit f: FormulaBuilder<T>,
+  x: Step,
+  y: Step,
+  inside: Step,
+) -> Step {
+  (left, right) = if @is_swapped { (y, x) } else { (x, y) }
+  (c, d) = if @is_passing { (inside, f.constant(99.0)) } else { (f.constant(99.0), inside) }
+  f.choice(left, @comparison, right, c, d)
+}
+
+// Expects a step to have just these values in a branch. NaN mustn't be the result, so it shows
+// as 77.
+fn Branch.expect_values<T: Float + Ordered>(
+  self,
+  edit f: FormulaBuilder<T>,
+  compared: (Step, Step),
+  step: Step,
+  sets: [(Text, FloatSet<T>)],
+  expected: [T],
+) {
+  shown = f.choice(step, :equal, step, step, f.constant(77.0))
+  formula = f.build(@written(edit f, compared.0, compared.1, shown))
+  expect results_of(formula.check(sets, 1)).without(FloatSet.of([T(99.0)]))
+    == FloatSet.of(expected.map(x => if x.is_nan() { T(77.0) } else { x }))
+}
+
+fn check_values<T: Float + Ordered>(edit rng: Rng, size: Form, other: Form) {
+  var f = FormulaBuilder<T>()
+  xs = draw_small<T>(edit rng).members + [T(1.0)]
+  ys = draw_small<T>(edit rng).members + [-xs[rng.below(xs.size)], xs[rng.below(xs.size)]]
+  sets: List<(Text, FloatSet<T>)> = [("x", FloatSet.of(xs)), ("y", FloatSet.of(ys))]
+  compared = (size.written(edit f, f.input("x")), other.written(edit f, f.input("y")))
+  for branch in all_branches() {
+    expected = xs.filter(x => ys.any(y => branch.is_taken(size.of(x), other.of(y))))
+    branch.expect_values(edit f, compared, f.input("x"), sets, expected)
+  }
+}
+
+test "a step whose size is compared has just the values that reach a branch" (seed: u64) {
+  var rng = random.new(seed)
+  (size, other) = (sizes[rng.below(sizes.size)], Form.all[rng.below(Form.all.size)])
+  check_values<F32>(edit rng, size, other)
+  check_values<F64>(edit rng, size, other)
+}
+
+test "a step that 200 branches share is covered by each one's guard on a size" {
+  var f = FormulaBuilder<F64>(), total = f.constant(0.0)
+  x = f.input("x")
+  (size, inverse) = (each(sizes).written(edit f, x), f.divided_by(f.constant(1.0), x))
+  for i in 1..=200 {
+    total = f.plus(total, f.choice(size, :greater, f.constant(F64(i)), inverse, x))
+  }
+
+  expect f.build(total).check([("x", FloatSet.between(-999.0, 999.0))], 1) is :safe(_)
+}
+
+test "200 choices that each divide by the last keep their guards, without doubling" {
+  var f = FormulaBuilder<F64>(), last = f.input("x")
+  (size, one) = (each(sizes), f.constant(1.0))
+  for _ in 0..200 {
+    next = f.plus(f.divided_by(one, last), one)
+    last = f.choice(size.written(edit f, last), :less, f.constant(1e-9), last, next)
+  }
+
+  expect f.build(last).check([("x", FloatSet.between(-9.0, 9.0))], 1) is :safe(_)
+}
