@@ -331,6 +331,22 @@ pub fn FloatSet.squared(self) -> FloatSet<T> {
   @map(x => x * x)
 }
 
+// The values whose squares are members. `sqrt` would lose some, since many numbers can round to one
+// square, so this searches with the machine's own multiplication.
+internal fn FloatSet.unsquared(self) -> FloatSet<T> {
+  claim every x: T { result.has(x) == @has(x * x) }
+
+  unsigned = Span { low: 0, high: nan_rank<T>() }
+  spans = @members.spans.filter_map(squares => {
+    low = unsigned.first_where(x => result_rank<T>(:multiply, x, x) >= squares.low)
+    end = unsigned.first_where(x => result_rank<T>(:multiply, x, x) > squares.high)
+    if low < end { Span { low, high: end - 1 } } else { none }
+  })
+
+  roots = FloatSet<T> { members: RankSet.of(spans) }
+  roots.union(roots.negated())
+}
+
 pub fn FloatSet.sqrt(self) -> FloatSet<T> {
   claim every x: T {
     if @has(x) { result.has(x.sqrt()) }

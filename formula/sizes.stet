@@ -2,12 +2,14 @@
 import ../floatset { FloatSet }
 import ./steps { Node }
 
-pub type Measure = abs
+pub type Measure = abs | square
 
 // If a node is a size, says which, and of what step.
 pub fn as_size(node: Node) -> (Measure, Size)? {
   match node {
     :apply(:abs, step, _) => (Measure.abs, step)
+    :apply(:squared, step, _) => (Measure.square, step)
+    :apply(:times, step, other) if step == other => (Measure.square, step)
     else => none
   }
 }
@@ -15,6 +17,7 @@ pub fn as_size(node: Node) -> (Measure, Size)? {
 pub fn Measure.of<T: Float + Ordered>(self, x: T) -> T {
   match self {
     :abs => x.abs()
+    :square => x * x
   }
 }
 
@@ -24,5 +27,8 @@ pub fn Measure.giving<T: Float + Ordered>(self, sizes: FloatSet<T>) -> FloatSet<
     if sizes.has(@of(x)) { result.has(x) }
   }
 
-  sizes.union(sizes.negated())
+  match self {
+    :abs => sizes.union(sizes.negated())
+    :square => sizes.unsquared()
+  }
 }

@@ -183,8 +183,11 @@ fn Walk.enter(edit self, branch: Size, differences: Map<(Size, Size), Size>) -> 
   can_be_unordered = kept.xs.has_nan() or kept.ys.has_nan()
   @narrow(left, kept.xs)
   @narrow(right, kept.ys)
-  @narrow_sized(left, kept.xs)
-  @narrow_sized(right, kept.ys)
+  if not (@narrow_sized(left, kept.xs) and @narrow_sized(right, kept.ys)) {
+    @finish(Bound { values: FloatSet<T>.empty(), suspect: none })
+    return false
+  }
+
   for (first, second, order) in [(left, right, guard), (right, left, guard.mirrored())] {
     invariant @scope == branch and identical(@scene, old @scene)
 
@@ -195,13 +198,15 @@ fn Walk.enter(edit self, branch: Size, differences: Map<(Size, Size), Size>) -> 
   true
 }
 
-// If a compared step is a size, narrows the step that it's the size of.
-fn Walk.narrow_sized(edit self, at: Size, sizes: FloatSet<T>) {
+// If a compared step is a size, narrows the step that it's the size of. Returns false if that
+// leaves it no values, as x * x == 2 does.
+fn Walk.narrow_sized(edit self, at: Size, sizes: FloatSet<T>) -> Bool {
   proved require @scene.has_values(@scope, at, sizes)
   claim @scope == old @scope
 
-  (measure, step) = as_size(@scene.nodes[at]) else return
+  (measure, step) = as_size(@scene.nodes[at]) else return true
   @narrow(step, measure.giving(sizes))
+  not @operand(step).values.is_empty()
 }
 
 fn Walk.narrow_difference(
@@ -236,12 +241,17 @@ fn Walk.narrow(edit self, at: Size, values: FloatSet<T>) {
 }
 
 fn Walk.leave(edit self) {
-  Scope { parent, choice: at, passes } = @scene.scopes[@scope]
+  Scope { choice: at, passes, .. } = @scene.scopes[@scope]
   :choice(choice) = @scene.nodes[at] else panic("a branch belongs to a choice")
-  outcome = @operand(choice.branch(passes))
+  @finish(@operand(choice.branch(passes)))
+}
+
+fn Walk.finish(edit self, take outcome: Bound<T>) {
+  proved require @scene.is_outcome(@scope, outcome)
+
   @outcomes[@scope] = outcome
   @is_open[@scope] = false
-  @scope = parent
+  @scope = @scene.scopes[@scope].parent
 }
 
 fn Walk.join(edit self, passing: Size, failing: Size) {

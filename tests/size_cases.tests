@@ -31,12 +31,32 @@ test "a test of abs(det) protects a division by det, in 32 bits" {
   expect f.build(last).check(inputs<F32>(["p", "q", "r", "s"]), 1) is :safe(_)
 }
 
+test "a test of d * d, or of its square, protects a division by d" {
+  var f = FormulaBuilder<F64>()
+  d = difference(edit f)
+  square = if each(true, false) { f.times(d, d) } else { f.squared(d) }
+  formula = f.build(inverse_above(edit f, d, square, f.constant(0.25)))
+  results = results_of(formula.check(inputs<F64>(["a", "b"]), 1))
+  expect results.has_all(FloatSet.of([0.0, 1.0, -1.0]))
+  expect FloatSet.between(-2.1, 2.1).has_all(results)
+}
+
 test "sqrt(2 + d) is safe if abs(d) <= 1" {
   var f = FormulaBuilder<F64>()
   d = difference(edit f)
   root = f.sqrt(f.plus(f.constant(2.0), d))
   formula = f.build(f.choice(f.abs(d), :less_or_equal, f.constant(1.0), root, f.constant(0.0)))
   expect results_of(formula.check(inputs<F64>(["a", "b"]), 1)).has_all(FloatSet.of([0.0, 1.0]))
+}
+
+test "sqrt(2 + d) is unsafe if d * d <= 9" {
+  var f = FormulaBuilder<F64>()
+  d = difference(edit f)
+  (root, zero) = (f.sqrt(f.plus(f.constant(2.0), d)), f.constant(0.0))
+  formula = f.build(f.choice(f.times(d, d), :less_or_equal, f.constant(9.0), root, zero))
+  told = counterexample_of(formula.check(inputs<F64>(["a", "b"]), budget))
+  expect told.problem == :invalid and told.failing?.step == root
+  expect formula.run(told.values).is_nan() and formula.run([("a", 2.5), ("b", 0.0)]).is_nan()
 }
 
 test "a size can be compared with a step that isn't a constant" {

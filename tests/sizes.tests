@@ -3,17 +3,19 @@ import floatset { Comparison, FloatSet, FormulaBuilder, Step }
 import random { Rng }
 import ./cases { results_of }
 import ./model { passes }
-import ./samples { draw_small }
+import ./samples { after, draw_small }
 
 // The ways to write one side of a guard.
-type Form = plain | abs
+type Form = plain | abs | squared | times
 
-const sizes: List<Form> = [:abs]
+const sizes: List<Form> = [:abs, :squared, :times]
 
 fn Form.written<T: Float + Ordered>(self, edit f: FormulaBuilder<T>, x: Step) -> Step {
   match self {
     :plain => x
     :abs => f.abs(x)
+    :squared => f.squared(x)
+    :times => f.times(x, x)
   }
 }
 
@@ -21,6 +23,7 @@ fn Form.of<T: Float + Ordered>(self, x: T) -> T {
   match self {
     :plain => x
     :abs => x.abs()
+    :squared | :times => x * x
   }
 }
 
@@ -67,14 +70,34 @@ fn Branch.expect_values<T: Float + Ordered>(
     == FloatSet.of(expected.map(x => if x.is_nan() { T(77.0) } else { x }))
 }
 
+// An overflow in the guard itself would make the formula unsafe, so those values are left out.
+fn draw_members<T: Float + Ordered>(edit rng: Rng, form: Form, extra: [T] = []) -> List<T> {
+  members = draw_small<T>(edit rng).members + extra + [T(1.0)]
+  members.filter(x => form.of(x).is_finite() == x.is_finite())
+}
+
+// What a check knows of one side. A range of squares has the floats between them too.
+fn Form.bound<T: Float + Ordered>(self, xs: [T]) -> List<T> {
+  var values = xs.map(x => @of(x))
+  if self is :plain | :abs { return values }
+  for range in FloatSet.of(xs).squared().ranges() {
+    values.push(range.low)
+    while values[values.size - 1] < range.high { values.push(after(values[values.size - 1])) }
+  }
+
+  values
+}
+
 fn check_values<T: Float + Ordered>(edit rng: Rng, size: Form, other: Form) {
   var f = FormulaBuilder<T>()
-  xs = draw_small<T>(edit rng).members + [T(1.0)]
-  ys = draw_small<T>(edit rng).members + [-xs[rng.below(xs.size)], xs[rng.below(xs.size)]]
+  xs = draw_members<T>(edit rng, size)
+  tied = xs[rng.below(xs.size)]
+  ys = draw_members(edit rng, other, [-tied, size.of(tied)])
   sets: List<(Text, FloatSet<T>)> = [("x", FloatSet.of(xs)), ("y", FloatSet.of(ys))]
   compared = (size.written(edit f, f.input("x")), other.written(edit f, f.input("y")))
+  others = other.bound(ys)
   for branch in all_branches() {
-    expected = xs.filter(x => ys.any(y => branch.is_taken(size.of(x), other.of(y))))
+    expected = xs.filter(x => others.any(y => branch.is_taken(size.of(x), y)))
     branch.expect_values(edit f, compared, f.input("x"), sets, expected)
   }
 }
@@ -84,6 +107,32 @@ test "a step whose size is compared has just the values that reach a branch" (se
   (size, other) = (sizes[rng.below(sizes.size)], Form.all[rng.below(Form.all.size)])
   check_values<F32>(edit rng, size, other)
   check_values<F64>(edit rng, size, other)
+}
+
+test "a square that underflows to 0 still has all its roots" {
+  var f = FormulaBuilder<F64>()
+  (x, zero) = (f.input("x"), f.constant(0.0))
+  formula = f.build(f.choice(f.squared(x), :equal, zero, x, zero))
+  results = results_of(formula.check([("x", FloatSet.between(-1.0, 1.0))], 1))
+  last = try results.greatest()
+  expect last * last == 0.0 and after(last) * after(last) > 0.0
+  expect results == FloatSet.between(-last, last)
+}
+
+test "a branch is never reached if no float has the square that it needs" {
+  var f = FormulaBuilder<F64>()
+  (x, sets) = (f.input("x"), [(Text("x"), FloatSet.between(-9.0, 9.0))])
+  (square, wrong) = (f.times(x, x), f.sqrt(f.constant(-1.0)))
+  expect f.build(f.choice(square, :equal, f.constant(2.0), wrong, x)).check(sets, 1) is :safe(_)
+  expect f.build(f.choice(square, :equal, f.constant(4.0), wrong, x)).check(sets, 1) is not :safe(_)
+}
+
+test "a product of two different steps isn't a size" {
+  var f = FormulaBuilder<F64>()
+  (x, y, one) = (f.input("x"), f.input("y"), f.constant(1.0))
+  formula = f.build(f.choice(f.times(x, y), :less, one, f.sqrt(f.minus(one, x)), one))
+  sets = ["x", "y"].map(name => (Text(name), FloatSet.between(0.0, 9.0)))
+  expect formula.check(sets, 1000) is :unsafe(_)
 }
 
 test "a step that 200 branches share is covered by each one's guard on a size" {
