@@ -1,6 +1,7 @@
 // What a formula means, for the claims about running and checking it.
 import ../core/rounding { obeys_rounding }
 import ../core/spacing { obeys_spacing }
+import ../core/symmetry { obeys_symmetry }
 import ../floatset { holds, is_same }
 import ./running { Problem }
 import ./steps { Node, Operation, applied, constant_of }
@@ -84,13 +85,17 @@ pub spec fn looks_back(node: Node, at: Int) -> Bool {
   }
 }
 
-// Whether a run obeys the two facts about floats that the proofs take as given.
+// Whether a run obeys the three facts about floats that the proofs take as given.
 pub spec fn obeys_facts<T: Float + Ordered>(nodes: [Node], point: [T]) -> Bool {
   opaque
 
   every node in nodes {
     if node is :apply(operation, left, right) {
-      step_obeys_facts(operation, value_of(nodes, left, point), value_of(nodes, right, point))
+      (x, y) = (value_of(nodes, left, point), value_of(nodes, right, point))
+      step_obeys_facts(operation, x, y)
+        and if operation == :minus and nodes.has(:apply(:minus, right, left)) {
+          obeys_symmetry(x, y)
+        }
     }
   }
 }

@@ -46,7 +46,8 @@ pub fn plan_for(nodes: [Node], size: Size) -> Plan {
 }
 
 fn plan_within(nodes: [Node], limits: Limits, most_bounds: Int) -> Plan? {
-  can_vary = varies_by_branch(nodes)
+  differences = differences_in(nodes)
+  can_vary = varies_by_branch(nodes, differences)
   var scopes: List<Scope> = [Scope { parent: outermost, choice: nodes.size, passes: true }]
   var agendas: List<List<Task>> = [[]]  // Each scope's tasks, from the last to the first.
   var wanted_in = List.filled(nodes.size, Set<Size>()), bounds = 0
@@ -80,7 +81,7 @@ fn plan_within(nodes: [Node], limits: Limits, most_bounds: Int) -> Plan? {
     }
   }
 
-  Plan { tasks: in_sequence(scopes, agendas), scopes, differences: differences_in(nodes) }
+  Plan { tasks: in_sequence(scopes, agendas), scopes, differences }
 }
 
 // Replaces the innermost scopes by their parents, until few enough are left. A guard that covers
@@ -99,12 +100,14 @@ fn merged(scopes: [Scope], take wanted: List<Size>, limit: Int) -> List<Size> {
 }
 
 // Whether a guard could narrow something that each step is built from.
-fn varies_by_branch(nodes: [Node]) -> List<Bool> {
+fn varies_by_branch(nodes: [Node], differences: Map<(Size, Size), Size>) -> List<Bool> {
   var is_narrowed = List.filled(nodes.size, false), can_vary = List<Bool>()
   for node in nodes {
     :choice(choice) = node else continue
     for compared in [choice.left, choice.right] {
-      for at in narrowed_with(nodes, compared) { is_narrowed[at] = nodes[at] is not :constant(_) }
+      for at in narrowed_with(nodes, differences, compared) {
+        is_narrowed[at] = nodes[at] is not :constant(_)
+      }
     }
   }
 
@@ -115,10 +118,20 @@ fn varies_by_branch(nodes: [Node]) -> List<Bool> {
   can_vary
 }
 
-// A step that a guard compares, and if that's a size, the step that it's the size of.
-fn narrowed_with(nodes: [Node], compared: Size) -> List<Size> {
+// A step that a guard compares, and if that's a size, the step that it's the size of, either way
+// round if it's a difference.
+fn narrowed_with(
+  nodes: [Node],
+  differences: Map<(Size, Size), Size>,
+  compared: Size,
+) -> List<Size> {
   (_, step) = as_size(nodes[compared]) else return [compared]
-  [compared, step]
+  if nodes[step] is :apply(:minus, left, right)
+      and differences.get((right, left)) is some(reversed) {
+    [compared, step, reversed]
+  } else {
+    [compared, step]
+  }
 }
 
 // Whether a scope's own guard compares this step. Entering the scope then bounds it.

@@ -1,4 +1,5 @@
 // The sizes of a step, and what a size says about the step itself.
+import ../core/symmetry { obeys_symmetry }
 import ../floatset { FloatSet }
 import ./steps { Node }
 
@@ -31,4 +32,13 @@ pub fn Measure.giving<T: Float + Ordered>(self, sizes: FloatSet<T>) -> FloatSet<
     :abs => sizes.union(sizes.negated())
     :square => sizes.unsquared()
   }
+}
+
+// Bounds y - x, given the values of x - y. Equal numbers give 0.0 both ways round.
+pub fn other_way_round<T: Float + Ordered>(differences: FloatSet<T>) -> FloatSet<T> {
+  claim every x: T, y: T {
+    if differences.has(x - y) and obeys_symmetry(x, y) { result.has(y - x) }
+  }
+
+  differences.negated().union(differences.split(:equal, 0.0).passing)
 }

@@ -9,7 +9,7 @@ import ./meaning {
 }
 import ./parts { has_point }
 import ./plan { Plan, Scope, outermost }
-import ./sizes { as_size }
+import ./sizes { as_size, other_way_round }
 import ./steps { Choice, Node, Operation, applied, constant_of }
 
 // A step's bound for the points that reach a scope.
@@ -183,7 +183,8 @@ fn Walk.enter(edit self, branch: Size, differences: Map<(Size, Size), Size>) -> 
   can_be_unordered = kept.xs.has_nan() or kept.ys.has_nan()
   @narrow(left, kept.xs)
   @narrow(right, kept.ys)
-  if not (@narrow_sized(left, kept.xs) and @narrow_sized(right, kept.ys)) {
+  if not (@narrow_sized(left, kept.xs, differences)
+      and @narrow_sized(right, kept.ys, differences)) {
     @finish(Bound { values: FloatSet<T>.empty(), suspect: none })
     return false
   }
@@ -200,13 +201,24 @@ fn Walk.enter(edit self, branch: Size, differences: Map<(Size, Size), Size>) -> 
 
 // If a compared step is a size, narrows the step that it's the size of. Returns false if that
 // leaves it no values, as x * x == 2 does.
-fn Walk.narrow_sized(edit self, at: Size, sizes: FloatSet<T>) -> Bool {
+fn Walk.narrow_sized(
+  edit self,
+  at: Size,
+  sizes: FloatSet<T>,
+  differences: Map<(Size, Size), Size>,
+) -> Bool {
   proved require @scene.has_values(@scope, at, sizes)
   claim @scope == old @scope
 
   (measure, step) = as_size(@scene.nodes[at]) else return true
   @narrow(step, measure.giving(sizes))
-  not @operand(step).values.is_empty()
+  values = @operand(step).values
+  if @scene.nodes[step] is :apply(:minus, left, right)
+      and differences.get((right, left)) is some(reversed) {
+    @narrow(reversed, other_way_round(values))
+  }
+
+  not values.is_empty()
 }
 
 fn Walk.narrow_difference(

@@ -23,6 +23,14 @@ test "a test of abs(d) protects a division by d" {
   expect FloatSet.between(-2.1e12, 2.1e12).has_all(results)
 }
 
+test "a test of abs(a - b) protects a division by b - a" {
+  var f = FormulaBuilder<F64>()
+  (a, b) = (f.input("a"), f.input("b"))
+  (size, share) = (f.abs(f.minus(a, b)), f.divided_by(f.minus(f.input("x"), a), f.minus(b, a)))
+  formula = f.build(f.choice(f.constant(1e-9), :less_or_equal, size, share, f.constant(0.0)))
+  expect formula.check(inputs<F64>(["a", "b", "x"]), 1) is :safe(_)
+}
+
 test "a test of abs(det) protects a division by det, in 32 bits" {
   var f = FormulaBuilder<F32>()
   (p, q, r, s) = (f.input("p"), f.input("q"), f.input("r"), f.input("s"))

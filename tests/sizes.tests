@@ -109,6 +109,35 @@ test "a step whose size is compared has just the values that reach a branch" (se
   check_values<F64>(edit rng, size, other)
 }
 
+fn check_other_way_round<T: Float + Ordered>(size: Form) {
+  var f = FormulaBuilder<T>()
+  (a, b, limit) = (f.input("a"), f.input("b"), size.of(T(2.0)))
+  compared = (size.written(edit f, f.minus(a, b)), f.constant(limit))
+  minuends: List<T> = [-1.0, 1.0, 2.0, 3.0, 5.0, T.nan()]
+  sets: List<(Text, FloatSet<T>)> = [("a", FloatSet.of(minuends)), ("b", FloatSet.of([T(1.0)]))]
+  for branch in all_branches() {
+    expected = minuends.filter(x => branch.is_taken(size.of(x - 1.0), limit)).map(x => 1.0 - x)
+    branch.expect_values(edit f, compared, f.minus(b, a), sets, expected)
+  }
+}
+
+test "a difference has just the values that reach a branch, taken the other way round too" {
+  size = each(sizes)
+  check_other_way_round<F32>(size)
+  check_other_way_round<F64>(size)
+}
+
+test "a guard on a size covers what's built from the other difference, and only in its branch" {
+  var f = FormulaBuilder<F64>()
+  (a, b, one) = (f.input("a"), f.input("b"), f.constant(1.0))
+  (size, inverse) =
+    (each(sizes).written(edit f, f.minus(a, b)), f.divided_by(one, f.abs(f.minus(b, a))))
+  guarded = f.choice(size, :greater, one, inverse, f.minus(b, a))
+  sets = ["a", "b"].map(name => (Text(name), FloatSet.between(-1e150, 1e150)))
+  expect f.build(guarded).check(sets, 1) is :safe(_)
+  expect f.build(f.plus(guarded, inverse)).check(sets, 1000) is :unsafe(_)
+}
+
 test "a square that underflows to 0 still has all its roots" {
   var f = FormulaBuilder<F64>()
   (x, zero) = (f.input("x"), f.constant(0.0))
