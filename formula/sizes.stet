@@ -1,9 +1,10 @@
 // The sizes of a step, and what a size says about the step itself.
 import ../core/symmetry { obeys_symmetry }
 import ../floatset { FloatSet }
+import ./guards { Guard }
 import ./steps { Node }
 
-pub type Measure = abs | square
+pub type Measure = itself | abs | square
 
 // If a node is a size, says which, and of what step.
 pub fn as_size(node: Node) -> (Measure, Size)? {
@@ -15,8 +16,16 @@ pub fn as_size(node: Node) -> (Measure, Size)? {
   }
 }
 
+// Says whether the node at a position is a given step, or one of its sizes.
+pub fn as_measure_of(nodes: [Node], at: Size, step: Size) -> Measure? {
+  if at == step { return :itself }
+  (measure, measured) = try as_size(nodes[at])
+  if measured == step { measure } else { none }
+}
+
 pub fn Measure.of<T: Float + Ordered>(self, x: T) -> T {
   match self {
+    :itself => x
     :abs => x.abs()
     :square => x * x
   }
@@ -29,9 +38,39 @@ pub fn Measure.giving<T: Float + Ordered>(self, sizes: FloatSet<T>) -> FloatSet<
   }
 
   match self {
+    :itself => sizes
     :abs => sizes.union(sizes.negated())
     :square => sizes.unsquared()
   }
+}
+
+// The values that a guard admits when both of its sides measure one step, as in abs(x) > x. The
+// order of x, abs(x) and x * x only changes at the edges, so one number between two speaks for all.
+pub fn admitted_alone<T: Float + Ordered>(
+  guard: Guard,
+  left: Measure,
+  right: Measure,
+) -> FloatSet<T> {
+  claim every x: T {
+    if guard.admits(left.of(x), right.of(x)) { result.has(x) }
+  }
+
+  infinity = T.infinity()
+  edges: List<T> = [-infinity, -1.0, -T(0.0), 0.0, 1.0, infinity, T.nan()]
+  stretches: List<(T, T, T)> = [
+    (-infinity, -2.0, -1.0),
+    (-1.0, -0.5, 0.0),
+    (0.0, 0.5, 1.0),
+    (1.0, 2.0, infinity),
+  ]
+  var kept = FloatSet.of(edges.filter(x => guard.admits(left.of(x), right.of(x))))
+  for (low, inside, high) in stretches {
+    if guard.admits(left.of(inside), right.of(inside)) {
+      kept = kept.union(FloatSet<T>.all().split(:greater, low).passing.split(:less, high).passing)
+    }
+  }
+
+  kept
 }
 
 // Bounds y - x, given the values of x - y. Equal numbers give 0.0 both ways round.

@@ -9,7 +9,7 @@ import ./meaning {
 }
 import ./parts { has_point }
 import ./plan { Plan, Scope, outermost }
-import ./sizes { as_size, other_way_round }
+import ./sizes { admitted_alone, as_measure_of, as_size, other_way_round }
 import ./steps { Choice, Node, Operation, applied, constant_of }
 
 // A step's bound for the points that reach a scope.
@@ -183,8 +183,8 @@ fn Walk.enter(edit self, branch: Size, differences: Map<(Size, Size), Size>) -> 
   can_be_unordered = kept.xs.has_nan() or kept.ys.has_nan()
   @narrow(left, kept.xs)
   @narrow(right, kept.ys)
-  if not (@narrow_sized(left, kept.xs, differences)
-      and @narrow_sized(right, kept.ys, differences)) {
+  if not (@narrow_sized(left, kept.xs, guard, right, differences)
+      and @narrow_sized(right, kept.ys, guard.mirrored(), left, differences)) {
     @finish(Bound { values: FloatSet<T>.empty(), suspect: none })
     return false
   }
@@ -199,12 +199,14 @@ fn Walk.enter(edit self, branch: Size, differences: Map<(Size, Size), Size>) -> 
   true
 }
 
-// If a compared step is a size, narrows the step that it's the size of. Returns false if that
-// leaves it no values, as x * x == 2 does.
+// If the step that a guard compares with `other` is a size, narrows the step that it's the size of.
+// Returns false if that leaves it no values, as x * x == 2 does.
 fn Walk.narrow_sized(
   edit self,
   at: Size,
   sizes: FloatSet<T>,
+  guard: Guard,
+  other: Size,
   differences: Map<(Size, Size), Size>,
 ) -> Bool {
   proved require @scene.has_values(@scope, at, sizes)
@@ -212,6 +214,10 @@ fn Walk.narrow_sized(
 
   (measure, step) = as_size(@scene.nodes[at]) else return true
   @narrow(step, measure.giving(sizes))
+  if as_measure_of(@scene.nodes, other, step) is some(other_measure) {
+    @narrow(step, admitted_alone<T>(guard, measure, other_measure))
+  }
+
   values = @operand(step).values
   if @scene.nodes[step] is :apply(:minus, left, right)
       and differences.get((right, left)) is some(reversed) {

@@ -3,7 +3,7 @@ import floatset { Comparison, FloatSet, FormulaBuilder, Step }
 import random { Rng }
 import ./cases { results_of }
 import ./model { passes }
-import ./samples { after, draw_small }
+import ./samples { after, before, draw_small }
 
 // The ways to write one side of a guard.
 type Form = plain | abs | squared | times
@@ -107,6 +107,32 @@ test "a step whose size is compared has just the values that reach a branch" (se
   (size, other) = (sizes[rng.below(sizes.size)], Form.all[rng.below(Form.all.size)])
   check_values<F32>(edit rng, size, other)
   check_values<F64>(edit rng, size, other)
+}
+
+fn check_alone<T: Float + Ordered>(edit rng: Rng, size: Form, other: Form) {
+  var f = FormulaBuilder<T>()
+  edge = T(rng.below(3) - 1)
+  xs = draw_members(edit rng, :squared, [before(edge), edge, after(edge)])
+  (x, sets) = (f.input("x"), [(Text("x"), FloatSet.of(xs))])
+  compared = (size.written(edit f, x), other.written(edit f, x))
+  for branch in all_branches() {
+    expected = xs.filter(value => branch.is_taken(size.of(value), other.of(value)))
+    branch.expect_values(edit f, compared, x, sets, expected)
+  }
+}
+
+test "so it does if the size is compared with the step itself, or its other size" (seed: u64) {
+  var rng = random.new(seed)
+  (size, other) = (sizes[rng.below(sizes.size)], Form.all[rng.below(Form.all.size)])
+  check_alone<F32>(edit rng, size, other)
+  check_alone<F64>(edit rng, size, other)
+}
+
+test "abs(x) > x tells the sign of x" {
+  var f = FormulaBuilder<F64>()
+  x = f.input("x")
+  formula = f.build(f.choice(f.abs(x), :greater, x, f.sqrt(f.negated(x)), f.sqrt(x)))
+  expect formula.check([("x", FloatSet<F64>.finite())], 1) is :safe(_)
 }
 
 fn check_other_way_round<T: Float + Ordered>(size: Form) {
