@@ -1,7 +1,7 @@
 // Compares the answers for drawn formulas with the model's runs.
 import floatset { Comparison, Counterexample, FloatSet, FormulaBuilder, Verdict }
 import random { Rng }
-import ./model { Line, Model, Unary, built, draw_recipe, draw_value, inputs_of }
+import ./model { Line, Model, Unary, add_size_guard, built, draw_recipe, draw_value, inputs_of }
 import ./samples { Sample, draw_wide, is_same, run_from }
 
 // Every way to take one listed member for each input.
@@ -112,6 +112,25 @@ test "on wide sets, a check agrees with running sampled members" (seed: u64) {
   for _ in 0..5 {
     check_wide<F32>(edit rng)
     check_wide<F64>(edit rng)
+  }
+}
+
+fn check_size_guards<T: Float + Ordered>(edit rng: Rng) {
+  var lines = draw_recipe<T>(edit rng, rng.below(3))
+  for _ in 0..1 + rng.below(3) { add_size_guard(edit rng, edit lines) }
+  check_small(edit rng, lines)
+  _ = checked(
+    lines,
+    inputs_of(lines).map(name => (copy name, draw_wide<T>(edit rng))),
+    1 + rng.below(30),
+  )
+}
+
+test "with guards on sizes, a check agrees with the runs on small sets and wide ones" (seed: u64) {
+  var rng = random.new(seed)
+  for _ in 0..5 {
+    check_size_guards<F32>(edit rng)
+    check_size_guards<F64>(edit rng)
   }
 }
 

@@ -62,6 +62,31 @@ pub fn draw_recipe<T: Float + Ordered>(edit rng: Rng, size: Int) -> List<Line<T>
   lines
 }
 
+fn draw_size<T: Float + Ordered>(edit rng: Rng, a: Int) -> Line<T> {
+  match rng.below(3) {
+    0 => :unary(:abs, a)
+    1 => :unary(:squared, a)
+    else => :binary(:times, a, a)
+  }
+}
+
+// Adds a choice that compares a size of a line or of a difference, and has a branch that can fail.
+pub fn add_size_guard<T: Float + Ordered>(edit rng: Rng, edit lines: List<Line<T>>) {
+  (a, b, first) = (draw_line(edit rng, lines.size), rng.below(lines.size), lines.size)
+  lines.extend([:binary(:minus, a, b), :binary(:minus, b, a)])
+  related = [a, b, first, first + 1]
+  lines.push(draw_size<T>(edit rng, related[rng.below(4)]))
+  lines.push(draw_size<T>(edit rng, related[rng.below(4)]))
+  used = related[rng.below(4)]
+  lines.push(if rng.below(2) == 0 { :unary(:sqrt, used) } else { :binary(:divided_by, 0, used) })
+
+  var sides = [first + 2, rng.below(first + 4)], branches = [first + 4, related[rng.below(4)]]
+  rng.shuffle(edit sides)
+  rng.shuffle(edit branches)
+  comparison = Comparison.all[rng.below(Comparison.all.size)]
+  lines.push(:choice(sides[0], comparison, sides[1], branches[0], branches[1]))
+}
+
 // The names of the inputs that the result is built from.
 pub fn inputs_of<T: Float + Ordered>(lines: [Line<T>]) -> List<Text> {
   var used = Set.of([lines.size - 1]), names = List<Text>()
