@@ -1,6 +1,8 @@
 // Decides in which branches each step is bounded. A step that several branches use is bounded again
 // in each, under that branch's guards. That could double the work with each choice, so it's
 // limited.
+import ../core/spans { Span }
+import ./ancestry { Ancestry }
 import ./sizes { as_size }
 import ./steps { Node }
 
@@ -49,6 +51,7 @@ fn plan_within(nodes: [Node], limits: Limits, most_bounds: Int) -> Plan? {
   differences = differences_in(nodes)
   can_vary = varies_by_branch(nodes, differences)
   var scopes: List<Scope> = [Scope { parent: outermost, choice: nodes.size, passes: true }]
+  var ancestry = Ancestry.new()
   var agendas: List<List<Task>> = [[]]  // Each scope's tasks, from the last to the first.
   var wanted_in = List.filled(nodes.size, Set<Size>()), bounds = 0
   wanted_in[nodes.size - 1].add(outermost)
@@ -56,7 +59,7 @@ fn plan_within(nodes: [Node], limits: Limits, most_bounds: Int) -> Plan? {
     wanted = replace(edit wanted_in[at], Set()).keys()
     limit = if node is :choice(_) { limits.for_choice } else { limits.for_other }
     places: List<Size> = if can_vary[at] {
-      merged(scopes, wanted.filter(scope => not is_compared(nodes, scopes[scope], at)), limit)
+      merged(ancestry, wanted.filter(scope => not is_compared(nodes, scopes[scope], at)), limit)
     } else {
       [outermost]
     }
@@ -70,6 +73,7 @@ fn plan_within(nodes: [Node], limits: Limits, most_bounds: Int) -> Plan? {
         for passes in [true, false] {
           branch = scopes.size
           scopes.push(Scope { parent: scope, choice: at, passes })
+          ancestry.add(scope)
           agendas[scope].push(:enter(branch))
           agendas.push([:leave(branch)])
           wanted_in[choice.branch(passes)].add(branch)
@@ -84,19 +88,15 @@ fn plan_within(nodes: [Node], limits: Limits, most_bounds: Int) -> Plan? {
   Plan { tasks: in_sequence(scopes, agendas), scopes, differences }
 }
 
-// Replaces the innermost scopes by their parents, until few enough are left. A guard that covers
-// every use of a step is never lost, since its own choice was within the limit.
-fn merged(scopes: [Scope], take wanted: List<Size>, limit: Int) -> List<Size> {
+// Replaces the innermost scopes by those around them, so that few enough are left. A guard that
+// covers every use of a step is never lost, since its own choice was within the limit.
+fn merged(ancestry: Ancestry, take wanted: List<Size>, limit: Int) -> List<Size> {
   if wanted.size <= limit { return wanted }
 
   // A scope's number is above those of the scopes of every later choice.
-  var seen = Set.of(wanted), kept = Heap.of(wanted, (a, b) => a > b)
-  while kept.size > limit and kept.pop((a, b) => a > b) is some(innermost) {
-    parent = scopes[innermost].parent
-    if seen.add(parent) { kept.push(parent, (a, b) => a > b) }
-  }
-
-  kept.into_list()
+  numbers = Span { low: outermost, high: wanted.max() else outermost }
+  end = numbers.first_where(last => ancestry.up_to(wanted, last).size > limit)
+  ancestry.up_to(wanted, end - 1)
 }
 
 // Whether a guard could narrow something that each step is built from.
