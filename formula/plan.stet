@@ -49,7 +49,8 @@ pub fn plan_for(nodes: [Node], size: Size) -> Plan {
 
 fn plan_within(nodes: [Node], limits: Limits, most_bounds: Int) -> Plan? {
   differences = differences_in(nodes)
-  can_vary = varies_by_branch(nodes, differences)
+  narrowed = nodes.map(node => narrowed_by(nodes, differences, node))
+  can_vary = varies_by_branch(nodes, narrowed)
   var scopes: List<Scope> = [Scope { parent: outermost, choice: nodes.size, passes: true }]
   var ancestry = Ancestry.new()
   var agendas: List<List<Task>> = [[]]  // Each scope's tasks, from the last to the first.
@@ -59,7 +60,8 @@ fn plan_within(nodes: [Node], limits: Limits, most_bounds: Int) -> Plan? {
     wanted = replace(edit wanted_in[at], Set()).keys()
     limit = if node is :choice(_) { limits.for_choice } else { limits.for_other }
     places: List<Size> = if can_vary[at] {
-      merged(ancestry, wanted.filter(scope => not is_compared(nodes, scopes[scope], at)), limit)
+      needed = wanted.filter(scope => not is_compared(nodes, scopes[scope], at))
+      merged(ancestry, moved_out(scopes, narrowed, needed, at, node), limit)
     } else {
       [outermost]
     }
@@ -88,6 +90,33 @@ fn plan_within(nodes: [Node], limits: Limits, most_bounds: Int) -> Plan? {
   Plan { tasks: in_sequence(scopes, agendas), scopes, differences }
 }
 
+// A guard on a step's size narrows the step as its scope is entered. If the guard narrows nothing
+// that the step could be built from, then it's enough to bound the step outside. Otherwise a chain
+// of such guards would double the work with each one, where plain comparisons don't.
+fn moved_out(
+  scopes: [Scope],
+  narrowed: [List<Size>],
+  wanted: [Size],
+  at: Size,
+  node: Node,
+) -> List<Size> {
+  var seen = Set<Size>(), places = List<Size>()
+  for inner in wanted {
+    var scope = inner
+    while seen.add(scope) {
+      if narrowed.get(scopes[scope].choice) is some(steps)
+          and steps.has(at)
+          and node.operands().all(operand => steps.all(step => operand < step)) {
+        scope = scopes[scope].parent
+      } else {
+        places.push(scope)
+      }
+    }
+  }
+
+  places
+}
+
 // Replaces the innermost scopes by those around them, so that few enough are left. A guard that
 // covers every use of a step is never lost, since its own choice was within the limit.
 fn merged(ancestry: Ancestry, take wanted: List<Size>, limit: Int) -> List<Size> {
@@ -100,15 +129,10 @@ fn merged(ancestry: Ancestry, take wanted: List<Size>, limit: Int) -> List<Size>
 }
 
 // Whether a guard could narrow something that each step is built from.
-fn varies_by_branch(nodes: [Node], differences: Map<(Size, Size), Size>) -> List<Bool> {
+fn varies_by_branch(nodes: [Node], narrowed: [List<Size>]) -> List<Bool> {
   var is_narrowed = List.filled(nodes.size, false), can_vary = List<Bool>()
-  for node in nodes {
-    :choice(choice) = node else continue
-    for compared in [choice.left, choice.right] {
-      for at in narrowed_with(nodes, differences, compared) {
-        is_narrowed[at] = nodes[at] is not :constant(_)
-      }
-    }
+  for steps in narrowed {
+    for at in steps { is_narrowed[at] = true }
   }
 
   for node in nodes {
@@ -116,6 +140,14 @@ fn varies_by_branch(nodes: [Node], differences: Map<(Size, Size), Size>) -> List
   }
 
   can_vary
+}
+
+// The steps that a node's guard can narrow, if it has one.
+fn narrowed_by(nodes: [Node], differences: Map<(Size, Size), Size>, node: Node) -> List<Size> {
+  :choice(choice) = node else return []
+  [choice.left, choice.right]
+    .flat_map(compared => narrowed_with(nodes, differences, compared))
+    .filter(at => nodes[at] is not :constant(_))
 }
 
 // A step that a guard compares, and if that's a size, the step that it's the size of, either way

@@ -211,3 +211,30 @@ test "200 choices that each divide by the last keep their guards, without doubli
 
   expect f.build(last).check([("x", FloatSet.between(-9.0, 9.0))], 1) is :safe(_)
 }
+
+// Bounding `last` again in each branch would double the work, and pass the limit. Then `share`
+// would lose its guards, though it keeps them if they're plain comparisons.
+test "a guard on a size uses up no more of the limit than a plain one" {
+  var f = FormulaBuilder<F64>(), last = f.input("x")
+  (size, one, is_reversed) = (each(sizes), f.constant(1.0), each(false, true))
+  for _ in 0..200 {
+    d = f.minus(last, one)
+    inverse = f.divided_by(one, if is_reversed { f.minus(one, last) } else { d })
+    share = f.choice(inverse, :less, one, inverse, one)
+    measured = size.written(edit f, d)
+    last = f.plus(
+      f.choice(measured, :greater, f.constant(0.25), share, one),
+      f.choice(f.constant(0.5), :less, measured, share, one),
+    )
+  }
+
+  expect f.build(last).check([("x", FloatSet.between(-9.0, 9.0))], 1) is :safe(_)
+}
+
+test "a step whose size is compared with its own operand is bounded again in the branch" {
+  var f = FormulaBuilder<F64>()
+  (x, one) = (f.input("x"), f.constant(1.0))
+  d = f.minus(x, one)
+  formula = f.build(f.choice(f.abs(d), :less, x, f.sqrt(f.plus(d, one)), one))
+  expect formula.check([("x", FloatSet.between(-9.0, 9.0))], 1) is :safe(_)
+}
