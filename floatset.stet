@@ -336,15 +336,38 @@ pub fn FloatSet.squared(self) -> FloatSet<T> {
 internal fn FloatSet.unsquared(self) -> FloatSet<T> {
   claim every x: T { result.has(x) == @has(x * x) }
 
-  unsigned = Span { low: 0, high: nan_rank<T>() }
-  spans = @members.spans.filter_map(squares => {
-    low = unsigned.first_where(x => result_rank<T>(:multiply, x, x) >= squares.low)
-    end = unsigned.first_where(x => result_rank<T>(:multiply, x, x) > squares.high)
-    if low < end { Span { low, high: end - 1 } } else { none }
-  })
-
+  spans = @members.spans.filter_map(squares => roots_of<T>(squares))
   roots = FloatSet<T> { members: RankSet.of(spans) }
-  roots.union(roots.negated())
+  prove every x: T { roots.has(x) == (rank_of(x) >= 0 and @has(x * x)) } by {
+    ranks_decide_result(:multiply, x, x)
+  }
+
+  prove every x: T { (roots.has(x) or roots.has(-x)) == @has(x * x) } by { square_ignores_sign(x) }
+  mirror = roots.negated()
+  prove every x: T { mirror.has(x) == roots.has(-x) } by { rank_tells_kind(x) }
+  roots.union(mirror)
+}
+
+// The values from 0.0 up whose squares are in a span. NaN is the last of those, and of the squares.
+fn roots_of<T: Float + Ordered>(squares: Span) -> Span? {
+  claim every x: Rank {
+    (result is some(roots) and roots.has(x))
+      == (0 <= x <= nan_rank<T>() and squares.has(result_rank<T>(:multiply, x, x)))
+  }
+
+  unsigned = Span { low: 0, high: nan_rank<T>() }
+  low = unsigned.first_where(x => result_rank<T>(:multiply, x, x) >= squares.low)
+  end = unsigned.first_where(x => result_rank<T>(:multiply, x, x) > squares.high)
+  prove every x: Rank {
+    if unsigned.has(x) {
+      (low <= x < end) == squares.has(result_rank<T>(:multiply, x, x))
+    }
+  } by {
+    if x < low { square_grows<T>(x, low - 1) } else { square_grows<T>(low, x) }
+    if x < end { square_grows<T>(x, end - 1) } else { square_grows<T>(end, x) }
+  }
+
+  if low < end { Span { low, high: end - 1 } } else { none }
 }
 
 pub fn FloatSet.sqrt(self) -> FloatSet<T> {

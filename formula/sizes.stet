@@ -1,4 +1,6 @@
 // The sizes of a step, and what a size says about the step itself.
+part proofs/sizes
+
 import ../core/symmetry { obeys_symmetry }
 import ../floatset { FloatSet }
 import ./guards { Guard }
@@ -9,9 +11,8 @@ pub type Measure = itself | abs | square
 // If a node is a size, says which, and of what step.
 pub fn as_size(node: Node) -> (Measure, Size)? {
   match node {
-    :apply(:abs, step, _) => (Measure.abs, step)
-    :apply(:squared, step, _) => (Measure.square, step)
-    :apply(:times, step, other) if step == other => (Measure.square, step)
+    :apply(:abs, step, other) if step == other => (Measure.abs, step)
+    :apply(:squared | :times, step, other) if step == other => (Measure.square, step)
     else => none
   }
 }
@@ -64,9 +65,25 @@ pub fn admitted_alone<T: Float + Ordered>(
     (1.0, 2.0, infinity),
   ]
   var kept = FloatSet.of(edges.filter(x => guard.admits(left.of(x), right.of(x))))
-  for (low, inside, high) in stretches {
+  for at, (low, inside, high) in stretches {
+    invariant every x: T {
+      if guard.admits(left.of(x), right.of(x))
+          and (is_edge(x) or any done in stretches[..at] { done.0 < x < done.2 }) {
+        kept.has(x)
+      }
+    }
+
+    prove every x: T {
+      if low < x < high {
+        guard.admits(left.of(x), right.of(x)) == guard.admits(left.of(inside), right.of(inside))
+      }
+    } by {
+      order_is_steady(guard, left, right, x, inside)
+    }
+
     if guard.admits(left.of(inside), right.of(inside)) {
-      kept = kept.union(FloatSet<T>.all().split(:greater, low).passing.split(:less, high).passing)
+      kept =
+        FloatSet<T>.all().split(:greater, low).passing.split(:less, high).passing.union(copy kept)
     }
   }
 

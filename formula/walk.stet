@@ -1,6 +1,7 @@
 // Bounds a whole formula, for all the points of a part at once, by following a plan.
 part proofs/walk
 
+import ../core/symmetry { obeys_symmetry }
 import ../floatset { FloatSet, holds }
 import ./bounds { Bound, Operands, limited }
 import ./guards { Guard }
@@ -9,7 +10,7 @@ import ./meaning {
 }
 import ./parts { has_point }
 import ./plan { Plan, Scope, outermost }
-import ./sizes { admitted_alone, as_measure_of, as_size, other_way_round }
+import ./sizes { Measure, admitted_alone, as_measure_of, as_size, other_way_round }
 import ./steps { Choice, Node, Operation, applied, constant_of }
 
 // A step's bound for the points that reach a scope.
@@ -185,7 +186,9 @@ fn Walk.enter(edit self, branch: Size, differences: Map<(Size, Size), Size>) -> 
   @narrow(right, kept.ys)
   if not (@narrow_sized(left, kept.xs, guard, right, differences)
       and @narrow_sized(right, kept.ys, guard.mirrored(), left, differences)) {
-    @finish(Bound { values: FloatSet<T>.empty(), suspect: none })
+    nothing = Bound { values: FloatSet<T>.empty(), suspect: none }
+    proof unfold @scene.is_bound(branch, choice.branch(guard.passes), nothing)
+    @finish(nothing)
     return false
   }
 
@@ -210,21 +213,45 @@ fn Walk.narrow_sized(
   differences: Map<(Size, Size), Size>,
 ) -> Bool {
   proved require @scene.has_values(@scope, at, sizes)
+  proved require @scene.obeys(@scope, guard, at, other)
   claim @scope == old @scope
+  claim result or @scene.is_unreached(@scope)
 
   (measure, step) = as_size(@scene.nodes[at]) else return true
+  if step >= at { panic("operands come first") }
+  proof size_follows_step(@scene, at, step, measure)
   @narrow(step, measure.giving(sizes))
   if as_measure_of(@scene.nodes, other, step) is some(other_measure) {
+    if step > other { panic("operands come first") }
+    proof size_follows_step(@scene, other, step, other_measure)
     @narrow(step, admitted_alone<T>(guard, measure, other_measure))
   }
 
-  values = @operand(step).values
-  if @scene.nodes[step] is :apply(:minus, left, right)
-      and differences.get((right, left)) is some(reversed) {
-    @narrow(reversed, other_way_round(values))
+  known = @operand(step)
+  proof unfold @scene.is_bound(@scope, step, known)
+  @narrow_reversed(step, known.values, differences)
+  not known.values.is_empty()
+}
+
+// If a step is a difference, narrows that difference taken the other way round.
+fn Walk.narrow_reversed(
+  edit self,
+  at: Size,
+  values: FloatSet<T>,
+  differences: Map<(Size, Size), Size>,
+) {
+  proved require @scene.has_values(@scope, at, values)
+  claim @scope == old @scope
+
+  :apply(:minus, left, right) = @scene.nodes[at] else return
+  reversed = differences.get((right, left)) else return
+  if @scene.nodes[reversed] != :apply(:minus, right, left)
+      or max(left, right) >= min(at, reversed) {
+    panic("a plan lists each difference by its operands, which come first")
   }
 
-  not values.is_empty()
+  proof differences_are_symmetric(@scene, at, reversed, left, right)
+  @narrow(reversed, other_way_round(values))
 }
 
 fn Walk.narrow_difference(

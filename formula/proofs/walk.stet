@@ -23,6 +23,19 @@ spec fn Scene.has_values(self, scope: Int, at: Int, values: FloatSet<T>) -> Bool
   }
 }
 
+spec fn Scene.is_unreached(self, scope: Int) -> Bool {
+  every point: List<T> { not @covers(scope, point) }
+}
+
+// Whether a guard admits two steps' values, at each point in a scope.
+spec fn Scene.obeys(self, scope: Int, guard: Guard, left: Int, right: Int) -> Bool {
+  every point: List<T> {
+    if @covers(scope, point) {
+      guard.admits(value_of(@nodes, left, point), value_of(@nodes, right, point))
+    }
+  }
+}
+
 spec fn Scene.never_fails(self, scope: Int, at: Int) -> Bool {
   every point: List<T> {
     if @covers(scope, point) { first_failure(@nodes, at, point) is none }
@@ -158,5 +171,41 @@ proof fn operation_follows_operands<T: Float + Ordered>(
           and first_failure(nodes, right, point) is none {
             (first_failure(nodes, at, point) is none) == (fault(operation, x, y) is none)
           }
+  }
+}
+
+proof fn size_follows_step<T: Float + Ordered>(
+  scene: Scene<T>,
+  at: Size,
+  step: Size,
+  measure: Measure,
+) {
+  require step <= at < scene.nodes.size, as_measure_of(scene.nodes, at, step) == measure
+  claim every point: List<T> {
+    identical(value_of(scene.nodes, at, point), measure.of(value_of(scene.nodes, step, point)))
+  }
+}
+
+proof fn differences_are_symmetric<T: Float + Ordered>(
+  scene: Scene<T>,
+  at: Size,
+  reversed: Size,
+  left: Size,
+  right: Size,
+) {
+  require scene.nodes.get(at) == Node.apply(:minus, left, right), left < at, right < at
+  require scene.nodes.get(reversed) == Node.apply(:minus, right, left),
+    left < reversed,
+    right < reversed
+
+  spec nodes = scene.nodes
+
+  claim every point: List<T> {
+    (x, y) = (value_of(nodes, left, point), value_of(nodes, right, point))
+    identical(value_of(nodes, at, point), x - y)
+      and identical(value_of(nodes, reversed, point), y - x)
+      and if obeys_facts(nodes, point) { obeys_symmetry(x, y) }
+  } by {
+    unfold obeys_facts(nodes, point)
   }
 }
