@@ -343,9 +343,7 @@ internal fn FloatSet.unsquared(self) -> FloatSet<T> {
   }
 
   prove every x: T { (roots.has(x) or roots.has(-x)) == @has(x * x) } by { square_ignores_sign(x) }
-  mirror = roots.negated()
-  prove every x: T { mirror.has(x) == roots.has(-x) } by { rank_tells_kind(x) }
-  roots.union(mirror)
+  roots.union(roots.negated())
 }
 
 // The values from 0.0 up whose squares are in a span. NaN is the last of those, and of the squares.
@@ -616,7 +614,7 @@ pub fn FloatSet.minus(self, other: FloatSet<T>) -> FloatSet<T> {
     if @has(x) and other.has(y) and is_special(x - y) { result.has(x - y) }
   } by {
     prove is_same(x - y, x + -y)
-    special_sums_obey_spacing(x, -y)
+    special_sums_obey_spacing(x, -y)  // Such a sum doesn't cancel.
   }
 
   claim every z: T {

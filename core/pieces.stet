@@ -64,9 +64,6 @@ pub fn filled<T: Float + Ordered>(set: RankSet) -> RankSet {
   }
 
   spans = kinds<T>().filter_map(kind => hull(set, kind))
-  prove every span in spans {
-    is_piece<T>(span) and covers(set.spans, span.low) and covers(set.spans, span.high)
-  }
 
   RankSet.of(spans)
 }
@@ -186,7 +183,6 @@ pub fn mirrored<T: Float + Ordered>(set: RankSet) -> RankSet {
 
   numbers = set.within(number_ranks<T>())
   mirror = numbers.map(span => negated(span))
-  prove every rank: Int { covers(mirror, negated_rank(rank)) == covers(numbers, rank) }
   RankSet.of(mirror + set.within(Span.at(nan_rank<T>())))
 }
 

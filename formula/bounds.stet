@@ -34,8 +34,6 @@ pub spec fn Operands.has(self, x: T, y: T) -> Bool {
 pub fn Operands.results(self, operation: Operation) -> FloatSet<T> {
   claim every x: T, y: T {
     if @has(x, y) and step_obeys_facts(operation, x, y) { result.has(applied(operation, x, y)) }
-  } by {
-    prove if obeys_rounding<T>() { rounds_well(x) } by { unfold obeys_rounding<T>() }
   }
 
   if @are_one_step and with_itself(operation, @xs) is some(results) { return results }
@@ -66,10 +64,6 @@ fn with_itself<T: Float + Ordered>(operation: Operation, xs: FloatSet<T>) -> Flo
     every x: T {
       if xs.has(x) and step_obeys_facts(operation, x, x) { results.has(applied(operation, x, x)) }
     }
-  }
-
-  prove every x: T {
-    rank_of(x - x) == rank_of(T(0.0)) or rank_of(x - x) == rank_of(T.nan())
   }
 
   prove every x: T {

@@ -121,13 +121,6 @@ pub proof fn nans_run_alike<T: Float + Ordered>(nodes: [Node], at: Int, point: [
   if nodes[at] is :apply(operation, left, right) {
     nans_run_alike(nodes, left, point, other)
     nans_run_alike(nodes, right, point, other)
-    nans_apply_alike(
-      operation,
-      value_of(nodes, left, point),
-      value_of(nodes, right, point),
-      value_of(nodes, left, other),
-      value_of(nodes, right, other),
-    )
   }
 
   if nodes[at] is :choice(choice) {
@@ -136,10 +129,4 @@ pub proof fn nans_run_alike<T: Float + Ordered>(nodes: [Node], at: Int, point: [
     nans_run_alike(nodes, choice.passing, point, other)
     nans_run_alike(nodes, choice.failing, point, other)
   }
-}
-
-proof fn nans_apply_alike<T: Float + Ordered>(operation: Operation, x: T, y: T, u: T, v: T) {
-  require is_same(x, u), is_same(y, v)
-  claim is_same(applied(operation, x, y), applied(operation, u, v)) by { cases operation }
-  claim fault(operation, x, y) == fault(operation, u, v)
 }

@@ -27,9 +27,7 @@ pub fn Part.drawn(self, edit rng: Rng) -> List<T> {
   claim has_point(@sets, result)
 
   var point = List<T>()
-  for input, set in @sets {
-    invariant has_point(@sets[..input], point)
-
+  for set in @sets {
     span = extent(set)
     rank = match rng.below(8) {
       0 => span.low

@@ -50,14 +50,8 @@ pub fn search<T: Float + Ordered>(
       :wrong_at(point) => return :wrong_at(point)
       :left_over(halves) => {
         [first, second] = halves else panic("a part is split in two")
-        spec waiting = pending.items()
         pending.push_back(first)
         pending.push_back(second)
-        prove every point: List<T> {
-          if is_in_any(waiting, point) or is_in_any(halves, point) {
-            is_in_any(pending.items(), point)
-          }
-        }
       }
     }
   }

@@ -60,8 +60,6 @@ pub fn bound_formula<T: Float + Ordered>(
 
   var skipped: Size? = none  // A branch that no point reaches.
   for task in plan.tasks {
-    invariant identical(walk.scene, scene)
-
     if skipped is some(branch) {
       if task == :leave(branch) { skipped = none }
       continue
@@ -143,7 +141,6 @@ fn Walk.bound_operation(
   claim @scene.is_bound(@scope, at, result)
 
   (a, b) = (@operand(left), @operand(right))
-  proof operands_are_bounded(@scene, @scope, left, right, a, b)
   proof operation_follows_operands(@scene, at, operation, left, right)
   operands = Operands { xs: a.values, ys: b.values, are_one_step: left == right }
   values = @within_known(at, limited(operands.results(operation)))
@@ -166,7 +163,6 @@ fn Walk.enter(edit self, branch: Size, differences: Map<(Size, Size), Size>) -> 
     are_one_step: left == right,
   })
 
-  proof operands_are_bounded(@scene, @scope, left, right, a, b)
   prove every point: List<T> {
     if @scene.covers(branch, point) {
       (x, y) = (value_of(@scene.nodes, left, point), value_of(@scene.nodes, right, point))
@@ -186,15 +182,11 @@ fn Walk.enter(edit self, branch: Size, differences: Map<(Size, Size), Size>) -> 
   @narrow(right, kept.ys)
   if not (@narrow_sized(left, kept.xs, guard, right, differences)
       and @narrow_sized(right, kept.ys, guard.mirrored(), left, differences)) {
-    nothing = Bound { values: FloatSet<T>.empty(), suspect: none }
-    proof unfold @scene.is_bound(branch, choice.branch(guard.passes), nothing)
-    @finish(nothing)
+    @finish(Bound { values: FloatSet<T>.empty(), suspect: none })
     return false
   }
 
   for (first, second, order) in [(left, right, guard), (right, left, guard.mirrored())] {
-    invariant @scope == branch and identical(@scene, old @scene)
-
     at = differences.get((first, second)) else continue
     @narrow_difference(at, first, second, order, can_be_unordered)
   }
@@ -227,10 +219,9 @@ fn Walk.narrow_sized(
     @narrow(step, admitted_alone<T>(guard, measure, other_measure))
   }
 
-  known = @operand(step)
-  proof unfold @scene.is_bound(@scope, step, known)
-  @narrow_reversed(step, known.values, differences)
-  not known.values.is_empty()
+  values = @operand(step).values
+  @narrow_reversed(step, values, differences)
+  not values.is_empty()
 }
 
 // If a step is a difference, narrows that difference taken the other way round.
@@ -272,7 +263,6 @@ fn Walk.narrow_difference(
 
   claim @scope == old @scope
 
-  proof operation_follows_operands(@scene, at, :minus, left, right)
   @narrow(at, guard.differences<T>(can_be_unordered))
 }
 
@@ -311,11 +301,6 @@ fn Walk.join(edit self, passing: Size, failing: Size) {
   (a, b) = (@operand(choice.left), @operand(choice.right))
   c = @outcomes[passing] else panic("a branch is finished before it's joined")
   d = @outcomes[failing] else panic("a branch is finished before it's joined")
-  proof {
-    unfold @scene.is_bound(passing, choice.passing, c)
-    unfold @scene.is_bound(failing, choice.failing, d)
-    operands_are_bounded(@scene, @scope, choice.left, choice.right, a, b)
-  }
 
   values = @within_known(at, limited(c.values.union(d.values)))
   @learn(at, Bound { values, suspect: a.suspect else b.suspect else c.suspect else d.suspect })

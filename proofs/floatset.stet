@@ -75,8 +75,6 @@ proof fn square_grows<T: Float + Ordered>(x: Rank, y: Rank) {
 proof fn square_ignores_sign<T: Float + Ordered>(x: T) {
   claim rank_of(-x * -x) == rank_of(x * x)
   claim rank_of(x) >= 0 or rank_of(-x) >= 0
-
-  if x.is_finite() { prove -x * -x == x * x }
 }
 
 proof fn roots_keep_order<T: Float + Ordered>(a: T, b: T) {

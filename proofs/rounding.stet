@@ -177,10 +177,12 @@ proof fn rounding_keeps_rank_order<T: Float + Ordered>(a: T, b: T) {
   require obeys_rounding<T>(), are_alike(a, b)
   claim round_in_rank_order(a, b)
 
-  prove rounds_well(a) and rounds_well(b) by { unfold obeys_rounding<T>() }
+  prove rounds_well(a) and rounds_well(b)
   prove (rank_of(a) < 0) == (rank_of(b) < 0)
 
   rounding_keeps_order(a, b)
+
+  // The same reason holds for each way of rounding.
   one_sign_keeps_order(a.floor(), b.floor())
   one_sign_keeps_order(a.ceil(), b.ceil())
   one_sign_keeps_order(a.trunc(), b.trunc())

@@ -201,8 +201,6 @@ proof fn negations_match<T: Float + Ordered>(x: Rank) {
   require positives<T>().has(x)
   claim value_at<T>(x) > 0.0 and value_at<T>(x).is_finite()
   claim identical(value_at<T>(negated_rank(x)), -value_at<T>(x))
-
-  rank_tells_kind(value_at<T>(x))
 }
 
 // Two different floats are at least as far apart as any lesser pair of neighbours.

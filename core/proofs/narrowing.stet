@@ -38,7 +38,6 @@ proof fn operand_is_fine<T: Float + Ordered>(x: Rank, y: Rank, target: Span, at:
     rank_tells_kind(below)
     rank_tells_kind(high)
     prove target.has(rank_of((a + b).abs()))
-    prove at <= rank_of(a.abs())
     ranks_keep_order(low, (a + b).abs())
     ranks_keep_order((a + b).abs(), high)
     ranks_keep_order(high, above)

@@ -76,7 +76,4 @@ proof fn tiny_square_is_less<T: Float + Ordered>(x: T) {
 proof fn square_is_at_most<T: Float + Ordered>(x: T, limit: T) {
   require 0.0 < x <= limit < 1.0
   claim x * x <= limit * limit
-
-  prove x * x <= x * limit
-  prove x * limit <= limit * limit
 }

@@ -63,21 +63,6 @@ spec fn encloses(scopes: [Scope], outer: Int, inner: Int) -> Bool {
       and encloses(scopes, outer, scopes[inner].parent))
 }
 
-proof fn reaches_outer<T: Float + Ordered>(
-  scene: Scene<T>,
-  outer: Int,
-  inner: Int,
-  point: List<T>,
-) {
-  require encloses(scene.scopes, outer, inner), scene.reaches(inner, point)
-  decreases inner
-  claim scene.reaches(outer, point)
-
-  if outer != inner {
-    reaches_outer(scene, outer, scene.scopes[inner].parent, point)
-  }
-}
-
 proof fn holds_further_in<T: Float + Ordered>(
   scene: Scene<T>,
   outer: Int,
@@ -87,14 +72,6 @@ proof fn holds_further_in<T: Float + Ordered>(
 ) {
   require encloses(scene.scopes, outer, inner), scene.is_bound(outer, at, bound)
   claim scene.is_bound(inner, at, bound)
-
-  unfold scene.is_bound(outer, at, bound)
-  unfold scene.is_bound(inner, at, bound)
-  prove every point: List<T> {
-    if scene.reaches(inner, point) { scene.reaches(outer, point) }
-  } by {
-    reaches_outer(scene, outer, inner, point)
-  }
 }
 
 // Every point that reaches a choice takes one of its branches.
@@ -135,21 +112,6 @@ spec fn takes<T: Float + Ordered>(
         and first_failure(nodes, choice.right, point) is none {
           first_failure(nodes, at, point) == first_failure(nodes, branch, point)
         }
-}
-
-proof fn operands_are_bounded<T: Float + Ordered>(
-  scene: Scene<T>,
-  scope: Int,
-  left: Int,
-  right: Int,
-  a: Bound<T>,
-  b: Bound<T>,
-) {
-  require scene.is_bound(scope, left, a), scene.is_bound(scope, right, b)
-  claim scene.has_values(scope, left, a.values) and scene.has_values(scope, right, b.values)
-  claim if a.suspect is none and b.suspect is none {
-    scene.never_fails(scope, left) and scene.never_fails(scope, right)
-  }
 }
 
 proof fn operation_follows_operands<T: Float + Ordered>(
@@ -205,7 +167,5 @@ proof fn differences_are_symmetric<T: Float + Ordered>(
     identical(value_of(nodes, at, point), x - y)
       and identical(value_of(nodes, reversed, point), y - x)
       and if obeys_facts(nodes, point) { obeys_symmetry(x, y) }
-  } by {
-    unfold obeys_facts(nodes, point)
   }
 }
