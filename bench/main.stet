@@ -25,9 +25,25 @@ fn time_check(terms: Int, has_doubt: Bool) {
   Console.print("checking {terms} terms: {Clock.monotonic() - start}, {answer.cut(',').0}")
 }
 
+// Each term divides by a difference of its own, under a guard on its size. This times building too.
+fn time_size_guards(terms: Int) {
+  start = Clock.monotonic()
+  var f = FormulaBuilder<F64>(), total = f.constant(0.0), sets = List<(Text, FloatSet<F64>)>()
+  (zero, one, limit) = (f.constant(0.0), f.constant(1.0), f.constant(1e-9))
+  for i in 1..=terms {
+    d = f.minus(f.input("b_{i}"), f.input("a_{i}"))
+    total = f.plus(total, f.choice(f.abs(d), :greater, limit, f.divided_by(one, d), zero))
+    for name in ["a", "b"] { sets.push(("{name}_{i}", FloatSet.between(-1000.0, 1000.0))) }
+  }
+
+  answer = "{f.build(total).check(sets, 1)}"
+  Console.print("{terms} guards on sizes: {Clock.monotonic() - start}, {answer.cut(',').0}")
+}
+
 fn main() {
   for terms in [1000, 100_000] { time_check(terms, false) }
   time_check(10, true)
+  for terms in [1000, 100_000] { time_size_guards(terms) }
 
   (everything, near_zero) = (FloatSet<F64>.all(), FloatSet.between(-10.0, 10.0))
   time("a range plus a range", 100_000, x => near_zero.plus(near_zero.including([x])))
