@@ -1,6 +1,6 @@
 # Notes
 ## Open questions
-None.
+- **How far should a guard on a size see into the step that it's compared with?** The ticket allows "any other step". That step's values are taken to be independent of the size, as for a plain guard, unless it's the measured step itself or another size of it. So `abs(x) > x` needs no splitting, but `abs(x) > 2 * x` may. Being exact for every such step would be as hard as the whole check.
 
 ## Rules that must always hold
 1. Whatever the machine can get from members of my operands is in the set that I get back.
@@ -21,9 +21,6 @@ None.
 - Remainders, fused multiply-add and functions such as `exp` aren't offered, and only sums and differences can be narrowed.
 - A formula's step runs once, operands run left to right, and a choice runs only the branch that it takes.
 - A run goes wrong at its first division by zero, overflow or invalid step, or else if its result is NaN.
-- In a branch, the two things compared have only the values that reach it, and their difference has only the signs that the comparison allows.
-- A size of a step is its absolute value, its square, or the step times itself. When a choice compares a size, the step has only the values that reach each branch. If the step is a difference, so does that difference taken the other way round.
-- Where following every guard would take more than linear time, time wins. The check may then need to split the inputs, but it's never wrong.
 - A check is undecided only when its budget is spent. It always gives the same answer, a larger budget never undoes a decision, and twice the number of combinations of input values always decides.
 - A check's time and memory grow in step with its budget and the formula's size.
 - An input that's missing, given twice or not in the formula is an error that names it. A budget below 1 is an error too. Both are errors even if a set is empty.

@@ -38,7 +38,17 @@ A run goes wrong at its first division by zero, overflow or invalid step, or els
 - `:unsafe(counterexample)`, with the inputs' `values`, the `problem` and any `failing` step.
 - `:undecided(parts)`, when the budget is spent. Each part can be passed to `check` again.
 
-`run` and `check` fail with a `BadInput` for an input that's missing, given twice or not in the formula, or a budget below 1. A check's time and memory follow its budget times the size of the formula and its sets. Guards need no splitting, within the limit that NOTES.md gives.
+`run` and `check` fail with a `BadInput` for an input that's missing, given twice or not in the formula, or a budget below 1. A check's time and memory follow its budget times the size of the formula and its sets.
+
+### Which guards are understood
+These need no splitting of the inputs. That goes for all six comparisons, in both branches and both widths.
+- **Any comparison.** The two steps compared have only the values that can reach the branch. Their difference, either way round, has only the signs that the comparison allows. So `a < b` keeps `b - a` above zero.
+- **A size,** which is `abs(d)`, the square of `d`, or `d * d`. Then `d` itself has only the values that can reach the branch, so `abs(d) > 1e-9` protects `1 / d`. The size may be on either side, or there may be one on each, and it may be compared with a constant or any other step.
+- **The size of a difference** also covers that difference the other way round. So `abs(a - b) > 1e-9` protects `1 / (b - a)`.
+
+The two sides are taken to be independent, unless each is the same step or a size of it. So `abs(x) > x` shows that `x` is negative, but `abs(x) > 2 * x` doesn't. A guard reaches no further in: `abs(d) - 1 > 0` says nothing about `d`, and nor does a size of `abs(d)`. Past 16 ranges, a step's values are `coarsened()`.
+
+**The limit.** A step that's reused under many different guards is looked at again under each, and where that would pass 16 times the formula's size, time wins: the step keeps only the guards that several of its branches share. The check may then need to split the inputs, but it's never wrong.
 
 ## The calls
 A `FloatSet<F32>` or a `FloatSet<F64>` can be any set of that type's values. -0.0 and 0.0 are different members, so `between(0.0, 1.0)` leaves out -0.0. Every NaN counts as the same member.
@@ -76,7 +86,7 @@ Each of these is proved for both F32 and F64.
 - **No warning is false.** Each zero, infinity or NaN in such a result, and each end of its ranges, really comes from members of the operands. `to_ints` refuses exactly the members that don't convert, and its ranges are in order and never touch.
 - **Comparisons.** A split's sides have exactly the members that can pass and that can fail.
 - **Narrowing** adds no value, and keeps every solution, with the first limit below. Each end and special value that it keeps is part of a solution, so an impossible sum gives empty sets.
-- **A check never clears an input that goes wrong.** Safe means that there's none, and its set has every result. Undecided leaves each in one of its parts. This takes as given the fact about sums below, and that rounding keeps a number's sign and gives nothing between 0 and 1 in size (core/rounding.stet).
+- **A check never clears an input that goes wrong.** Safe means that there's none, and its set has every result. Undecided leaves each in one of its parts. This takes as given the fact about sums below, and that rounding keeps a number's sign and gives nothing between 0 and 1 in size (core/rounding.stet). If a formula has both a - b and b - a, it also takes as given that each is the negation of the other (core/symmetry.stet).
 - **Unsafe is never a false alarm.** The values are allowed, and the run goes wrong in the way, at the step and with the operands given. `run` gives the built formula's result on the machine.
 - **No call on sets panics or runs forever,** unless memory runs out. This covers the calls in the table above, which proved.stet lists.
 
@@ -92,5 +102,6 @@ The tests try every member of small sets on the machine, and samples of wide one
 - That calls are quick, and that `coarsened()` leaves few ranges. The proof that a call ends puts no limit on its time or memory.
 - That `==` and printing are right, and which `BadRange` a call fails with.
 - That rounding gives nothing between 0 and 1 in size.
+- That b - a is the negation of a - b. It's tried at ties beside every power of two, and on drawn pairs.
 - That a builder makes the formula that you described, which `BadInput` a call fails with, and that a formula's calls end and don't panic.
 - That a check decides when it should: how it uses its budget, and how much it sees of a guard.
