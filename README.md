@@ -81,18 +81,23 @@ The work depends on the number of ranges and not of members. On a range or two, 
 
 ## What's proved
 Each of these is proved for both F32 and F64.
-- **Sets.** A set that's made or combined has exactly the values that it should, and `count()` is the number of them. `has_nan`, `has_infinity`, `has_all`, `is_empty`, `least` and `greatest` answer correctly. `ranges()` gives the members in order, in the fewest ranges. `coarsened()` loses no member, and adds no zero, infinity or NaN.
-- **No result is lost.** Arithmetic, square roots, minimums, maximums, rounding and conversions have every result that the machine can produce, with the two limits below.
-- **No warning is false.** Each zero, infinity or NaN in such a result, and each end of its ranges, really comes from members of the operands. `to_ints` refuses exactly the members that don't convert, and its ranges are in order and never touch.
+- **Sets.** The calls that make or combine sets, in the table's first two rows, give exactly the values that they should. `count()` is the number of a set's members. `has_nan`, `has_infinity`, `has_all`, `is_empty`, `least` and `greatest` answer correctly. `ranges()` gives the members in order, in the fewest ranges. `coarsened()` loses no member, and adds no zero, infinity or NaN.
+- **No result is lost.** Arithmetic, square roots, minimums, maximums, rounding and conversions have every result that the machine can produce. This rests on facts 1 and 2 below.
+- **No warning is false.** Each zero, infinity or NaN in such a result, and each end of its ranges, really comes from members of the operands, given fact 2. `to_ints` refuses exactly the members that don't convert, and its ranges are in order and never touch.
 - **Comparisons.** A split's sides have exactly the members that can pass and that can fail.
-- **Narrowing** adds no value, and keeps every solution, with the first limit below. Each end and special value that it keeps is part of a solution, so an impossible sum gives empty sets.
-- **A check never clears an input that goes wrong.** Safe means that there's none, and its set has every result. Undecided leaves each in one of its parts. This takes as given the fact about sums below, and that rounding keeps a number's sign and gives nothing between 0 and 1 in size (core/rounding.stet). If a formula has both a - b and b - a, it also takes as given that each is the negation of the other (core/symmetry.stet).
-- **Unsafe is never a false alarm.** The values are allowed, and the run goes wrong in the way, at the step and with the operands given. `run` gives the built formula's result on the machine.
+- **Narrowing** adds no value, and keeps every solution, given fact 1. Each zero, infinity, NaN and end of a range that it keeps is part of a solution, so an impossible sum gives empty sets.
+- **A check never clears an input that goes wrong.** Safe means that there's none, and its set has every result. Undecided leaves each in one of its parts. This rests on all four facts below.
+- **Unsafe is never a false alarm.** The values are members of the sets that you gave, and the run goes wrong in the way, at the step and with the operands given. A member may be one that you didn't mean: `from_ints(1, 10)` has 2.5.
+- **`run`** gives the formula's result on the machine.
 - **No call on sets panics or runs forever,** unless memory runs out. This covers the calls in the table above, which proved.stet lists.
 
-The proofs stop in two places, where the prover knows too little about floats. Later steps of a formula share these limits. An answer that 1 / (x - y) can't overflow may rest on the first, and the sign of an infinity from 1 / x.floor() rests on the second.
-1. **Sums that cancel.** If x + y is smaller in size than both x and y, and isn't zero, then `plus`, `minus` and narrowing are only proved to keep it given one fact: what's left is a whole number of the steps between floats, taken at the smaller operand or anywhere below it. core/spacing.stet states that fact, and it's only tested. No other sum depends on it, so a sum that overflows, or is NaN or zero, is always found.
-2. **The sign of a rounded zero.** For `floor`, `ceil`, `trunc`, `round`, `round_half_even` and `to_f32`, the proofs let either zero stand for the other. So they show whether a result has a zero, and which one it has is only tested.
+The proofs about `check` and `run` start from the formula as it was built. That a builder makes the formula that you described is only tested.
+
+The prover knows too little about floats to show these four facts, so they're only tested. If one step's answer rests on a fact, so do those of the steps that use it.
+1. **A sum that cancels leaves a whole number of the gaps between floats** (core/spacing.stet). A sum cancels if it isn't zero, and is smaller in size than both operands. Only such sums need this fact, so `plus` and `minus` always find one that overflows, or is NaN or zero. But an answer that 1 / (x - y) can't overflow may rest on it.
+2. **Rounding keeps a number's sign, even if it gives a zero.** For `floor`, `ceil`, `trunc`, `round`, `round_half_even` and `to_f32`, it's proved whether a result has a zero, but not which one. The sign of an infinity from 1 / x.floor() rests on this.
+3. **Rounding to a whole number gives nothing between 0 and 1 in size** (core/rounding.stet). Only a check uses this.
+4. **b - a is the negation of a - b** (core/symmetry.stet). Only a check of a formula that has both uses this.
 
 ## What's only tested
 The tests try every member of small sets on the machine, and samples of wide ones, mostly near the places where floats overflow, underflow or change their spacing.
@@ -100,8 +105,9 @@ The tests try every member of small sets on the machine, and samples of wide one
 - The sign of a rounded zero. slow/every_f32.stet also tries the five rounding functions on every finite F32.
 - That a result keeps its gaps. The proofs pin the ends of its ranges, but would allow two ranges of the same sign to be joined.
 - That calls are quick, and that `coarsened()` leaves few ranges. The proof that a call ends puts no limit on its time or memory.
-- That `==` and printing are right, and which `BadRange` a call fails with.
+- That `==` and printing are right, including how a failing step is written, and which `BadRange` a call fails with.
 - That rounding gives nothing between 0 and 1 in size.
 - That b - a is the negation of a - b. It's tried at ties beside every power of two, and on drawn pairs.
-- That a builder makes the formula that you described, which `BadInput` a call fails with, and that a formula's calls end and don't panic.
+- That a builder makes the formula that you described.
+- That `run` and `check` fail only for a bad input or budget, with the right `BadInput`, and that a formula's calls end and don't panic.
 - That a check decides when it should: how it uses its budget, and how much it sees of a guard.
