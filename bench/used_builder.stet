@@ -1,0 +1,51 @@
+// Times formulas whose builder has made many others. A test can't, since its clock is simulated.
+import floatset { FloatSet, FormulaBuilder, Step }
+
+type Failure { what: Text }
+
+Failure is Shown {
+  fn text(self) -> Text { @what }
+}
+
+fn expect_within(limit: Duration, what: Str, start: MonotonicTime) {
+  taken = Clock.monotonic() - start
+  if taken >= limit {
+    fail Failure { what: "{what} took {taken}, and not under {limit}" }
+  }
+}
+
+fn inputs(names: [Str]) -> List<(Text, FloatSet<F64>)> {
+  names.map(name => (Text(name), FloatSet.between(-1000.0, 1000.0)))
+}
+
+// If abs(d) > 1e-9 then 1 / d, else 0, with inputs of its own.
+fn term(edit f: FormulaBuilder<F64>, i: Int) -> Step {
+  d = f.minus(f.input("b_{i}"), f.input("a_{i}"))
+  f.choice(f.abs(d), :greater, f.constant(1e-9), f.divided_by(f.constant(1.0), d), f.constant(0.0))
+}
+
+// Returns the printed answer.
+fn check_choices(edit f: FormulaBuilder<F64>, times: Int) -> Text {
+  (x, y, one, half) = (f.input("x"), f.input("y"), f.constant(1.0), f.constant(0.5))
+  var t = f.plus(f.sqrt(f.minus(f.abs(x), x)), y)
+  for _ in 0..times { t = f.choice(x, :less, y, f.plus(t, one), f.times(t, half)) }
+
+  start = Clock.monotonic()
+  verdict = f.build(t).check(inputs(["x", "y"]), 1000)
+  expect_within(2s, "checking {times} choices", start)
+  "{verdict}"
+}
+
+fn check_after_long_sum(times: Int, terms: Int) {
+  var new = FormulaBuilder<F64>(), used = FormulaBuilder<F64>(), total = term(edit used, 0)
+  for i in 1..terms { total = used.plus(total, term(edit used, i)) }
+  _ = used.build(total)
+  if check_choices(edit new, times) != check_choices(edit used, times) {
+    fail Failure { what: "{times} choices get another answer after {terms} terms" }
+  }
+}
+
+fn main() {
+  check_after_long_sum(10, 1000)
+  check_after_long_sum(16, 100_000)
+}
