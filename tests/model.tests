@@ -23,6 +23,15 @@ pub type Line<T: Float + Ordered> =
   | binary(Binary, Int, Int)
   | choice(Int, Comparison, Int, Int, Int)
 
+pub fn Line.operands(self) -> List<Int> {
+  match self {
+    :input(_) | :constant(_) => []
+    :unary(_, a) => [a]
+    :binary(_, a, b) => [a, b]
+    :choice(a, _, b, c, d) => [a, b, c, d]
+  }
+}
+
 pub fn draw_value<T: Float + Ordered>(edit rng: Rng) -> T {
   match rng.below(8) {
     0 => special_values<T>()[rng.below(5)]
@@ -93,47 +102,43 @@ pub fn inputs_of<T: Float + Ordered>(lines: [Line<T>]) -> List<Text> {
   for at, line in reverse lines {
     if not used.has(at) { continue }
 
-    match line {
-      :input(name) => names.push(name)
-      :constant(_) => {}
-      :unary(_, a) => used.extend([a])
-      :binary(_, a, b) => used.extend([a, b])
-      :choice(a, _, b, c, d) => used.extend([a, b, c, d])
-    }
+    if line is :input(name) { names.push(name) }
+    used.extend(line.operands())
   }
 
   names
 }
 
+// Writes a line, given the step for each line that it uses.
+pub fn Line.written(self, edit f: FormulaBuilder<T>, steps: [Step]) -> Step {
+  match self {
+    :input(name) => f.input(name)
+    :constant(value) => f.constant(value)
+    :unary(:negated, a) => f.negated(steps[a])
+    :unary(:abs, a) => f.abs(steps[a])
+    :unary(:squared, a) => f.squared(steps[a])
+    :unary(:sqrt, a) => f.sqrt(steps[a])
+    :unary(:floor, a) => f.floor(steps[a])
+    :unary(:ceil, a) => f.ceil(steps[a])
+    :unary(:trunc, a) => f.trunc(steps[a])
+    :unary(:round, a) => f.round(steps[a])
+    :unary(:round_half_even, a) => f.round_half_even(steps[a])
+    :binary(:plus, a, b) => f.plus(steps[a], steps[b])
+    :binary(:minus, a, b) => f.minus(steps[a], steps[b])
+    :binary(:times, a, b) => f.times(steps[a], steps[b])
+    :binary(:divided_by, a, b) => f.divided_by(steps[a], steps[b])
+    :binary(:min, a, b) => f.min(steps[a], steps[b])
+    :binary(:max, a, b) => f.max(steps[a], steps[b])
+    :binary(:min_ignoring_nan, a, b) => f.min_ignoring_nan(steps[a], steps[b])
+    :binary(:max_ignoring_nan, a, b) => f.max_ignoring_nan(steps[a], steps[b])
+    :choice(a, comparison, b, c, d) => f.choice(steps[a], comparison, steps[b], steps[c], steps[d])
+  }
+}
+
 // Returns a recipe's formula, and the step for each line.
 pub fn built<T: Float + Ordered>(lines: [Line<T>]) -> (Formula<T>, List<Step>) {
   var f = FormulaBuilder<T>(), steps = List<Step>()
-  for line in lines {
-    steps.push(match line {
-      :input(name) => f.input(name)
-      :constant(value) => f.constant(value)
-      :unary(:negated, a) => f.negated(steps[a])
-      :unary(:abs, a) => f.abs(steps[a])
-      :unary(:squared, a) => f.squared(steps[a])
-      :unary(:sqrt, a) => f.sqrt(steps[a])
-      :unary(:floor, a) => f.floor(steps[a])
-      :unary(:ceil, a) => f.ceil(steps[a])
-      :unary(:trunc, a) => f.trunc(steps[a])
-      :unary(:round, a) => f.round(steps[a])
-      :unary(:round_half_even, a) => f.round_half_even(steps[a])
-      :binary(:plus, a, b) => f.plus(steps[a], steps[b])
-      :binary(:minus, a, b) => f.minus(steps[a], steps[b])
-      :binary(:times, a, b) => f.times(steps[a], steps[b])
-      :binary(:divided_by, a, b) => f.divided_by(steps[a], steps[b])
-      :binary(:min, a, b) => f.min(steps[a], steps[b])
-      :binary(:max, a, b) => f.max(steps[a], steps[b])
-      :binary(:min_ignoring_nan, a, b) => f.min_ignoring_nan(steps[a], steps[b])
-      :binary(:max_ignoring_nan, a, b) => f.max_ignoring_nan(steps[a], steps[b])
-      :choice(a, comparison, b, c, d) =>
-        f.choice(steps[a], comparison, steps[b], steps[c], steps[d])
-    })
-  }
-
+  for line in lines { steps.push(line.written(edit f, steps)) }
   (f.build(steps[steps.size - 1]), steps)
 }
 
