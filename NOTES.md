@@ -10,6 +10,7 @@
 5. Narrowing never removes a value that could give the sum that I asked for, and never adds one.
 6. A check never clears an input that goes wrong: safe means that there's none, and undecided leaves each in one of its parts. A safe answer's set has every result.
 7. Unsafe is never a false alarm. The values given are allowed, and on the machine they go wrong just as I'm told.
+8. The same formula, sets and budget give the same answer, in about the same time, whatever else the builder has made and in whatever order the steps were written.
 
 ## Other rules
 - The machine is the one that runs Stet's own F32 and F64: IEEE 754, rounding to the nearest with ties to even, with subnormal numbers, and with no fused operations.
@@ -21,8 +22,9 @@
 - Remainders, fused multiply-add and functions such as `exp` aren't offered, and only sums and differences can be narrowed.
 - A formula's step runs once, operands run left to right, and a choice runs only the branch that it takes.
 - A run goes wrong at its first division by zero, overflow or invalid step, or else if its result is NaN.
-- A check is undecided only when its budget is spent. It always gives the same answer, a larger budget never undoes a decision, and twice the number of combinations of input values always decides.
+- A check is undecided only when its budget is spent. A larger budget never undoes a decision, and twice the number of combinations of input values always decides.
 - A check's time and memory grow in step with its budget and the formula's size.
 - An input that's missing, given twice or not in the formula is an error that names it. A budget below 1 is an error too. Both are errors even if a set is empty.
 - A formula has only the steps and inputs that its result is built from, so an input that was named but never used is "not in the formula". One that's only in a branch that's never taken is still needed.
-- Writing the same step twice gives one step, so a guard on one covers the other.
+- Writing the same step twice gives one step, so a guard on one covers the other, and it counts once towards the formula's size.
+- A formula's inputs are listed, and its labels numbered, from left to right, with each step's operands before it. A choice's order is the two steps compared, and then its two branches.

@@ -31,7 +31,7 @@ Console.print("{formula} gives {formula.run([("x", 0.5)])}")  // sqrt(x - x * x)
 Console.print("{formula.check([("x", FloatSet.between(0.0, 2.0))], 100_000)}")
 // unsafe: invalid at sqrt(x - x * x), with operand -2, when x = 2
 ```
-A builder has `input`, `constant`, `choice(a, comparison, b, c, d)`, and the calls below that do arithmetic, choose or round. Giving it another builder's step panics.
+A builder has `input`, `constant`, `choice(a, comparison, b, c, d)`, and the calls below that do arithmetic, choose or round. Giving it another builder's step panics. One builder can make many formulas, and what else it has made never changes a formula or its answers.
 
 A run goes wrong at its first division by zero, overflow or invalid step, or else if its result is NaN. `check` examines at most its budget's number of parts of the inputs, and answers:
 - `:safe(results)`, with a set that has every possible result.
@@ -48,7 +48,7 @@ These need no splitting of the inputs. That goes for all six comparisons, in bot
 
 The two sides are taken to be independent, unless each is the same step or a size of it. So `abs(x) > x` shows that `x` is negative, but `abs(x) > 2 * x` doesn't. A guard reaches no further in: `abs(d) - 1 > 0` says nothing about `d`, and nor does a size of `abs(d)`. Past 16 ranges, a step's values are `coarsened()`.
 
-**The limit.** A step that's reused under many different guards is looked at again under each, and where that would pass 16 times the formula's size, time wins: the step keeps only the guards that several of its branches share. The check may then need to split the inputs, but it's never wrong.
+**The limit.** A step that's reused under many different guards is looked at again under each, and where that would pass 16 times the formula's size, time wins: the step keeps only the guards that several of its branches share. A step that's written twice counts once towards that size. The check may then need to split the inputs, but it's never wrong.
 
 ## The calls
 A `FloatSet<F32>` or a `FloatSet<F64>` can be any set of that type's values. -0.0 and 0.0 are different members, so `between(0.0, 1.0)` leaves out -0.0. Every NaN counts as the same member.
@@ -108,6 +108,6 @@ The tests try every member of small sets on the machine, and samples of wide one
 - That `==` and printing are right, including how a failing step is written, and which `BadRange` a call fails with.
 - That rounding gives nothing between 0 and 1 in size.
 - That b - a is the negation of a - b. It's tried at ties beside every power of two, and on drawn pairs.
-- That a builder makes the formula that you described.
+- That a builder makes the formula that you described, whatever else it has made.
 - That `run` and `check` fail only for a bad input or budget, with the right `BadInput`, and that a formula's calls end and don't panic.
 - That a check decides when it should: how it uses its budget, and how much it sees of a guard.

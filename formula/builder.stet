@@ -2,7 +2,7 @@
 import fnv
 import ../floatset { Comparison }
 import ./formula { Formula }
-import ./steps { Choice, Node, Operation, leading_to }
+import ./steps { Choice, Node, Operation }
 
 // A step of a formula. Giving it to a builder that didn't make it panics.
 pub type Step {
@@ -17,11 +17,10 @@ pub type FormulaBuilder<T: Float + Ordered> {
   names: Map<Text, Size>,
   steps: Map<Node, Step>,
   histories: List<u64>,
-  times_written: List<Size>,
 }
 
 pub fn FormulaBuilder.new() -> FormulaBuilder<T> {
-  FormulaBuilder { names: Map(), steps: Map(), histories: [], times_written: [] }
+  FormulaBuilder { names: Map(), steps: Map(), histories: [] }
 }
 
 // The same name always gives the same input.
@@ -91,17 +90,21 @@ pub fn FormulaBuilder.choice(
 }
 
 // The formula that ends with this step. It has just the steps and inputs that lead there, so one
-// builder can make several formulas.
+// builder can make several formulas. Their order comes from the formula alone: each step follows
+// its operands, taken from left to right. A check's answer depends on that order.
 pub fn FormulaBuilder.build(self, last: Step) -> Formula<T> {
   (all_names, all_nodes) = (@names.keys(), @steps.keys())
-  is_needed = leading_to(all_nodes, [@position(last)])
-  var names = List<Text>(), nodes = List<Node>(), steps = List<Step>(), positions = List<Size>()
-  var written_size = 0
-  for at, node in all_nodes {
-    positions.push(nodes.size)
-    if not is_needed[at] { continue }
+  var names = List<Text>(), nodes = List<Node>(), steps = List<Step>()
+  var positions = Map<Size, Size>(), path: List<Size> = [@position(last)]
+  while path.last() is some(at) {
+    node = all_nodes[at]
+    if node.operands().first_where(operand => not positions.has(operand)) is some(next) {
+      path.push(next)
+      continue
+    }
 
-    written_size += @times_written[at]
+    path.pop()
+    positions[at] = nodes.size
     steps.push(Step { at, history: @histories[at] })
     nodes.push(match node {
       :input(position) => {
@@ -120,7 +123,7 @@ pub fn FormulaBuilder.build(self, last: Step) -> Formula<T> {
     })
   }
 
-  Formula { names, nodes, steps, written_size }
+  Formula { names, nodes, steps }
 }
 
 fn FormulaBuilder.apply(edit self, operation: Operation, a: Step, b: Step) -> Step {
@@ -129,16 +132,12 @@ fn FormulaBuilder.apply(edit self, operation: Operation, a: Step, b: Step) -> St
 
 // A step that's written twice is kept once, so that a check knows that both have the same value.
 fn FormulaBuilder.add(edit self, node: Node, name: Str = "") -> Step {
-  if @steps.get(node) is some(earlier) {
-    @times_written[earlier.at] += 1
-    return earlier
-  }
+  if @steps.get(node) is some(earlier) { return earlier }
 
   history = fnv.hash_64("{@histories.last_items(1)} {node} {name}")
   step = Step { at: @steps.size, history }
   @steps[node] = step
   @histories.push(history)
-  @times_written.push(1)
   step
 }
 

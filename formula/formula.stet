@@ -14,8 +14,7 @@ import ./verdict { Counterexample, FailingStep, Verdict }
 pub type Formula<T: Float + Ordered> {
   internal names: List<Text>,
   internal nodes: List<Node>,
-  internal steps: List<Step>,   // What the builder returned for each node.
-  internal written_size: Size,  // This counts a step each time that it was written.
+  internal steps: List<Step>,  // What the builder returned for each node.
 }
 
 // A formula prints as in sqrt(x - x * x), with a further line for each step that's reused or long.
@@ -60,7 +59,7 @@ pub fn Formula.check(self, sets: [(Text, FloatSet<T>)], budget: Int) -> Verdict<
   whole = in_order(@names, sets)
   if budget < 1 { fail :budget_below_one }
   prove every point: List<T> { @allows(sets, point) == has_point(whole, point) }
-  match search(@nodes, plan_for(@nodes, @written_size), whole, budget) {
+  match search(@nodes, plan_for(@nodes), whole, budget) {
     :cleared(results) => :safe(results)
     :wrong_at(point) => :unsafe(@counterexample(point))
     :left_over(parts) => :undecided(parts.map(part => named(@names, part.sets)))

@@ -38,10 +38,9 @@ const limits_to_try = [
   Limits { for_choice: 4, for_other: effort },
 ]
 
-// `size` counts a step each time that it was written, so a formula that reuses none meets no limit.
-pub fn plan_for(nodes: [Node], size: Size) -> Plan {
+pub fn plan_for(nodes: [Node]) -> Plan {
   for limits in limits_to_try {
-    if plan_within(nodes, limits, effort * size) is some(plan) { return plan }
+    if plan_within(nodes, limits, effort * nodes.size) is some(plan) { return plan }
   }
 
   panic("the last limits always fit")
@@ -51,6 +50,7 @@ fn plan_within(nodes: [Node], limits: Limits, most_bounds: Int) -> Plan? {
   differences = differences_in(nodes)
   narrowed = nodes.map(node => narrowed_by(nodes, differences, node))
   can_vary = varies_by_branch(nodes, narrowed)
+  depths = depths_in(nodes)
   var scopes: List<Scope> = [Scope { parent: outermost, choice: nodes.size, passes: true }]
   var ancestry = Ancestry.new()
   var agendas: List<List<Task>> = [[]]  // Each scope's tasks, from the last to the first.
@@ -61,7 +61,7 @@ fn plan_within(nodes: [Node], limits: Limits, most_bounds: Int) -> Plan? {
     limit = if node is :choice(_) { limits.for_choice } else { limits.for_other }
     places: List<Size> = if can_vary[at] {
       needed = wanted.filter(scope => not is_compared(nodes, scopes[scope], at))
-      merged(ancestry, moved_out(scopes, narrowed, needed, at, node), limit)
+      merged(ancestry, moved_out(scopes, narrowed, depths, needed, at, node), limit)
     } else {
       [outermost]
     }
@@ -96,6 +96,7 @@ fn plan_within(nodes: [Node], limits: Limits, most_bounds: Int) -> Plan? {
 fn moved_out(
   scopes: [Scope],
   narrowed: [List<Size>],
+  depths: [Size],
   wanted: [Size],
   at: Size,
   node: Node,
@@ -106,7 +107,8 @@ fn moved_out(
     while seen.add(scope) {
       if narrowed.get(scopes[scope].choice) is some(steps)
           and steps.has(at)
-          and node.operands().all(operand => steps.all(step => operand < step)) {
+          and not node.operands()
+            .any(operand => steps.any(step => may_need(depths, operand, step))) {
         scope = scopes[scope].parent
       } else {
         places.push(scope)
@@ -115,6 +117,21 @@ fn moved_out(
   }
 
   places
+}
+
+// Whether one step may be another, or be built from it. The other would come first, and be deeper.
+fn may_need(depths: [Size], at: Size, other: Size) -> Bool {
+  other == at or (other < at and depths[other] > depths[at])
+}
+
+// The length of the longest way from the result to each step.
+fn depths_in(nodes: [Node]) -> List<Size> {
+  var depths = List<Size>.filled(nodes.size, 0)
+  for at, node in reverse nodes {
+    for operand in node.operands() { depths[operand] = max(depths[operand], depths[at] + 1) }
+  }
+
+  depths
 }
 
 // Replaces the innermost scopes by those around them, so that few enough are left. A guard that

@@ -231,6 +231,25 @@ test "a guard on a size uses up no more of the limit than a plain one" {
   expect f.build(last).check([("x", FloatSet.between(-9.0, 9.0))], 1) is :safe(_)
 }
 
+test "nor does it if each guard has a tolerance of its own, on either side" {
+  var f = FormulaBuilder<F64>(), last = f.input("x")
+  var sets: List<(Text, FloatSet<F64>)> = [("x", FloatSet.between(-9.0, 9.0))]
+  (form, one) = (each(Form.plain, :abs), f.constant(1.0))
+  for i in 0..200 {
+    d = f.minus(last, one)
+    inverse = f.divided_by(one, d)
+    share = f.choice(inverse, :less, one, inverse, one)
+    tolerance = form.written(edit f, f.input("t_{i}"))
+    sets.push(("t_{i}", FloatSet.between(0.25, 0.5)))
+    last = f.plus(
+      f.choice(tolerance, :less, f.abs(d), share, one),
+      f.choice(f.abs(d), :greater, tolerance, share, one),
+    )
+  }
+
+  expect f.build(last).check(sets, 1) is :safe(_)
+}
+
 test "a step whose size is compared with its own operand is bounded again in the branch" {
   var f = FormulaBuilder<F64>()
   (x, one) = (f.input("x"), f.constant(1.0))
