@@ -45,7 +45,20 @@ fn check_after_long_sum(times: Int, terms: Int) {
   }
 }
 
+fn check_cells() {
+  var f = FormulaBuilder<F64>()
+  start = Clock.monotonic()
+  for i in 0..100_000 {
+    if f.build(term(edit f, i)).check(inputs(["a_{i}", "b_{i}"]), 1) is not :safe(_) {
+      fail Failure { what: "cell {i} isn't safe" }
+    }
+
+    expect_within(5s, "checking 100,000 cells", start)
+  }
+}
+
 fn main() {
+  check_cells()
   check_after_long_sum(10, 1000)
   check_after_long_sum(16, 100_000)
 }
