@@ -1,5 +1,6 @@
 // Times formulas whose builder has made many others. A test can't, since its clock is simulated.
 import floatset { FloatSet, FormulaBuilder, Step }
+import random { Rng }
 
 type Failure { what: Text }
 
@@ -57,7 +58,44 @@ fn check_cells() {
   }
 }
 
+// Each has some steps that are new to the builder, and some that its first formulas had.
+fn draw_formula(edit rng: Rng, edit f: FormulaBuilder<F64>) -> Step {
+  var steps: List<Step> = [f.input("x"), f.input("y_{rng.next()}"), f.constant(rng.float())]
+  for _ in 0..rng.below(20) {
+    (a, b) = (steps[steps.size - 1], steps[rng.below(steps.size)])
+    steps.push(match rng.below(4) {
+      0 => f.abs(a)
+      1 => f.minus(a, b)
+      2 => f.times(f.input("z_{rng.next()}"), a)
+      else => f.choice(a, :less, b, f.constant(rng.float()), b)
+    })
+  }
+
+  steps[steps.size - 1]
+}
+
+// Writing, building and printing any formula takes about as long from a builder with a million
+// steps as from a new one. The factor of 10 allows for the processor's caches, and a busy machine.
+fn compare_drawn_formulas() {
+  var rng = random.new(0), used = FormulaBuilder<F64>()
+  for _ in 0..80_000 { _ = draw_formula(edit rng, edit used) }
+
+  var same_rng = copy rng, start = Clock.monotonic()
+  for _ in 0..20_000 {
+    var new = FormulaBuilder<F64>()
+    _ = "{new.build(draw_formula(edit same_rng, edit new))}"
+  }
+
+  limit = (Clock.monotonic() - start) * 10
+  start = Clock.monotonic()
+  for _ in 0..20_000 {
+    _ = "{used.build(draw_formula(edit rng, edit used))}"
+    expect_within(limit, "making drawn formulas with a used builder", start)
+  }
+}
+
 fn main() {
+  compare_drawn_formulas()
   check_cells()
   check_after_long_sum(10, 1000)
   check_after_long_sum(16, 100_000)
