@@ -23,7 +23,7 @@
 - A formula's step runs once, operands run left to right, and a choice runs only the branch that it takes.
 - A run goes wrong at its first division by zero, overflow or invalid step, or else if its result is NaN.
 - A check is undecided only when its budget is spent. A larger budget never undoes a decision, and twice the number of combinations of input values always decides.
-- A check's time and memory grow in step with its budget and the formula's size.
+- A check's time and memory grow in step with its budget and the formula's size. Building a formula takes time in step with its own size.
 - An input that's missing, given twice or not in the formula is an error that names it. A budget below 1 is an error too. Both are errors even if a set is empty.
 - A formula has only the steps and inputs that its result is built from, so an input that was named but never used is "not in the formula". One that's only in a branch that's never taken is still needed.
 - Writing the same step twice gives one step, so a guard on one covers the other, and it counts once towards the formula's size.

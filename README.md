@@ -31,7 +31,7 @@ Console.print("{formula} gives {formula.run([("x", 0.5)])}")  // sqrt(x - x * x)
 Console.print("{formula.check([("x", FloatSet.between(0.0, 2.0))], 100_000)}")
 // unsafe: invalid at sqrt(x - x * x), with operand -2, when x = 2
 ```
-A builder has `input`, `constant`, `choice(a, comparison, b, c, d)`, and the calls below that do arithmetic, choose or round. Giving it another builder's step panics. One builder can make many formulas, and what else it has made never changes a formula or its answers.
+A builder has `input`, `constant`, `choice(a, comparison, b, c, d)`, and the calls below that do arithmetic, choose or round. Giving it another builder's step panics. One builder can make many formulas, and what else it has made never changes a formula, its answers or the time that they take.
 
 A run goes wrong at its first division by zero, overflow or invalid step, or else if its result is NaN. `check` examines at most its budget's number of parts of the inputs, and answers:
 - `:safe(results)`, with a set that has every possible result.

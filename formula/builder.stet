@@ -93,11 +93,10 @@ pub fn FormulaBuilder.choice(
 // builder can make several formulas. Their order comes from the formula alone: each step follows
 // its operands, taken from left to right. A check's answer depends on that order.
 pub fn FormulaBuilder.build(self, last: Step) -> Formula<T> {
-  (all_names, all_nodes) = (@names.keys(), @steps.keys())
   var names = List<Text>(), nodes = List<Node>(), steps = List<Step>()
   var positions = Map<Size, Size>(), path: List<Size> = [@position(last)]
   while path.last() is some(at) {
-    node = all_nodes[at]
+    node = @steps.key_at(at)
     if node.operands().first_where(operand => not positions.has(operand)) is some(next) {
       path.push(next)
       continue
@@ -108,7 +107,7 @@ pub fn FormulaBuilder.build(self, last: Step) -> Formula<T> {
     steps.push(Step { at, history: @histories[at] })
     nodes.push(match node {
       :input(position) => {
-        names.push(all_names[position])
+        names.push(@names.key_at(position))
         :input(names.size - 1)
       }
       :constant(_) => node
