@@ -1,0 +1,70 @@
+// Every step that's in doubt gets a share of the budget, wherever it's written.
+import floatset { FloatSet, FormulaBuilder, Step, Verdict }
+import ./cases { budget, counterexample_of }
+
+fn up_to(name: Str, high: F64, low: F64 = 0.0) -> (Text, FloatSet<F64>) {
+  (Text(name), FloatSet.between(low, high))
+}
+
+// 1 / (x - pole).
+fn inverse(edit f: FormulaBuilder<F64>, x: Step, pole: F64) -> Step {
+  f.divided_by(f.constant(1.0), f.minus(x, f.constant(pole)))
+}
+
+// The next three are safe, but no budget here can clear them.
+
+fn root_of_excess(edit f: FormulaBuilder<F64>, x: Step) -> Step { f.sqrt(f.minus(f.abs(x), x)) }
+
+fn root_of_spread(edit f: FormulaBuilder<F64>, a: Step, b: Step) -> Step {
+  f.sqrt(f.minus(f.max(a, b), f.min(a, b)))
+}
+
+fn third_side(edit f: FormulaBuilder<F64>, a: Step, b: Step) -> Step {
+  side = f.sqrt(f.minus(f.times(b, b), f.times(a, a)))
+  f.choice(f.abs(a), :less_or_equal, b, side, f.constant(0.0))
+}
+
+fn sum(edit f: FormulaBuilder<F64>, a: Step, b: Step, is_swapped: Bool) -> Step {
+  if is_swapped { f.plus(b, a) } else { f.plus(a, b) }
+}
+
+fn expect_division_by_zero(verdict: Verdict<F64>, name: Str, value: F64) {
+  told = counterexample_of(verdict)
+  expect told.problem == :division_by_zero and told.values.has((Text(name), value))
+}
+
+fn check_beside_hard_term(is_guarded: Bool, is_swapped: Bool, least_y: F64) -> Verdict<F64> {
+  var f = FormulaBuilder<F64>()
+  (a, b) = (f.input("a"), f.input("b"))
+  hard = if is_guarded { third_side(edit f, a, b) } else { root_of_spread(edit f, a, b) }
+  division = inverse(edit f, f.input("y"), 0.3)
+  least_a = if is_guarded { -1000.0 } else { 0.0 }
+  sets = [up_to("y", 1.0, least_y), up_to("a", 1000.0, least_a), up_to("b", 1000.0)]
+  f.build(sum(edit f, division, hard, is_swapped)).check(sets, budget)
+}
+
+test "a division by zero is found on either side of a term that's hard to clear" {
+  (is_guarded, is_swapped) = (each(false, true), each(false, true))
+  expect_division_by_zero(check_beside_hard_term(is_guarded, is_swapped, 0.0), "y", 0.3)
+}
+
+test "none is reported if its input can't reach it" {
+  expect check_beside_hard_term(each(false, true), each(false, true), 0.5) is not :unsafe(_)
+}
+
+test "it's found if the two terms share their input" {
+  var f = FormulaBuilder<F64>()
+  x = f.input("x")
+  (division, hard) = (inverse(edit f, x, 123.4), root_of_excess(edit f, x))
+  formula = f.build(sum(edit f, division, hard, each(false, true)))
+  expect_division_by_zero(formula.check([up_to("x", 1000.0)], budget), "x", 123.4)
+}
+
+test "it's found between two terms that are hard to clear" {
+  var f = FormulaBuilder<F64>()
+  (x, y, a, b) = (f.input("x"), f.input("y"), f.input("a"), f.input("b"))
+  first_two = f.plus(root_of_excess(edit f, x), inverse(edit f, y, 0.3))
+  formula = f.build(f.plus(first_two, root_of_spread(edit f, a, b)))
+  sets = [up_to("y", 1.0), up_to("x", 1000.0), up_to("a", 1000.0), up_to("b", 1000.0)]
+  expect_division_by_zero(formula.check(sets, budget), "y", 0.3)
+}
