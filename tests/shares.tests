@@ -1,5 +1,6 @@
 // Every step that's in doubt gets a share of the budget, wherever it's written.
 import floatset { FloatSet, FormulaBuilder, Step, Verdict }
+import random { Rng }
 import ./cases { budget, counterexample_of }
 
 fn up_to(name: Str, high: F64, low: F64 = 0.0) -> (Text, FloatSet<F64>) {
@@ -67,4 +68,47 @@ test "it's found between two terms that are hard to clear" {
   formula = f.build(f.plus(first_two, root_of_spread(edit f, a, b)))
   sets = [up_to("y", 1.0), up_to("x", 1000.0), up_to("a", 1000.0), up_to("b", 1000.0)]
   expect_division_by_zero(formula.check(sets, budget), "y", 0.3)
+}
+
+const names: List<Text> = ["w", "x", "y", "z"]
+
+fn draw_inputs(edit rng: Rng, edit f: FormulaBuilder<F64>) -> (Step, Step) {
+  var order = copy names
+  rng.shuffle(edit order)
+  (f.input(order[0]), f.input(order[1]))
+}
+
+fn draw_hard_term(edit rng: Rng, edit f: FormulaBuilder<F64>) -> Step {
+  (a, b) = draw_inputs(edit rng, edit f)
+  match rng.below(4) {
+    0 => root_of_excess(edit f, a)
+    1 => root_of_spread(edit f, a, b)
+    2 => third_side(edit f, a, b)
+    else => f.choice(a, :less, b, root_of_excess(edit f, b), root_of_excess(edit f, f.plus(a, b)))
+  }
+}
+
+// Each goes wrong on so few inputs that drawing points would never find one.
+fn draw_wrong_term(edit rng: Rng, edit f: FormulaBuilder<F64>) -> Step {
+  (a, b) = draw_inputs(edit rng, edit f)
+  pole = 2.0 + 990.0 * rng.float()
+  match rng.below(6) {
+    0 => inverse(edit f, a, pole)
+    1 => f.divided_by(root_of_spread(edit f, a, b), f.minus(a, f.constant(pole)))
+    2 => f.choice(b, :less, a, inverse(edit f, a, pole), b)
+    3 => inverse(edit f, f.plus(a, b), pole + 1.0)
+    4 => f.choice(a, :equal, f.constant(pole), f.sqrt(f.negated(b)), b)
+    else => f.choice(a, :equal, f.constant(pole), f.constant(F64.nan()), b)
+  }
+}
+
+test "any failure that's found alone is found among hard terms, in any order" (seed: u64) {
+  var rng = random.new(seed), f = FormulaBuilder<F64>()
+  var terms = names.map(name => f.input(name)) + [draw_wrong_term(edit rng, edit f)]
+  for _ in 0..1 + rng.below(4) { terms.push(draw_hard_term(edit rng, edit f)) }
+  rng.shuffle(edit terms)
+
+  var total = f.constant(0.0)
+  for term in terms { total = sum(edit f, total, term, rng.chance(0.5)) }
+  expect f.build(total).check(names.map(name => up_to(name, 1000.0, 1.0)), budget) is :unsafe(_)
 }
