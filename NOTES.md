@@ -11,6 +11,7 @@
 6. A check never clears an input that goes wrong: safe means that there's none, and undecided leaves each in one of its parts. A safe answer's set has every result.
 7. Unsafe is never a false alarm. The values given are allowed, and on the machine they go wrong just as I'm told.
 8. The same formula, sets and budget give the same answer, in about the same time, whatever else the builder has made and in whatever order the steps were written.
+9. A step that's hard to clear never keeps a check from looking at the others: every step that's in doubt gets a share of the budget.
 
 ## Other rules
 - The machine is the one that runs Stet's own F32 and F64: IEEE 754, rounding to the nearest with ties to even, with subnormal numbers, and with no fused operations.

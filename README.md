@@ -40,6 +40,13 @@ A run goes wrong at its first division by zero, overflow or invalid step, or els
 
 `run` and `check` fail with a `BadInput` for an input that's missing, given twice or not in the formula, or a budget below 1. A check's time and memory follow its budget times the size of the formula and its sets.
 
+### How the budget is shared
+A step is in doubt if it may fail for all that the check can tell without splitting the inputs. So is an input or a constant whose NaN may be the result. Every step that's in doubt gets a share of the budget, wherever it's written, so one that's hard to clear can't keep a check from looking at the others. The shares take turns of 256 parts each, and a step gives up its share once it's cleared. A step that's built from another doubtful one has two, and one more share works on the formula as a whole.
+
+**The limit.** A share isn't a promise to find a failure.
+- With n shares, a failure needs about n times the budget that it would alone. A turn or two usually finds a plain division by zero, so a budget of 100,000 is enough for about 200 shares. Below 256 times n, the last steps get no turn.
+- A step that's hard to clear may spend its own share where it can't fail, and miss a place where it can.
+
 ### Which guards are understood
 These need no splitting of the inputs. That goes for all six comparisons, in both branches and both widths.
 - **Any comparison.** The two steps compared have only the values that can reach the branch. Their difference, either way round, has only the signs that the comparison allows. So `a < b` keeps `b - a` above zero.
@@ -110,4 +117,4 @@ The tests try every member of small sets on the machine, and samples of wide one
 - That b - a is the negation of a - b. It's tried at ties beside every power of two, and on drawn pairs.
 - That a builder makes the formula that you described, whatever else it has made.
 - That `run` and `check` fail only for a bad input or budget, with the right `BadInput`, and that a formula's calls end and don't panic.
-- That a check decides when it should: how it uses its budget, and how much it sees of a guard.
+- That a check decides when it should: how it uses and shares its budget, and how much it sees of a guard.

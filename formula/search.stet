@@ -1,7 +1,9 @@
 // Splits the allowed inputs until each part is cleared, or a point in one goes wrong.
 import random { Rng }
 import ../floatset { FloatSet }
-import ./blame { input_to_split }
+import ./agenda { Agenda, PartId, Split, first_part }
+import ./aims { Aim }
+import ./blame { Bearing, bearing_of, input_to_split }
 import ./bounds { limited }
 import ./meaning { goes_wrong, nans_run_alike, obeys_facts, result_of }
 import ./parts { Part, has_point }
@@ -15,8 +17,11 @@ pub type Finding<T: Float + Ordered> =
   | wrong_at(List<T>)
   | left_over(List<Part<T>>)
 
-// An input can be split about 128 times, and each split makes two parts.
-const turn_size = 256
+// What examining one part shows.
+type Outcome<T: Float + Ordered> =
+  | cleared(FloatSet<T>)
+  | wrong_at(List<T>)
+  | halved(Part<T>, Part<T>, Bearing)
 
 // The budget only says when to stop, so a larger one goes the same way as a smaller one, but
 // further.
@@ -29,57 +34,57 @@ pub fn search<T: Float + Ordered>(
   claim misses_nothing(nodes, sets, result)
   claim if result is :wrong_at(point) { has_point(sets, point) and goes_wrong(nodes, point) }
 
-  var results = FloatSet<T>.empty(), pending = Deque<Part<T>>()
+  var results = FloatSet<T>.empty()
+  var pending = Map<PartId, Part<T>>()
+  var agenda = Agenda.new(sets.size)
   var rng = random.new(0)  // The seed is fixed, so that a question always gets the same answer.
   if not sets.any(set => set.is_empty()) {
-    pending.push_back(Part { sets, splits: List.filled(sets.size, 0) })
+    pending[first_part] = Part { sets, splits: List.filled(sets.size, 0) }
   }
 
   for examined in 0..budget {
-    invariant every waiting in pending.items() { is_inside(waiting.sets, sets) }
+    invariant every id, waiting in pending { id <= 2 * examined and is_inside(waiting.sets, sets) }
     invariant every point: List<T> {
       if has_point(sets, point) and obeys_facts(nodes, point) {
-        is_cleared(nodes, point, results) or is_in_any(pending.items(), point)
+        is_cleared(nodes, point, results)
+          or any _, waiting in pending { has_point(waiting.sets, point) }
       }
     }
 
-    next = if is_diving(examined, sets.size) { pending.pop_back() } else { pending.pop_front() }
-    part = next else break
-    match take examine(nodes, plan, part, edit rng) {
+    if pending.is_empty() { break }
+    (id, aim) = agenda.next(each => pending.has(each))
+    part = pending.swap_remove(id) else panic("the agenda gives a pending part")
+    match take examine(nodes, plan, part, aim, edit rng) {
       :cleared(values) => results = limited(values.union(copy results))
       :wrong_at(point) => return :wrong_at(point)
-      :left_over(halves) => {
-        [first, second] = halves else panic("a part is split in two")
-        pending.push_back(first)
-        pending.push_back(second)
+      :halved(first, second, bearing) => {
+        first_half = 2 * examined + 1
+        pending[first_half] = first
+        pending[first_half + 1] = second
+        agenda.note(nodes, id, Split { first_half, bearing })
       }
     }
   }
 
-  if pending.is_empty() { :cleared(results) } else { :left_over(pending.into_list()) }
+  if pending.is_empty() { return :cleared(results) }
+  var left = pending.into_list()
+  left.sort_by(entry => entry.0)
+  :left_over(left.map(entry => entry.1))
 }
-
-// Taking the newest part follows a doubt down to a single point, but can get stuck among safe parts
-// that are hard to clear. Taking the oldest covers the inputs evenly. So they take turns, and a
-// dive has time to split every input all the way.
-fn is_diving(examined: Int, inputs: Size) -> Bool { examined / turn_size % (inputs + 1) != 0 }
 
 fn examine<T: Float + Ordered>(
   nodes: [Node],
   plan: Plan,
   part: Part<T>,
+  aim: Aim,
   edit rng: Rng,
-) -> Finding<T> {
-  claim misses_nothing(nodes, part.sets, result)
-  claim if result is :left_over(halves) {
-    every point: List<T> {
-      if has_point(part.sets, point) { is_in_any(halves, point) }
-    }
-  }
-
+) -> Outcome<T> {
+  claim if result is :cleared(results) { misses_nothing(nodes, part.sets, :cleared(results)) }
   claim if result is :wrong_at(point) { has_point(part.sets, point) and goes_wrong(nodes, point) }
-  claim if result is :left_over(halves) {
-    every half in halves { is_inside(half.sets, part.sets) }
+  claim if result is :halved(first, second, _) {
+    every point: List<T> {
+      has_point(part.sets, point) == (has_point(first.sets, point) or has_point(second.sets, point))
+    }
   }
 
   least = part.least()
@@ -96,17 +101,18 @@ fn examine<T: Float + Ordered>(
     return :cleared(FloatSet.of([value]))
   }
 
-  bound = bound_formula(nodes, plan, part.sets)
-  if bound.suspect is none and not bound.values.has_nan() { return :cleared(bound.values) }
+  (bound, suspects) = bound_formula(nodes, plan, part.sets)
+  if bound.suspects is none and not bound.values.has_nan() { return :cleared(bound.values) }
 
   drawn = part.drawn(edit rng)
   for point in [part.greatest(), drawn, part.drawn(edit rng)] {
     if safe_result(nodes, point) is none { return :wrong_at(point) }
   }
 
-  (lower, upper) =
-    part.halves(input_to_split(nodes, part, bound.suspect else (nodes.size - 1), drawn))
-  :left_over(if rng.chance(0.5) { [lower, upper] } else { [upper, lower] })
+  input = input_to_split(nodes, part, aim.suspect(nodes, suspects), drawn)
+  (lower, upper) = part.halves(input)
+  bearing = bearing_of(nodes, input, suspects)
+  if rng.chance(0.5) { :halved(lower, upper, bearing) } else { :halved(upper, lower, bearing) }
 }
 
 spec fn is_inside<T: Float + Ordered>(part: [FloatSet<T>], whole: [FloatSet<T>]) -> Bool {

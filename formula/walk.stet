@@ -12,6 +12,7 @@ import ./parts { has_point }
 import ./plan { Plan, Scope, outermost }
 import ./sizes { Measure, admitted_alone, as_measure_of, as_size, other_way_round }
 import ./steps { Choice, Node, Operation, applied, constant_of }
+import ./suspects { Suspects, Unions }
 
 // A step's bound for the points that reach a scope.
 data Fact<T: Float + Ordered> { scope: Size, bound: Bound<T> }
@@ -25,6 +26,7 @@ type Walk<T: Float + Ordered> {
   is_open: List<Bool>,         // For each scope, whether it's been entered and not yet left.
   facts: List<List<Fact<T>>>,  // For each step, with the newest last.
   outcomes: List<Bound<T>?>,   // For each scope that's finished, the bound of its branch.
+  unions: Unions,
 }
   claim every outer, is_open in @is_open {
     if is_open { encloses(@scene.scopes, outer, @scope) }
@@ -37,15 +39,17 @@ type Walk<T: Float + Ordered> {
   }
   claim every method { identical(@scene, old @scene) }
 
+// Also lists the steps that are in doubt, in order: those that may fail, and those that may give
+// the result a NaN of their own.
 pub fn bound_formula<T: Float + Ordered>(
   nodes: [Node],
   plan: Plan,
   sets: [FloatSet<T>],
-) -> Bound<T> {
+) -> (Bound<T>, List<Size>) {
   claim every point: List<T> {
     if has_point(sets, point) and obeys_facts(nodes, point) {
-      result.values.has(result_of(nodes, point))
-        and (result.suspect is not none or first_failure(nodes, nodes.size - 1, point) is none)
+      result.0.values.has(result_of(nodes, point))
+        and (result.0.suspects is not none or first_failure(nodes, nodes.size - 1, point) is none)
     }
   }
 
@@ -56,6 +60,7 @@ pub fn bound_formula<T: Float + Ordered>(
     is_open: List.filled_by(plan.scopes.size, scope => scope == outermost),
     facts: List.filled(nodes.size, List<Fact<T>>()),
     outcomes: List<Bound<T>?>.filled(plan.scopes.size, none),
+    unions: Unions.new(),
   }
 
   var skipped: Size? = none  // A branch that no point reaches.
@@ -74,7 +79,10 @@ pub fn bound_formula<T: Float + Ordered>(
   }
 
   if walk.scope != outermost { panic("a plan leaves each scope that it enters") }
-  walk.operand(nodes.size - 1)
+  bound = walk.operand(nodes.size - 1)
+  var unions = take walk.unions
+  in_doubt = unions.of(bound.suspects, bound.nans)
+  (bound, unions.steps_in(in_doubt))
 }
 
 fn Walk.learn(edit self, at: Size, take bound: Bound<T>) {
@@ -119,8 +127,8 @@ fn Walk.within_known(edit self, at: Size, take values: FloatSet<T>) -> FloatSet<
 
 fn Walk.bound(edit self, at: Size) {
   bound = match @scene.nodes[at] {
-    :input(position) => Bound { values: limited(@scene.sets[position]), suspect: none }
-    :constant(bits) => Bound { values: FloatSet.of([constant_of<T>(bits)]), suspect: none }
+    :input(position) => Bound(limited(@scene.sets[position]), nans: Suspects.step(at))
+    :constant(bits) => Bound(FloatSet.of([constant_of<T>(bits)]), nans: Suspects.step(at))
     :apply(operation, left, right) => @bound_operation(at, operation, left, right)
     :choice(_) => panic("a choice is bounded by joining its branches")
   }
@@ -144,8 +152,9 @@ fn Walk.bound_operation(
   proof operation_follows_operands(@scene, at, operation, left, right)
   operands = Operands { xs: a.values, ys: b.values, are_one_step: left == right }
   values = @within_known(at, limited(operands.results(operation)))
-  own: Size? = if operands.may_fail(operation, values) { at } else { none }
-  Bound { values, suspect: a.suspect else b.suspect else own }
+  own: Suspects? = if operands.may_fail(operation, values) { Suspects.step(at) } else { none }
+  inherited = @unions.of(a.suspects, b.suspects)
+  Bound(values, @unions.of(inherited, own), @unions.of(a.nans, b.nans))
 }
 
 // Returns false, and stays outside, if no point reaches the branch.
@@ -171,7 +180,7 @@ fn Walk.enter(edit self, branch: Size, differences: Map<(Size, Size), Size>) -> 
   }
 
   if kept.xs.is_empty() {
-    @outcomes[branch] = Bound { values: FloatSet<T>.empty(), suspect: none }
+    @outcomes[branch] = Bound(FloatSet<T>.empty())
     return false
   }
 
@@ -182,7 +191,7 @@ fn Walk.enter(edit self, branch: Size, differences: Map<(Size, Size), Size>) -> 
   @narrow(right, kept.ys)
   if not (@narrow_sized(left, kept.xs, guard, right, differences)
       and @narrow_sized(right, kept.ys, guard.mirrored(), left, differences)) {
-    @finish(Bound { values: FloatSet<T>.empty(), suspect: none })
+    @finish(Bound(FloatSet<T>.empty()))
     return false
   }
 
@@ -271,8 +280,8 @@ fn Walk.narrow(edit self, at: Size, values: FloatSet<T>) {
   proved require @scene.has_values(@scope, at, values)
   claim @scope == old @scope
 
-  suspect: Size? = if @recall(at) is some(known) { known.suspect } else { at }
-  @learn(at, Bound { values: @within_known(at, values), suspect })
+  known = @recall(at) else Bound(FloatSet<T>.all(), Suspects.step(at))
+  @learn(at, Bound(@within_known(at, values), known.suspects, known.nans))
 }
 
 fn Walk.leave(edit self) {
@@ -303,5 +312,6 @@ fn Walk.join(edit self, passing: Size, failing: Size) {
   d = @outcomes[failing] else panic("a branch is finished before it's joined")
 
   values = @within_known(at, limited(c.values.union(d.values)))
-  @learn(at, Bound { values, suspect: a.suspect else b.suspect else c.suspect else d.suspect })
+  (in_guard, in_branches) = (@unions.of(a.suspects, b.suspects), @unions.of(c.suspects, d.suspects))
+  @learn(at, Bound(values, @unions.of(in_guard, in_branches), @unions.of(c.nans, d.nans)))
 }

@@ -2,6 +2,7 @@
 import floatset { FloatSet, FormulaBuilder, Step, Verdict }
 import random { Rng }
 import ./cases { budget, counterexample_of }
+import ./samples { run_from }
 
 fn up_to(name: Str, high: F64, low: F64 = 0.0) -> (Text, FloatSet<F64>) {
   (Text(name), FloatSet.between(low, high))
@@ -68,6 +69,40 @@ test "it's found between two terms that are hard to clear" {
   formula = f.build(f.plus(first_two, root_of_spread(edit f, a, b)))
   sets = [up_to("y", 1.0), up_to("x", 1000.0), up_to("a", 1000.0), up_to("b", 1000.0)]
   expect_division_by_zero(formula.check(sets, budget), "y", 0.3)
+}
+
+test "it's found if its own operand is hard to clear, on either side of another hard term" {
+  var f = FormulaBuilder<F64>()
+  (x, y, z) = (f.input("x"), f.input("y"), f.input("z"))
+  division = inverse(edit f, f.plus(root_of_excess(edit f, x), y), 0.3)
+  formula = f.build(sum(edit f, division, root_of_excess(edit f, z), each(false, true)))
+  sets = [up_to("x", 1000.0, 1.0), up_to("y", 1.0), up_to("z", 1000.0)]
+  expect_division_by_zero(formula.check(sets, budget), "y", 0.3)
+}
+
+test "it's found after 20 hard terms, with a turn for each" {
+  var f = FormulaBuilder<F64>()
+  var total = f.constant(0.0)
+  var sets: List<(Text, FloatSet<F64>)> = [up_to("y", 1.0)]
+  for i in 0..20 {
+    total = f.plus(total, root_of_excess(edit f, f.input("x_{i}")))
+    sets.push(up_to("x_{i}", 1000.0))
+  }
+
+  formula = f.build(f.plus(total, inverse(edit f, f.input("y"), 0.3)))
+  expect_division_by_zero(formula.check(sets, 22 * 256), "y", 0.3)
+}
+
+test "twice the number of combinations decides, even if several steps share the budget" {
+  var f = FormulaBuilder<F64>()
+  (x, y) = (f.input("x"), f.input("y"))
+  first_two = f.plus(root_of_excess(edit f, x), root_of_excess(edit f, y))
+  formula = f.build(f.plus(first_two, root_of_excess(edit f, f.times(x, y))))
+
+  // Only single points of these can be cleared.
+  values = FloatSet.of(run_from(1.0, 40))
+  expect formula.check([("x", values), ("y", values)], 3200) is :safe(_)
+  expect formula.check([("x", values), ("y", values)], 3198) is :undecided(_)
 }
 
 const names: List<Text> = ["w", "x", "y", "z"]
