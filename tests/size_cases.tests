@@ -101,3 +101,37 @@ test "a sum of 1,000 guarded divisions is safe with a budget of 1" {
 
   expect f.build(total).check(sets, 1) is :safe(_)
 }
+
+fn check_own_step<T: Float + Ordered>(is_difference: Bool) {
+  var f = FormulaBuilder<T>()
+  d = if is_difference { f.minus(f.input("b"), f.input("a")) } else { f.input("x") }
+  sets = if is_difference { inputs<T>(["a", "b"]) } else { inputs<T>(["x"]) }
+  (square, size, zero, one) = (f.times(d, d), f.abs(d), f.constant(0.0), f.constant(1.0))
+  for (last, reached) in [
+    (f.choice(square, :less, d, f.sqrt(f.minus(one, square)), zero), T(1.0)),
+    (f.choice(square, :greater, size, f.divided_by(one, size), zero), T(0.5)),
+  ] {
+    results = results_of(f.build(last).check(sets, 1))
+    expect results.has(0.0) and results.has(reached)
+    expect FloatSet<T>.between(0.0, 1.0).has_all(results)
+  }
+}
+
+test "a size that's compared with its own step protects what's built from that size" {
+  is_difference = each(true, false)
+  check_own_step<F32>(is_difference)
+  check_own_step<F64>(is_difference)
+}
+
+test "it doesn't if the two may be equal" {
+  var f = FormulaBuilder<F64>()
+  (x, zero, one) = (f.input("x"), f.constant(0.0), f.constant(1.0))
+  (square, size) = (f.times(x, x), f.abs(x))
+  for (last, pole) in [
+    (f.choice(square, :less_or_equal, x, f.divided_by(one, f.minus(one, square)), zero), 1.0),
+    (f.choice(square, :greater_or_equal, size, f.divided_by(one, size), zero), 0.0),
+  ] {
+    told = counterexample_of(f.build(last).check(inputs<F64>(["x"]), budget))
+    expect told.problem == :division_by_zero and told.values[0].1 == pole
+  }
+}
