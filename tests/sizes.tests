@@ -118,10 +118,19 @@ fn check_alone<T: Float + Ordered>(edit rng: Rng, size: Form, other: Form) {
   for branch in all_branches() {
     expected = xs.filter(value => branch.is_taken(size.of(value), other.of(value)))
     branch.expect_values(edit f, compared, x, sets, expected)
+    for form in [size, other].filter(form => form != :plain) {
+      // NaN shows as -1. A second guard could narrow the size again, and hide a slip in the first.
+      shown = f.max_ignoring_nan(form.written(edit f, x), f.constant(-1.0))
+      formula = f.build(branch.written(edit f, compared.0, compared.1, shown))
+      expect results_of(formula.check(sets, 1)).without(FloatSet.of([T(99.0)]))
+        == FloatSet.of(form.bound(expected).map(value => value.max_ignoring_nan(-1.0)))
+    }
   }
 }
 
-test "so it does if the size is compared with the step itself, or its other size" (seed: u64) {
+test "so do both sides if the size is compared with the step itself, or its other size" (
+  seed: u64,
+) {
   var rng = random.new(seed)
   (size, other) = (sizes[rng.below(sizes.size)], Form.all[rng.below(Form.all.size)])
   check_alone<F32>(edit rng, size, other)
