@@ -1,6 +1,6 @@
 # Notes
 ## Open questions
-- **How far should a guard on a size see into the step that it's compared with?** The ticket allows "any other step". That step's values are taken to be independent of the size, as for a plain guard, unless it's the measured step itself or another size of it. So `abs(x) > x` needs no splitting, but `abs(x) > 2 * x` may. Being exact for every such step would be as hard as the whole check.
+None.
 
 ## Rules that must always hold
 1. Whatever the machine can get from members of my operands is in the set that I get back.

@@ -53,7 +53,7 @@ These need no splitting of the inputs. That goes for all six comparisons, in bot
 - **A size,** which is `abs(d)`, the square of `d`, or `d * d`. Then `d` itself has only the values that can reach the branch, so `abs(d) > 1e-9` protects `1 / d`. The size may be on either side, or there may be one on each, and it may be compared with a constant or any other step.
 - **The size of a difference** also covers that difference the other way round. So `abs(a - b) > 1e-9` protects `1 / (b - a)`.
 
-The two sides are taken to be independent, unless each is the same step or a size of it. So `abs(x) > x` shows that `x` is negative, but `abs(x) > 2 * x` doesn't. A guard reaches no further in: `abs(d) - 1 > 0` says nothing about `d`, and nor does a size of `abs(d)`. Past 16 ranges, a step's values are `coarsened()`.
+The two sides are taken to be independent, unless each is the same step or a size of it. So `abs(x) > x` shows that `x` is negative, but `abs(x) > 2 * x` doesn't, and `x * x < x` keeps both `x` and `x * x` below 1. A guard reaches no further in: `abs(d) - 1 > 0` says nothing about `d`, and nor does a size of `abs(d)`. Past 16 ranges, a step's values are `coarsened()`.
 
 **The limit.** A step that's reused under many different guards is looked at again under each, and where that would pass 16 times the formula's size, time wins: the step keeps only the guards that several of its branches share. A step that's written twice counts once towards that size. The check may then need to split the inputs, but it's never wrong.
 

@@ -32,6 +32,18 @@ pub fn Measure.of<T: Float + Ordered>(self, x: T) -> T {
   }
 }
 
+pub fn Measure.of_each<T: Float + Ordered>(self, values: FloatSet<T>) -> FloatSet<T> {
+  claim every x: T {
+    if values.has(x) { result.has(@of(x)) }
+  }
+
+  match self {
+    :itself => values
+    :abs => values.abs()
+    :square => values.squared()
+  }
+}
+
 // The values that have one of these sizes.
 pub fn Measure.giving<T: Float + Ordered>(self, sizes: FloatSet<T>) -> FloatSet<T> {
   claim every x: T {

@@ -226,6 +226,9 @@ fn Walk.narrow_sized(
     if step > other { panic("operands come first") }
     proof size_follows_step(@scene, other, step, other_measure)
     @narrow(step, admitted_alone<T>(guard, measure, other_measure))
+
+    // The size was narrowed as if the other side were independent of it, which kept too much.
+    @narrow(at, measure.of_each(@operand(step).values))
   }
 
   values = @operand(step).values
