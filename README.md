@@ -35,7 +35,7 @@ A builder has `input`, `constant`, `choice(a, comparison, b, c, d)`, and the cal
 
 A run goes wrong at its first division by zero, overflow or invalid step, or else if its result is NaN. `check` examines at most its budget's number of parts of the inputs, and answers:
 - `:safe(results)`, with a set that has every possible result.
-- `:unsafe(counterexample)`, with the inputs' `values`, the `problem` and any `failing` step.
+- `:unsafe(counterexample)`, with the inputs' `values`, the `problem` and any `failing` step. A step that's reused or long prints as a label, such as `#1`. So after its first line, the answer has the printed formula's "where" line for each label that it mentions, directly or through another.
 - `:undecided(parts)`, when the budget is spent. Each part can be passed to `check` again.
 
 `run` and `check` fail with a `BadInput` for an input that's missing, given twice or not in the formula, or a budget below 1. A check's time and memory follow its budget times the size of the formula and its sets.

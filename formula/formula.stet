@@ -77,14 +77,16 @@ fn Formula.counterexample(self, point: [T]) -> Counterexample<T> {
 
   :apply(operation, left, right) = @nodes[at] else panic("only an operation can fail")
   (x, y) = (runs[left].value, runs[right].value)
+  words = wording<T>(@names, @nodes)
   Counterexample {
     values,
     problem: problem_of(operation, x, y) else panic("a failing step has a problem"),
     failing: FailingStep {
       step: @steps[at],
-      written: wording<T>(@names, @nodes).of_step(at),
+      written: words.of_step(at),
       operation,
       operands: if operation.operand_count == 1 { [x] } else { [x, y] },
+      definitions: words.definitions_for(@nodes, at),
     },
   }
 }

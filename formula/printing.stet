@@ -1,7 +1,7 @@
 // Writes a formula's steps as text. A step that's reused or long is written once, under a label
 // such as #1, so that the text grows in step with the formula.
 import ../floatset { Comparison, float_text }
-import ./steps { Node, Operation, constant_of }
+import ./steps { Node, Operation, constant_of, leading_to }
 
 // How loosely a phrase holds together, from the tightest.
 type Level = atom | product | sum | choice
@@ -9,8 +9,8 @@ type Level = atom | product | sum | choice
 data Phrase { text: Text, level: Level }
 
 pub type Wording {
-  texts: List<Text>,        // Each step, with its operands written out or labelled.
-  definitions: List<Text>,  // What each label stands for.
+  texts: List<Text>,             // Each step, with its operands written out or labelled.
+  definitions: Map<Size, Text>,  // What each label stands for, by its step.
 }
 
 const longest_unlabelled = 60
@@ -21,14 +21,14 @@ pub fn wording<T: Float + Ordered>(names: [Text], nodes: [Node]) -> Wording {
     for operand in node.operands() { uses[operand] += 1 }
   }
 
-  var words = Wording { texts: [], definitions: [] }, mentions = List<Phrase>()
+  var words = Wording { texts: [], definitions: Map() }, mentions = List<Phrase>()
   for at, node in nodes {
     phrase = phrase_for<T>(node, names, mentions)
     words.texts.push(phrase.text)
     is_long = uses[at] == 1 and phrase.text.size > longest_unlabelled
     if not node.operands().is_empty() and (uses[at] > 1 or is_long) {
       label = "#{words.definitions.size + 1}"
-      words.definitions.push("{label} = {phrase.text}")
+      words.definitions[at] = "{label} = {phrase.text}"
       mentions.push(Phrase { text: label, level: :atom })
     } else {
       mentions.push(phrase)
@@ -40,10 +40,18 @@ pub fn wording<T: Float + Ordered>(names: [Text], nodes: [Node]) -> Wording {
 
 pub fn Wording.of_step(self, at: Size) -> Text { @texts[at] }
 
+// The definitions of the labels that a step mentions, directly or through another label.
+pub fn Wording.definitions_for(self, nodes: [Node], at: Size) -> List<Text> {
+  is_mentioned = leading_to(nodes, nodes[at].operands())
+  @definitions.filter((step, _) => is_mentioned[step]).values()
+}
+
 pub fn Wording.of_formula(self) -> Text {
-  var text = @texts[@texts.size - 1]
-  for definition in @definitions { text.add("\n  where {definition}") }
-  text
+  @texts[@texts.size - 1] + where_lines(@definitions.values())
+}
+
+pub fn where_lines(definitions: [Text]) -> Text {
+  definitions.map(definition => "\n  where {definition}").join("")
 }
 
 fn phrase_for<T: Float + Ordered>(node: Node, names: [Text], mentions: [Phrase]) -> Phrase {

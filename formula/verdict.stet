@@ -1,6 +1,7 @@
 // The answer to a check.
 import ../floatset { FloatSet, float_text }
 import ./builder { Step }
+import ./printing { where_lines }
 import ./running { Problem }
 import ./steps { Operation }
 
@@ -21,6 +22,8 @@ pub data FailingStep<T: Float + Ordered> {
   written: Text,  // The step as it is in the printed formula.
   operation: Operation,
   operands: List<T>,
+  // What the labels in `written` stand for, as in "#1 = x - y", and any labels in those.
+  definitions: List<Text> = [],
 }
 
 Verdict<T> is Shown {
@@ -48,6 +51,7 @@ Counterexample<T> is Shown {
       text.add(", when {@values.map(((name, x)) => "{name} = {float_text(x)}").join(", ")}")
     }
 
+    if @failing is some(step) { text.add(where_lines(step.definitions)) }
     text
   }
 }
