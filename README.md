@@ -104,7 +104,7 @@ The prover knows too little about floats to show these four facts, so they're on
 1. **A sum that cancels leaves a whole number of the gaps between floats** (core/spacing.stet). A sum cancels if it isn't zero, and is smaller in size than both operands. Only such sums need this fact, so `plus` and `minus` always find one that overflows, or is NaN or zero. But an answer that 1 / (x - y) can't overflow may rest on it.
 2. **Rounding keeps a number's sign, even if it gives a zero.** For `floor`, `ceil`, `trunc`, `round`, `round_half_even` and `to_f32`, it's proved whether a result has a zero, but not which one. The sign of an infinity from 1 / x.floor() rests on this.
 3. **Rounding to a whole number gives nothing between 0 and 1 in size** (core/rounding.stet). Only a check uses this.
-4. **b - a is the negation of a - b** (core/symmetry.stet). Only a check of a formula that has both uses this.
+4. **b - a is the negation of a - b** (core/symmetry.stet). Only a check uses this, and only for a difference whose size a guard compares, in a formula that has it both ways round.
 
 ## What's only tested
 The tests try every member of small sets on the machine, and samples of wide ones, mostly near the places where floats overflow, underflow or change their spacing.

@@ -89,15 +89,31 @@ pub spec fn looks_back(node: Node, at: Int) -> Bool {
 pub spec fn obeys_facts<T: Float + Ordered>(nodes: [Node], point: [T]) -> Bool {
   opaque
 
-  every node in nodes {
+  every at, node in nodes {
     if node is :apply(operation, left, right) {
       (x, y) = (value_of(nodes, left, point), value_of(nodes, right, point))
       step_obeys_facts(operation, x, y)
-        and if operation == :minus and nodes.has(:apply(:minus, right, left)) {
-          obeys_symmetry(x, y)
-        }
+        and if operation == :minus
+            and nodes.has(:apply(:minus, right, left))
+            and has_guard_on_size(nodes, at) {
+              obeys_symmetry(x, y)
+            }
     }
   }
+}
+
+// Whether some choice compares a size of this step.
+pub spec fn has_guard_on_size(nodes: [Node], step: Int) -> Bool {
+  any node in nodes {
+    node is :choice(choice)
+      and (is_size_of(nodes, choice.left, step) or is_size_of(nodes, choice.right, step))
+  }
+}
+
+pub spec fn is_size_of(nodes: [Node], at: Int, step: Int) -> Bool {
+  nodes.get(at) is some(:apply(:abs | :squared | :times, left, right))
+    and left == step
+    and right == step
 }
 
 pub spec fn step_obeys_facts<T: Float + Ordered>(operation: Operation, x: T, y: T) -> Bool {

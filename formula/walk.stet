@@ -6,7 +6,8 @@ import ../floatset { FloatSet, holds }
 import ./bounds { Bound, Operands, limited }
 import ./guards { Guard }
 import ./meaning {
-  fault, first_failure, looks_back, obeys_facts, result_of, step_obeys_facts, value_of,
+  fault, first_failure, has_guard_on_size, looks_back, obeys_facts, result_of, step_obeys_facts,
+  value_of,
 }
 import ./parts { has_point }
 import ./plan { Plan, Scope, outermost }
@@ -214,7 +215,7 @@ fn Walk.narrow_sized(
   differences: Map<(Size, Size), Size>,
 ) -> Bool {
   proved require @scene.has_values(@scope, at, sizes)
-  proved require @scene.obeys(@scope, guard, at, other)
+  proved require @scene.obeys(@scope, guard, at, other) and @scene.is_compared(at)
   claim @scope == old @scope
   claim result or @scene.is_unreached(@scope)
 
@@ -243,7 +244,7 @@ fn Walk.narrow_reversed(
   values: FloatSet<T>,
   differences: Map<(Size, Size), Size>,
 ) {
-  proved require @scene.has_values(@scope, at, values)
+  proved require @scene.has_values(@scope, at, values) and has_guard_on_size(@scene.nodes, at)
   claim @scope == old @scope
 
   :apply(:minus, left, right) = @scene.nodes[at] else return

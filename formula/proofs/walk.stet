@@ -36,6 +36,13 @@ spec fn Scene.obeys(self, scope: Int, guard: Guard, left: Int, right: Int) -> Bo
   }
 }
 
+// Whether some choice compares this step.
+spec fn Scene.is_compared(self, at: Int) -> Bool {
+  any node in @nodes {
+    node is :choice(choice) and (choice.left == at or choice.right == at)
+  }
+}
+
 spec fn Scene.never_fails(self, scope: Int, at: Int) -> Bool {
   every point: List<T> {
     if @covers(scope, point) { first_failure(@nodes, at, point) is none }
@@ -159,6 +166,7 @@ proof fn differences_are_symmetric<T: Float + Ordered>(
   require scene.nodes.get(reversed) == Node.apply(:minus, right, left),
     left < reversed,
     right < reversed
+  require has_guard_on_size(scene.nodes, at)
 
   spec nodes = scene.nodes
 
