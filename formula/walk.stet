@@ -221,11 +221,9 @@ fn Walk.narrow_sized(
 
   (measure, step) = as_size(@scene.nodes[at]) else return true
   if step >= at { panic("operands come first") }
-  proof size_follows_step(@scene, at, step, measure)
   @narrow(step, measure.giving(sizes))
   if as_measure_of(@scene.nodes, other, step) is some(other_measure) {
     if step > other { panic("operands come first") }
-    proof size_follows_step(@scene, other, step, other_measure)
     @narrow(step, admitted_alone<T>(guard, measure, other_measure))
 
     // The size was narrowed as if the other side were independent of it, which kept too much.

@@ -143,18 +143,6 @@ proof fn operation_follows_operands<T: Float + Ordered>(
   }
 }
 
-proof fn size_follows_step<T: Float + Ordered>(
-  scene: Scene<T>,
-  at: Size,
-  step: Size,
-  measure: Measure,
-) {
-  require step <= at < scene.nodes.size, as_measure_of(scene.nodes, at, step) == measure
-  claim every point: List<T> {
-    identical(value_of(scene.nodes, at, point), measure.of(value_of(scene.nodes, step, point)))
-  }
-}
-
 proof fn differences_are_symmetric<T: Float + Ordered>(
   scene: Scene<T>,
   at: Size,
