@@ -1,7 +1,4 @@
 # Notes
-## Open questions
-None.
-
 ## Rules that must always hold
 1. Whatever the machine can get from members of my operands is in the set that I get back.
 2. I'm only warned of a NaN, an infinity or a zero if some members of that operation's operands really give it.
@@ -18,14 +15,10 @@ None.
 - An operation with an empty operand gives an empty set, and a split against an empty set has two empty sides.
 - `min` and `max` are Stet's own: NaN if either operand is, with -0.0 below 0.0. The `_ignoring_nan` forms give their first operand when both are zeros.
 - `to_ints` follows `to_int`: it drops the fraction and then checks the range, so -0.9 converts to 0 in a range from 0.
-- `least()` and `greatest()` ignore NaN, and give none for a set that has nothing else.
-- `ranges()`, `least()` and `greatest()` give plain floats. A zero among them has the right sign, but Stet's own printing and `==` don't show it, as a set's do.
+- `ranges()`, `least()` and `greatest()` ignore NaN, so the last two give none for a set that has nothing else. They give plain floats. A zero among them has the right sign, but Stet's own printing and `==` don't show it, as a set's do.
 - Remainders, fused multiply-add and functions such as `exp` aren't offered, and only sums and differences can be narrowed.
-- A formula's step runs once, operands run left to right, and a choice runs only the branch that it takes.
-- A run goes wrong at its first division by zero, overflow or invalid step, or else if its result is NaN.
-- A check is undecided only when its budget is spent. A larger budget never undoes a decision, and twice the number of combinations of input values always decides.
-- A check's time and memory grow in step with its budget and the formula's size. Building a formula takes time in step with its own size.
-- An input that's missing, given twice or not in the formula is an error that names it. A budget below 1 is an error too. Both are errors even if a set is empty.
-- A formula has only the steps and inputs that its result is built from, so an input that was named but never used is "not in the formula". One that's only in a branch that's never taken is still needed.
-- Writing the same step twice gives one step, so a guard on one covers the other, and it counts once towards the formula's size.
-- A formula's inputs are listed, and its labels numbered, from left to right, with each step's operands before it. A choice's order is the two steps compared, and then its two branches.
+- A formula has only the steps and inputs that its result is built from, and building it takes time in step with its own size. So an input that was named but never used is "not in the formula". One that's only in a branch that's never taken is still needed.
+- Writing the same step twice gives one step, so it runs once, and a guard on one covers the other.
+- Steps run, inputs are listed and labels are numbered from left to right, with each step's operands before it. A choice's order is the two steps compared, and then its two branches, of which it runs only the one that it takes.
+- An error about an input names it. A bad input or budget is an error even if a set is empty.
+- A larger budget never undoes a decision, and twice the number of combinations of input values always decides.
