@@ -51,6 +51,19 @@ test "a difference has just the signs that a comparison allows, either way round
   }
 }
 
+test "a guard on a difference itself doesn't cover it the other way round" {
+  var f = FormulaBuilder<F64>()
+  (a, b, set) = (f.input("a"), f.input("b"), FloatSet.between(-1000.0, 1000.0))
+  (limit, zero, one) = (f.constant(1e-9), f.constant(0.0), f.constant(1.0))
+  same = f.choice(f.minus(a, b), :greater, limit, f.divided_by(one, f.minus(a, b)), zero)
+  expect "{f.build(same).check([("a", set), ("b", set)], 1)}"
+    == "safe, with results in \{0, [0.0005, 999999999.9999998]}"
+
+  reversed = f.choice(f.minus(a, b), :greater, limit, f.divided_by(one, f.minus(b, a)), zero)
+  expect f.build(reversed).check([("a", set), ("b", set)], 1) is :undecided(parts)
+    and parts.size == 2
+}
+
 test "infinities only cancel in a branch where they can be equal" {
   var f = FormulaBuilder<F64>()
   (x, y, set) = (f.input("x"), f.input("y"), FloatSet.between(1.0, F64.infinity()))

@@ -53,3 +53,14 @@ test "any unsafe answer has just the formula's lines that it needs, in their ord
     expect answer == ([Text(first)] + needed_for(first, whole.lines()[1..])).join("\n")
   }
 }
+
+test "a label's own labels are defined before it" {
+  var f = FormulaBuilder<F64>()
+  p = f.plus(f.input("x"), f.input("y"))
+  q = f.minus(p, f.times(p, p))
+  formula = f.build(f.plus(f.sqrt(q), q))
+  expect "{formula.check([("x", FloatSet.of([1.0])), ("y", FloatSet.of([2.0]))], 1)}"
+    == "unsafe: invalid at sqrt(#2), with operand -6, when x = 1, y = 2"
+      + "\n  where #1 = x + y"
+      + "\n  where #2 = #1 - #1 * #1"
+}

@@ -107,6 +107,12 @@ test "a value that rounding absorbs is kept" {
   expect narrow_sum(FloatSet<F64>.all(), large, large).0 == FloatSet.between(-1.0, 1.0)
 }
 
+test "at a power of two, rounding absorbs more on one side than the other" {
+  large = FloatSet<F32>.of([16_777_216.0])
+  (xs, ys) = narrow_difference(large, FloatSet<F32>.all(), large)
+  expect xs == large and "{ys}" == "\{[-1, 0.5]}" and ys.count() == 2_122_317_826
+}
+
 test "a sum bounds operands that had no bounds" {
   everything = FloatSet<F32>.all()
   (xs, _) = narrow_sum(everything, everything, FloatSet<F32>.between(1.0, 2.0))

@@ -1,4 +1,4 @@
-import floatset { FloatSet }
+import floatset { BadRange, FloatSet }
 
 const infinity = F64.infinity()
 const nan = F64.nan()
@@ -36,6 +36,11 @@ test "a range with a NaN or with its ends swapped is refused" {
   expect FloatSet.between(1.0, nan) fails :nan_end
   expect FloatSet.between(2.0, 1.0) fails :reversed
   expect FloatSet.between(0.0, -0.0) fails :reversed
+}
+
+test "a bad range says what's wrong" {
+  expect "{BadRange.reversed}" == "a range's low end is above its high end"
+  expect "{BadRange.nan_end}" == "a range can't start or end at NaN"
 }
 
 test "a range has the floats between its ends" (a: F64, b: F64, x: F64) {
