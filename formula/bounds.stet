@@ -4,21 +4,6 @@ import ../core/rounding { obeys_rounding, rounds_well }
 import ../floatset { FloatSet }
 import ./meaning { fault, step_obeys_facts }
 import ./steps { Operation, applied }
-import ./suspects { Suspects }
-
-pub data Bound<T: Float + Ordered> {
-  values: FloatSet<T>,
-  suspects: Suspects?,  // The steps that may fail when this one is run. No other can.
-  nans: Suspects?,      // The inputs and constants whose NaN it may pass on.
-}
-
-pub fn Bound.new(
-  take values: FloatSet<T>,
-  suspects: Suspects? = none,
-  nans: Suspects? = none,
-) -> Bound<T> {
-  Bound { nans: if values.has_nan() { nans } else { none }, values, suspects }
-}
 
 // Without a limit, the number of ranges could double with each step.
 const most_ranges = 16

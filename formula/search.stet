@@ -10,7 +10,7 @@ import ./parts { Part, has_point }
 import ./plan { Plan }
 import ./running { safe_result }
 import ./steps { Node }
-import ./walk { bound_formula }
+import ./walk { assess }
 
 pub type Finding<T: Float + Ordered> =
   | cleared(FloatSet<T>)  // Nothing goes wrong, and this has every result.
@@ -101,17 +101,19 @@ fn examine<T: Float + Ordered>(
     return :cleared(FloatSet.of([value]))
   }
 
-  (bound, suspects) = bound_formula(nodes, plan, part.sets)
-  if bound.suspects is none and not bound.values.has_nan() { return :cleared(bound.values) }
+  doubts = match take assess(nodes, plan, part.sets) {
+    :clear(results) => return :cleared(results)
+    :in_doubt(steps) => steps
+  }
 
   drawn = part.drawn(edit rng)
   for point in [part.greatest(), drawn, part.drawn(edit rng)] {
     if safe_result(nodes, point) is none { return :wrong_at(point) }
   }
 
-  input = input_to_split(nodes, part, aim.suspect(nodes, suspects), drawn)
+  input = input_to_split(nodes, part, aim.suspect(nodes, doubts), drawn)
   (lower, upper) = part.halves(input)
-  bearing = bearing_of(nodes, input, suspects)
+  bearing = bearing_of(nodes, input, doubts)
   if rng.chance(0.5) { :halved(lower, upper, bearing) } else { :halved(upper, lower, bearing) }
 }
 

@@ -3,17 +3,38 @@ part proofs/walk
 
 import ../core/symmetry { obeys_symmetry }
 import ../floatset { FloatSet, holds }
-import ./bounds { Bound, Operands, limited }
+import ./bounds { Operands, limited }
 import ./guards { Guard }
 import ./meaning {
-  fault, first_failure, has_guard_on_size, looks_back, obeys_facts, result_of, step_obeys_facts,
-  value_of,
+  fault, first_failure, goes_wrong, has_guard_on_size, looks_back, obeys_facts, result_of,
+  step_obeys_facts, value_of,
 }
 import ./parts { has_point }
 import ./plan { Plan, Scope, outermost }
 import ./sizes { Measure, admitted_alone, as_measure_of, as_size, other_way_round }
+import ./step_sets { StepSet, Unions }
 import ./steps { Choice, Node, Operation, applied, constant_of }
-import ./suspects { Suspects, Unions }
+
+// What can be told of a part without splitting it.
+pub type Assessment<T: Float + Ordered> =
+  | clear(FloatSet<T>)  // Nothing goes wrong, and this has every result.
+  // The steps that may fail, and the inputs and constants whose NaN may be the result, in order.
+  | in_doubt(List<Size>)
+
+// What's known of one step. Its sets of steps belong to the walk's `unions`.
+data Bound<T: Float + Ordered> {
+  values: FloatSet<T>,
+  may_fail: StepSet?,     // The steps that may fail when this one is run. No other can.
+  nan_sources: StepSet?,  // The inputs and constants whose NaN it may pass on.
+}
+
+fn Bound.new(
+  take values: FloatSet<T>,
+  may_fail: StepSet? = none,
+  nan_sources: StepSet? = none,
+) -> Bound<T> {
+  Bound { nan_sources: if values.has_nan() { nan_sources } else { none }, values, may_fail }
+}
 
 // A step's bound for the points that reach a scope.
 data Fact<T: Float + Ordered> { scope: Size, bound: Bound<T> }
@@ -40,17 +61,12 @@ type Walk<T: Float + Ordered> {
   }
   claim every method { identical(@scene, old @scene) }
 
-// Also lists the steps that are in doubt, in order: those that may fail, and those that may give
-// the result a NaN of their own.
-pub fn bound_formula<T: Float + Ordered>(
-  nodes: [Node],
-  plan: Plan,
-  sets: [FloatSet<T>],
-) -> (Bound<T>, List<Size>) {
-  claim every point: List<T> {
-    if has_point(sets, point) and obeys_facts(nodes, point) {
-      result.0.values.has(result_of(nodes, point))
-        and (result.0.suspects is not none or first_failure(nodes, nodes.size - 1, point) is none)
+pub fn assess<T: Float + Ordered>(nodes: [Node], plan: Plan, sets: [FloatSet<T>]) -> Assessment<T> {
+  claim if result is :clear(results) {
+    every point: List<T> {
+      if has_point(sets, point) and obeys_facts(nodes, point) {
+        not goes_wrong(nodes, point) and results.has(result_of(nodes, point))
+      }
     }
   }
 
@@ -81,9 +97,11 @@ pub fn bound_formula<T: Float + Ordered>(
 
   if walk.scope != outermost { panic("a plan leaves each scope that it enters") }
   bound = walk.operand(nodes.size - 1)
+  if bound.may_fail is none and not bound.values.has_nan() { return :clear(bound.values) }
+
   var unions = take walk.unions
-  in_doubt = unions.of(bound.suspects, bound.nans)
-  (bound, unions.steps_in(in_doubt))
+  doubts = unions.of(bound.may_fail, bound.nan_sources)
+  :in_doubt(unions.steps_in(doubts))
 }
 
 fn Walk.learn(edit self, at: Size, take bound: Bound<T>) {
@@ -128,8 +146,8 @@ fn Walk.within_known(edit self, at: Size, take values: FloatSet<T>) -> FloatSet<
 
 fn Walk.bound(edit self, at: Size) {
   bound = match @scene.nodes[at] {
-    :input(position) => Bound(limited(@scene.sets[position]), nans: Suspects.step(at))
-    :constant(bits) => Bound(FloatSet.of([constant_of<T>(bits)]), nans: Suspects.step(at))
+    :input(position) => Bound(limited(@scene.sets[position]), nan_sources: StepSet.step(at))
+    :constant(bits) => Bound(FloatSet.of([constant_of<T>(bits)]), nan_sources: StepSet.step(at))
     :apply(operation, left, right) => @bound_operation(at, operation, left, right)
     :choice(_) => panic("a choice is bounded by joining its branches")
   }
@@ -153,9 +171,9 @@ fn Walk.bound_operation(
   proof operation_follows_operands(@scene, at, operation, left, right)
   operands = Operands { xs: a.values, ys: b.values, are_one_step: left == right }
   values = @within_known(at, limited(operands.results(operation)))
-  own: Suspects? = if operands.may_fail(operation, values) { Suspects.step(at) } else { none }
-  inherited = @unions.of(a.suspects, b.suspects)
-  Bound(values, @unions.of(inherited, own), @unions.of(a.nans, b.nans))
+  own: StepSet? = if operands.may_fail(operation, values) { StepSet.step(at) } else { none }
+  inherited = @unions.of(a.may_fail, b.may_fail)
+  Bound(values, @unions.of(inherited, own), @unions.of(a.nan_sources, b.nan_sources))
 }
 
 // Returns false, and stays outside, if no point reaches the branch.
@@ -282,8 +300,8 @@ fn Walk.narrow(edit self, at: Size, values: FloatSet<T>) {
   proved require @scene.has_values(@scope, at, values)
   claim @scope == old @scope
 
-  known = @recall(at) else Bound(FloatSet<T>.all(), Suspects.step(at))
-  @learn(at, Bound(@within_known(at, values), known.suspects, known.nans))
+  known = @recall(at) else Bound(FloatSet<T>.all(), StepSet.step(at))
+  @learn(at, Bound(@within_known(at, values), known.may_fail, known.nan_sources))
 }
 
 fn Walk.leave(edit self) {
@@ -314,6 +332,9 @@ fn Walk.join(edit self, passing: Size, failing: Size) {
   d = @outcomes[failing] else panic("a branch is finished before it's joined")
 
   values = @within_known(at, limited(c.values.union(d.values)))
-  (in_guard, in_branches) = (@unions.of(a.suspects, b.suspects), @unions.of(c.suspects, d.suspects))
-  @learn(at, Bound(values, @unions.of(in_guard, in_branches), @unions.of(c.nans, d.nans)))
+  (in_guard, in_branches) = (@unions.of(a.may_fail, b.may_fail), @unions.of(c.may_fail, d.may_fail))
+  @learn(
+    at,
+    Bound(values, @unions.of(in_guard, in_branches), @unions.of(c.nan_sources, d.nan_sources)),
+  )
 }

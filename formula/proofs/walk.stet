@@ -52,7 +52,7 @@ spec fn Scene.never_fails(self, scope: Int, at: Int) -> Bool {
 spec fn Scene.is_bound(self, scope: Int, at: Int, bound: Bound<T>) -> Bool {
   opaque
 
-  @has_values(scope, at, bound.values) and (bound.suspects is not none or @never_fails(scope, at))
+  @has_values(scope, at, bound.values) and (bound.may_fail is not none or @never_fails(scope, at))
 }
 
 spec fn Scene.is_outcome(self, branch: Int, bound: Bound<T>) -> Bool {

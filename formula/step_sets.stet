@@ -1,27 +1,27 @@
-// Sets of steps that are in doubt. A union only names its two halves, since copying them at each
-// step of a long sum would take quadratic time.
+// Sets of steps that are cheap to join. A union only names its two halves, since copying them at
+// each step of a long sum would take quadratic time.
 
-// It's never empty.
-pub type Suspects = step(Size) | union(Size)
+// It's never empty, and only means something to the Unions that made it.
+pub type StepSet = step(Size) | union(Size)
 
-pub type Unions { halves: List<(Suspects, Suspects)> = [] }
+pub type Unions { halves: List<(StepSet, StepSet)> = [] }
 
 pub fn Unions.new() -> Unions { Unions {} }
 
-pub fn Unions.of(edit self, a: Suspects?, b: Suspects?) -> Suspects? {
+pub fn Unions.of(edit self, a: StepSet?, b: StepSet?) -> StepSet? {
   claim (result is none) == (a is none and b is none)
 
   first = a else return b
   second = b else return a
   if first == second { return a }
   @halves.push((first, second))
-  Suspects.union(@halves.size - 1)
+  StepSet.union(@halves.size - 1)
 }
 
 // Returns the steps in order, with no repeats.
-pub fn Unions.steps_in(self, suspects: Suspects?) -> List<Size> {
+pub fn Unions.steps_in(self, set: StepSet?) -> List<Size> {
   var steps = List<Size>(), is_seen = List.filled(@halves.size, false)
-  var unlisted: List<Suspects> = [suspects else return []]
+  var unlisted: List<StepSet> = [set else return []]
   while unlisted.pop() is some(next) {
     match next {
       :step(at) => steps.push(at)
