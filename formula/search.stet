@@ -1,14 +1,13 @@
 // Splits the allowed inputs until each part is cleared, or a point in one goes wrong.
 import random { Rng }
 import ../floatset { FloatSet }
-import ./agenda { Agenda, PartId, Split, first_part }
-import ./aims { Aim }
-import ./blame { Bearing, bearing_of, input_to_split }
+import ./blame { input_to_split }
 import ./bounds { limited }
 import ./meaning { goes_wrong, nans_run_alike, obeys_facts, result_of }
 import ./parts { Part, has_point }
 import ./plan { Plan }
 import ./running { safe_result }
+import ./shares { Halving, PartId, Shares, Subject }
 import ./steps { Node }
 import ./walk { assess }
 
@@ -18,10 +17,13 @@ pub type Finding<T: Float + Ordered> =
   | left_over(List<Part<T>>)
 
 // What examining one part shows.
-type Outcome<T: Float + Ordered> =
-  | cleared(FloatSet<T>)
-  | wrong_at(List<T>)
-  | halved(Part<T>, Part<T>, Bearing)
+type PartFinding<T: Float + Ordered> = cleared(FloatSet<T>) | wrong_at(List<T>) | halved(Halves<T>)
+
+// A part that's been split along an input, since these steps were in doubt there.
+data Halves<T: Float + Ordered> { first: Part<T>, second: Part<T>, input: Size, doubts: List<Size> }
+
+// Parts are numbered as they're made, and those that are left over are listed in that order.
+const first_id: PartId = 0
 
 // The budget only says when to stop, so a larger one goes the same way as a smaller one, but
 // further.
@@ -36,10 +38,10 @@ pub fn search<T: Float + Ordered>(
 
   var results = FloatSet<T>.empty()
   var pending = Map<PartId, Part<T>>()
-  var agenda = Agenda.new(sets.size)
+  var shares = Shares.new(nodes, sets.size, first_id)
   var rng = random.new(0)  // The seed is fixed, so that a question always gets the same answer.
   if not sets.any(set => set.is_empty()) {
-    pending[first_part] = Part { sets, splits: List.filled(sets.size, 0) }
+    pending[first_id] = Part { sets, splits: List.filled(sets.size, 0) }
   }
 
   for examined in 0..budget {
@@ -52,16 +54,16 @@ pub fn search<T: Float + Ordered>(
     }
 
     if pending.is_empty() { break }
-    (id, aim) = agenda.next(each => pending.has(each))
-    part = pending.swap_remove(id) else panic("the agenda gives a pending part")
-    match take examine(nodes, plan, part, aim, edit rng) {
+    (id, subject) = shares.next(each => pending.has(each))
+    part = pending.swap_remove(id) else panic("a share gives a pending part")
+    match take examine(nodes, plan, part, subject, edit rng) {
       :cleared(values) => results = limited(values.union(copy results))
       :wrong_at(point) => return :wrong_at(point)
-      :halved(first, second, bearing) => {
-        first_half = 2 * examined + 1
-        pending[first_half] = first
-        pending[first_half + 1] = second
-        agenda.note(nodes, id, Split { first_half, bearing })
+      :halved(Halves { first, second, input, doubts }) => {
+        halves = (2 * examined + 1, 2 * examined + 2)
+        pending[halves.0] = first
+        pending[halves.1] = second
+        shares.note(id, Halving { halves, input, doubts })
       }
     }
   }
@@ -76,12 +78,12 @@ fn examine<T: Float + Ordered>(
   nodes: [Node],
   plan: Plan,
   part: Part<T>,
-  aim: Aim,
+  subject: Subject,
   edit rng: Rng,
-) -> Outcome<T> {
+) -> PartFinding<T> {
   claim if result is :cleared(results) { misses_nothing(nodes, part.sets, :cleared(results)) }
   claim if result is :wrong_at(point) { has_point(part.sets, point) and goes_wrong(nodes, point) }
-  claim if result is :halved(first, second, _) {
+  claim if result is :halved(Halves { first, second, .. }) {
     every point: List<T> {
       has_point(part.sets, point) == (has_point(first.sets, point) or has_point(second.sets, point))
     }
@@ -111,10 +113,10 @@ fn examine<T: Float + Ordered>(
     if safe_result(nodes, point) is none { return :wrong_at(point) }
   }
 
-  input = input_to_split(nodes, part, aim.suspect(nodes, doubts), drawn)
-  (lower, upper) = part.halves(input)
-  bearing = bearing_of(nodes, input, doubts)
-  if rng.chance(0.5) { :halved(lower, upper, bearing) } else { :halved(upper, lower, bearing) }
+  input = input_to_split(nodes, part, subject.doubt_among(nodes, doubts), drawn)
+  var (first, second) = part.halves(input)
+  if not rng.chance(0.5) { swap(edit first, edit second) }
+  :halved(Halves { first, second, input, doubts })
 }
 
 spec fn is_inside<T: Float + Ordered>(part: [FloatSet<T>], whole: [FloatSet<T>]) -> Bool {
