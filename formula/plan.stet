@@ -3,7 +3,7 @@
 // limited.
 import ../core/spans { Span }
 import ./ancestry { Ancestry }
-import ./sizes { as_size }
+import ./sides { Differences, side_of }
 import ./steps { Node }
 
 // One branch of a choice, as it's reached from its parent scope.
@@ -18,11 +18,7 @@ pub type Task =
   | leave(Size)
   | join(Size, Size)  // Bound a choice, from the scopes of its passing and its failing branch.
 
-pub data Plan {
-  scopes: List<Scope>,
-  tasks: List<Task>,
-  differences: Map<(Size, Size), Size>,  // The step a - b, by its operands.
-}
+pub data Plan { scopes: List<Scope>, tasks: List<Task>, differences: Differences }
 
 // The most scopes in which any one step is bounded.
 data Limits { for_choice: Int, for_other: Int }
@@ -47,7 +43,7 @@ pub fn plan_for(nodes: [Node]) -> Plan {
 }
 
 fn plan_within(nodes: [Node], limits: Limits, most_bounds: Int) -> Plan? {
-  differences = differences_in(nodes)
+  differences = Differences(nodes)
   narrowed = nodes.map(node => narrowed_by(nodes, differences, node))
   can_vary = varies_by_branch(nodes, narrowed)
   depths = depths_in(nodes)
@@ -160,27 +156,11 @@ fn varies_by_branch(nodes: [Node], narrowed: [List<Size>]) -> List<Bool> {
 }
 
 // The steps that a node's guard can narrow, if it has one.
-fn narrowed_by(nodes: [Node], differences: Map<(Size, Size), Size>, node: Node) -> List<Size> {
+fn narrowed_by(nodes: [Node], differences: Differences, node: Node) -> List<Size> {
   :choice(choice) = node else return []
-  [choice.left, choice.right]
-    .flat_map(compared => narrowed_with(nodes, differences, compared))
+  [(choice.left, choice.right), (choice.right, choice.left)]
+    .flat_map(((step, other)) => side_of(nodes, differences, step, other).narrowed_steps())
     .filter(at => nodes[at] is not :constant(_))
-}
-
-// A step that a guard compares, and if that's a size, the step that it's the size of, either way
-// round if it's a difference.
-fn narrowed_with(
-  nodes: [Node],
-  differences: Map<(Size, Size), Size>,
-  compared: Size,
-) -> List<Size> {
-  (_, step) = as_size(nodes[compared]) else return [compared]
-  if nodes[step] is :apply(:minus, left, right)
-      and differences.get((right, left)) is some(reversed) {
-    [compared, step, reversed]
-  } else {
-    [compared, step]
-  }
 }
 
 // Whether a scope's own guard compares this step. Entering the scope then bounds it.
@@ -197,13 +177,4 @@ fn in_sequence(scopes: [Scope], take agendas: List<List<Task>>) -> List<Task> {
   }
 
   tasks
-}
-
-fn differences_in(nodes: [Node]) -> Map<(Size, Size), Size> {
-  var differences = Map<(Size, Size), Size>()
-  for at, node in nodes {
-    if node is :apply(:minus, left, right) { differences[(left, right)] = at }
-  }
-
-  differences
 }

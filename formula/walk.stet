@@ -1,5 +1,5 @@
 // Bounds a whole formula, for all the points of a part at once, by following a plan.
-part proofs/walk
+part entering, proofs/walk
 
 import ../core/symmetry { obeys_symmetry }
 import ../floatset { FloatSet, holds }
@@ -11,7 +11,8 @@ import ./meaning {
 }
 import ./parts { has_point }
 import ./plan { Plan, Scope, outermost }
-import ./sizes { Measure, admitted_alone, as_measure_of, as_size, other_way_round }
+import ./sides { Differences, Measured, Side, side_of }
+import ./sizes { admitted_alone, other_way_round }
 import ./step_sets { StepSet, Unions }
 import ./steps { Choice, Node, Operation, applied, constant_of }
 
@@ -39,7 +40,12 @@ fn Bound.new(
 // A step's bound for the points that reach a scope.
 data Fact<T: Float + Ordered> { scope: Size, bound: Bound<T> }
 
-data Scene<T: Float + Ordered> { nodes: [Node], scopes: [Scope], sets: [FloatSet<T>] }
+data Scene<T: Float + Ordered> {
+  nodes: [Node],
+  scopes: [Scope],
+  differences: read Differences,
+  sets: [FloatSet<T>],
+}
 
 // Its bounds hold whatever plan it follows. A wrong plan can only make them loose, or panic.
 type Walk<T: Float + Ordered> {
@@ -70,7 +76,7 @@ pub fn assess<T: Float + Ordered>(nodes: [Node], plan: Plan, sets: [FloatSet<T>]
     }
   }
 
-  scene = Scene<T> { nodes, scopes: plan.scopes, sets }
+  scene = Scene<T> { nodes, scopes: plan.scopes, differences: plan.differences, sets }
   var walk = Walk<T> {
     scene,
     scope: outermost,
@@ -89,7 +95,7 @@ pub fn assess<T: Float + Ordered>(nodes: [Node], plan: Plan, sets: [FloatSet<T>]
 
     match task {
       :bound(at) => walk.bound(at)
-      :enter(branch) => if not walk.enter(branch, plan.differences) { skipped = branch }
+      :enter(branch) => if not walk.enter(branch) { skipped = branch }
       :leave(_) => walk.leave()
       :join(passing, failing) => walk.join(passing, failing)
     }
@@ -174,134 +180,6 @@ fn Walk.bound_operation(
   own: StepSet? = if operands.may_fail(operation, values) { StepSet.step(at) } else { none }
   inherited = @unions.of(a.may_fail, b.may_fail)
   Bound(values, @unions.of(inherited, own), @unions.of(a.nan_sources, b.nan_sources))
-}
-
-// Returns false, and stays outside, if no point reaches the branch.
-fn Walk.enter(edit self, branch: Size, differences: Map<(Size, Size), Size>) -> Bool {
-  require @scene.scopes[branch].parent == @scope and @scope < branch
-
-  :choice(choice) =
-    @scene.nodes[@scene.scopes[branch].choice] else panic("a branch belongs to a choice")
-  (left, right) = (choice.left, choice.right)
-  guard = Guard { comparison: choice.comparison, passes: @scene.scopes[branch].passes }
-  (a, b) = (@operand(left), @operand(right))
-  kept = guard.narrowed(Operands {
-    xs: limited(a.values),
-    ys: limited(b.values),
-    are_one_step: left == right,
-  })
-
-  prove every point: List<T> {
-    if @scene.covers(branch, point) {
-      (x, y) = (value_of(@scene.nodes, left, point), value_of(@scene.nodes, right, point))
-      guard.admits(x, y) and guard.mirrored().admits(y, x) and kept.has(x, y)
-    }
-  }
-
-  if kept.xs.is_empty() {
-    @outcomes[branch] = Bound(FloatSet<T>.empty())
-    return false
-  }
-
-  @scope = branch
-  @is_open[branch] = true
-  can_be_unordered = kept.xs.has_nan() or kept.ys.has_nan()
-  @narrow(left, kept.xs)
-  @narrow(right, kept.ys)
-  if not (@narrow_sized(left, kept.xs, guard, right, differences)
-      and @narrow_sized(right, kept.ys, guard.mirrored(), left, differences)) {
-    @finish(Bound(FloatSet<T>.empty()))
-    return false
-  }
-
-  for (first, second, order) in [(left, right, guard), (right, left, guard.mirrored())] {
-    at = differences.get((first, second)) else continue
-    @narrow_difference(at, first, second, order, can_be_unordered)
-  }
-
-  true
-}
-
-// If the step that a guard compares with `other` is a size, narrows the step that it's the size of.
-// Returns false if that leaves it no values, as x * x == 2 does.
-fn Walk.narrow_sized(
-  edit self,
-  at: Size,
-  sizes: FloatSet<T>,
-  guard: Guard,
-  other: Size,
-  differences: Map<(Size, Size), Size>,
-) -> Bool {
-  proved require @scene.has_values(@scope, at, sizes)
-  proved require @scene.obeys(@scope, guard, at, other) and @scene.is_compared(at)
-  claim @scope == old @scope
-  claim result or @scene.is_unreached(@scope)
-
-  (measure, step) = as_size(@scene.nodes[at]) else return true
-  if step >= at { panic("operands come first") }
-  @narrow(step, measure.giving(sizes))
-  if as_measure_of(@scene.nodes, other, step) is some(other_measure) {
-    if step > other { panic("operands come first") }
-    @narrow(step, admitted_alone<T>(guard, measure, other_measure))
-
-    // The size was narrowed as if the other side were independent of it, which kept too much.
-    @narrow(at, measure.of_each(@operand(step).values))
-  }
-
-  values = @operand(step).values
-  @narrow_reversed(step, values, differences)
-  not values.is_empty()
-}
-
-// If a step is a difference, narrows that difference taken the other way round.
-fn Walk.narrow_reversed(
-  edit self,
-  at: Size,
-  values: FloatSet<T>,
-  differences: Map<(Size, Size), Size>,
-) {
-  proved require @scene.has_values(@scope, at, values) and has_guard_on_size(@scene.nodes, at)
-  claim @scope == old @scope
-
-  :apply(:minus, left, right) = @scene.nodes[at] else return
-  reversed = differences.get((right, left)) else return
-  if @scene.nodes[reversed] != :apply(:minus, right, left)
-      or max(left, right) >= min(at, reversed) {
-    panic("a plan lists each difference by its operands, which come first")
-  }
-
-  proof differences_are_symmetric(@scene, at, reversed, left, right)
-  @narrow(reversed, other_way_round(values))
-}
-
-fn Walk.narrow_difference(
-  edit self,
-  at: Size,
-  left: Size,
-  right: Size,
-  guard: Guard,
-  can_be_unordered: Bool,
-) {
-  require @scene.nodes[at] == :apply(:minus, left, right) and left < at and right < at
-  proved require every point: List<T> {
-    if @scene.covers(@scope, point) {
-      (x, y) = (value_of(@scene.nodes, left, point), value_of(@scene.nodes, right, point))
-      guard.admits(x, y) and (can_be_unordered or not (x.is_nan() or y.is_nan()))
-    }
-  }
-
-  claim @scope == old @scope
-
-  @narrow(at, guard.differences<T>(can_be_unordered))
-}
-
-// Notes that a step has one of these values in this scope, even if it hasn't been bounded yet.
-fn Walk.narrow(edit self, at: Size, values: FloatSet<T>) {
-  proved require @scene.has_values(@scope, at, values)
-  claim @scope == old @scope
-
-  known = @recall(at) else Bound(FloatSet<T>.all(), StepSet.step(at))
-  @learn(at, Bound(@within_known(at, values), known.may_fail, known.nan_sources))
 }
 
 fn Walk.leave(edit self) {
