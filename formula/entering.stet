@@ -2,14 +2,13 @@
 part of walk
 
 // Returns false, and stays outside, if no point reaches the branch.
-fn Walk.enter(edit self, branch: Size) -> Bool {
-  require @scene.scopes[branch].parent == @scope and @scope < branch
+fn Walk.enter(edit self, scope: Size) -> Bool {
+  require @scene.scopes[scope] is :branch(inner) and inner.parent == @scope and @scope < scope
 
-  Scope { choice: at, passes, .. } = @scene.scopes[branch]
-  :choice(choice) = @scene.nodes[at] else panic("a branch belongs to a choice")
-  @scope = branch
-  @is_open[branch] = true
-  guard = Guard { comparison: choice.comparison, passes }
+  (branch, choice) = @scene.branch(scope)
+  @scope = scope
+  @is_open[scope] = true
+  guard = Guard { comparison: choice.comparison, passes: branch.passes }
   is_reached = @narrow_sides(guard, choice.left, choice.right)
   if not is_reached { @finish(Bound(FloatSet<T>.empty())) }
   is_reached

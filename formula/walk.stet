@@ -10,7 +10,8 @@ import ./meaning {
   step_obeys_facts, value_of,
 }
 import ./parts { has_point }
-import ./plan { Plan, Scope, outermost }
+import ./placement { BranchScope, Scope, outermost }
+import ./plan { Plan }
 import ./sides { Differences, Measured, Side, side_of }
 import ./sizes { admitted_alone, other_way_round }
 import ./step_sets { StepSet, Unions }
@@ -183,9 +184,8 @@ fn Walk.bound_operation(
 }
 
 fn Walk.leave(edit self) {
-  Scope { choice: at, passes, .. } = @scene.scopes[@scope]
-  :choice(choice) = @scene.nodes[at] else panic("a branch belongs to a choice")
-  @finish(@operand(choice.branch(passes)))
+  (branch, choice) = @scene.branch(@scope)
+  @finish(@operand(choice.branch(branch.passes)))
 }
 
 fn Walk.finish(edit self, take outcome: Bound<T>) {
@@ -193,18 +193,20 @@ fn Walk.finish(edit self, take outcome: Bound<T>) {
 
   @outcomes[@scope] = outcome
   @is_open[@scope] = false
-  @scope = @scene.scopes[@scope].parent
+  @scope = @scene.branch(@scope).0.parent
 }
 
 fn Walk.join(edit self, passing: Size, failing: Size) {
-  require @scene.scopes[passing].parent == @scope and @scene.scopes[passing].passes
-  require @scene.scopes[failing] == Scope { ..@scene.scopes[passing], passes: false }
+  require @scene.scopes[passing] is :branch(first)
+    and first.parent == @scope
+    and first.passes
+    and @scene.scopes[failing] == :branch(BranchScope { ..first, passes: false })
   require @scope < passing and @scope < failing
 
-  at = @scene.scopes[passing].choice
-  :choice(choice) = @scene.nodes[at] else panic("a branch belongs to a choice")
+  (branch, choice) = @scene.branch(passing)
+  at = branch.choice
   if @scene.nodes[at].operands().any(operand => operand >= at) { panic("operands come first") }
-  proof branches_cover(@scene, passing, failing, choice)
+  proof branches_cover(@scene, passing, failing, branch, choice)
   (a, b) = (@operand(choice.left), @operand(choice.right))
   c = @outcomes[passing] else panic("a branch is finished before it's joined")
   d = @outcomes[failing] else panic("a branch is finished before it's joined")
@@ -215,4 +217,11 @@ fn Walk.join(edit self, passing: Size, failing: Size) {
     at,
     Bound(values, @unions.of(in_guard, in_branches), @unions.of(c.nan_sources, d.nan_sources)),
   )
+}
+
+// The branch that a scope is for, and that branch's choice.
+fn Scene.branch(self, scope: Size) -> (BranchScope, Choice) {
+  :branch(branch) = @scopes[scope] else panic("only a branch is entered, left or joined")
+  :choice(choice) = @nodes[branch.choice] else panic("a branch belongs to a choice")
+  (branch, choice)
 }

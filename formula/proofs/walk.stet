@@ -6,10 +6,11 @@ spec fn Scene.reaches(self, scope: Int, point: [T]) -> Bool {
   decreases scope
 
   if scope == outermost { return true }
-  if not (0 < scope < @scopes.size and @scopes[scope].parent < scope) { return false }
-  some(:choice(choice)) = @nodes.get(@scopes[scope].choice) else return false
+  some(:branch(branch)) = @scopes.get(scope) else return false
+  if branch.parent >= scope { return false }
+  some(:choice(choice)) = @nodes.get(branch.choice) else return false
   (a, b) = (value_of(@nodes, choice.left, point), value_of(@nodes, choice.right, point))
-  holds(choice.comparison, a, b) == @scopes[scope].passes and @reaches(@scopes[scope].parent, point)
+  holds(choice.comparison, a, b) == branch.passes and @reaches(branch.parent, point)
 }
 
 // Whether a point is one of those that a scope's bounds are about.
@@ -55,19 +56,20 @@ spec fn Scene.is_bound(self, scope: Int, at: Int, bound: Bound<T>) -> Bool {
   @has_values(scope, at, bound.values) and (bound.may_fail is not none or @never_fails(scope, at))
 }
 
-spec fn Scene.is_outcome(self, branch: Int, bound: Bound<T>) -> Bool {
-  scope = @scopes.get(branch) else return false
-  some(:choice(choice)) = @nodes.get(scope.choice) else return false
-  @is_bound(branch, choice.branch(scope.passes), bound)
+spec fn Scene.is_outcome(self, scope: Int, bound: Bound<T>) -> Bool {
+  some(:branch(branch)) = @scopes.get(scope) else return false
+  some(:choice(choice)) = @nodes.get(branch.choice) else return false
+  @is_bound(scope, choice.branch(branch.passes), bound)
 }
 
 spec fn encloses(scopes: [Scope], outer: Int, inner: Int) -> Bool {
   decreases inner
 
   outer == inner
-    or (0 < inner < scopes.size
-      and scopes[inner].parent < inner
-      and encloses(scopes, outer, scopes[inner].parent))
+    or (inner > 0
+      and scopes.get(inner) is some(:branch(branch))
+      and branch.parent < inner
+      and encloses(scopes, outer, branch.parent))
 }
 
 proof fn holds_further_in<T: Float + Ordered>(
@@ -86,13 +88,11 @@ proof fn branches_cover<T: Float + Ordered>(
   scene: Scene<T>,
   passing: Size,
   failing: Size,
+  fork: BranchScope,
   choice: Choice,
 ) {
-  require passing < scene.scopes.size, failing < scene.scopes.size
-
-  spec fork = scene.scopes[passing]
-
-  require fork.passes, scene.scopes[failing] == Scope { ..fork, passes: false }
+  require fork.passes, scene.scopes.get(passing) == Scope.branch(fork)
+  require scene.scopes.get(failing) == Scope.branch(BranchScope { ..fork, passes: false })
   require fork.parent < passing, fork.parent < failing
   require scene.nodes.get(fork.choice) == Node.choice(choice),
     looks_back(:choice(choice), fork.choice)
