@@ -25,6 +25,7 @@ import ./core/ranks {
 import ./core/rounding { obeys_rounding, rounds_well }
 import ./core/spacing { obeys_spacing, special_sums_obey_spacing }
 import ./core/spans { Rank, RankSet, Span, count_below, covers, rank_limit }
+import ./core/squares { squares_keep_order }
 import ./formula/builder
 import ./formula/formula
 import ./formula/inputs
@@ -146,16 +147,13 @@ pub fn FloatSet.coarsened(self) -> FloatSet<T> {
   FloatSet { members: filled<T>(@members) }
 }
 
-// The members up to a rank, and those above it.
-internal fn FloatSet.cut_after(self, rank: Rank) -> (FloatSet<T>, FloatSet<T>) {
-  claim every x: T { result.0.has(x) == (@has(x) and rank_of(x) <= rank) }
-  claim every x: T { result.1.has(x) == (@has(x) and rank_of(x) > rank) }
+// For the package's own code, which works on ranks.
+internal fn FloatSet.of_ranks(take members: RankSet) -> FloatSet<T> {
+  proved require every rank: Int {
+    if covers(members.spans, rank) { all_ranks<T>().has(rank) }
+  }
 
-  lower = RankSet.of([Span { low: -rank_limit, high: rank }])
-  (
-    FloatSet { members: @members.intersection(lower) },
-    FloatSet { members: @members.difference(lower) },
-  )
+  FloatSet { members }
 }
 
 // Reading a set
@@ -329,43 +327,6 @@ pub fn FloatSet.squared(self) -> FloatSet<T> {
   proof squares_move_one_way<T>()
   proof signs_stay_together<T>()
   @map(x => x * x)
-}
-
-// The values whose squares are members. `sqrt` would lose some, since many numbers can round to one
-// square, so this searches with the machine's own multiplication.
-internal fn FloatSet.unsquared(self) -> FloatSet<T> {
-  claim every x: T { result.has(x) == @has(x * x) }
-
-  spans = @members.spans.filter_map(squares => roots_of<T>(squares))
-  roots = FloatSet<T> { members: RankSet.of(spans) }
-  prove every x: T { roots.has(x) == (rank_of(x) >= 0 and @has(x * x)) } by {
-    ranks_decide_result(:multiply, x, x)
-  }
-
-  prove every x: T { (roots.has(x) or roots.has(-x)) == @has(x * x) } by { square_ignores_sign(x) }
-  roots.union(roots.negated())
-}
-
-// The values from 0.0 up whose squares are in a span. NaN is the last of those, and of the squares.
-fn roots_of<T: Float + Ordered>(squares: Span) -> Span? {
-  claim every x: Rank {
-    (result is some(roots) and roots.has(x))
-      == (0 <= x <= nan_rank<T>() and squares.has(result_rank<T>(:multiply, x, x)))
-  }
-
-  unsigned = Span { low: 0, high: nan_rank<T>() }
-  low = unsigned.first_where(x => result_rank<T>(:multiply, x, x) >= squares.low)
-  end = unsigned.first_where(x => result_rank<T>(:multiply, x, x) > squares.high)
-  prove every x: Rank {
-    if unsigned.has(x) {
-      (low <= x < end) == squares.has(result_rank<T>(:multiply, x, x))
-    }
-  } by {
-    if x < low { square_grows<T>(x, low - 1) } else { square_grows<T>(low, x) }
-    if x < end { square_grows<T>(x, end - 1) } else { square_grows<T>(end, x) }
-  }
-
-  if low < end { Span { low, high: end - 1 } } else { none }
 }
 
 pub fn FloatSet.sqrt(self) -> FloatSet<T> {

@@ -1,7 +1,7 @@
 // A part of the allowed inputs, the points to try in it, and where to split it.
 import random { Rng }
 import ../core/ranks { rank_of, value_at }
-import ../core/spans { Rank, Span }
+import ../core/spans { Rank, RankSet, Span, rank_limit }
 import ../floatset { FloatSet, is_same }
 
 pub data Part<T: Float + Ordered> {
@@ -67,7 +67,7 @@ pub fn Part.halves(self, input: Size) -> (Part<T>, Part<T>) {
     has_point(@sets, point) == (has_point(result.0.sets, point) or has_point(result.1.sets, point))
   }
 
-  (below, above) = @sets[input].cut_after(cut<T>(extent(@sets[input]), @splits[input]))
+  (below, above) = cut_after(@sets[input], cut<T>(extent(@sets[input]), @splits[input]))
   (@with_split(input, below), @with_split(input, above))
 }
 
@@ -75,6 +75,18 @@ fn Part.with_split(take self, input: Size, take set: FloatSet<T>) -> Part<T> {
   @sets[input] = set
   @splits[input] += 1
   self
+}
+
+// A set's members up to a rank, and those above it.
+fn cut_after<T: Float + Ordered>(set: FloatSet<T>, rank: Rank) -> (FloatSet<T>, FloatSet<T>) {
+  claim every x: T { result.0.has(x) == (set.has(x) and rank_of(x) <= rank) }
+  claim every x: T { result.1.has(x) == (set.has(x) and rank_of(x) > rank) }
+
+  lower = RankSet.of([Span { low: -rank_limit, high: rank }])
+  (
+    FloatSet<T>.of_ranks(set.members.intersection(lower)),
+    FloatSet<T>.of_ranks(set.members.difference(lower)),
+  )
 }
 
 // The last rank of the lower half. Halving the width soon separates numbers of ordinary sizes, and

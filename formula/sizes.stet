@@ -1,6 +1,10 @@
 // The sizes of a step, and what a size says about the step itself.
 part proofs/sizes
 
+import ../core/arithmetic { ranks_decide_result }
+import ../core/ranks { rank_of }
+import ../core/spans { RankSet }
+import ../core/squares { roots_of, square_ignores_sign }
 import ../core/symmetry { obeys_symmetry }
 import ../floatset { FloatSet }
 import ./guards { Guard }
@@ -53,8 +57,25 @@ pub fn Measure.giving<T: Float + Ordered>(self, sizes: FloatSet<T>) -> FloatSet<
   match self {
     :itself => sizes
     :abs => sizes.union(sizes.negated())
-    :square => sizes.unsquared()
+    :square => unsquared(sizes)
   }
+}
+
+// The values whose squares are members.
+fn unsquared<T: Float + Ordered>(squares: FloatSet<T>) -> FloatSet<T> {
+  claim every x: T { result.has(x) == squares.has(x * x) }
+
+  spans = squares.members.spans.filter_map(span => roots_of<T>(span))
+  roots = FloatSet<T>.of_ranks(RankSet.of(spans))
+  prove every x: T { roots.has(x) == (rank_of(x) >= 0 and squares.has(x * x)) } by {
+    ranks_decide_result(:multiply, x, x)
+  }
+
+  prove every x: T { (roots.has(x) or roots.has(-x)) == squares.has(x * x) } by {
+    square_ignores_sign(x)
+  }
+
+  roots.union(roots.negated())
 }
 
 // The values that a guard admits when both of its sides measure one step, as in abs(x) > x. The

@@ -48,35 +48,6 @@ proof fn outcomes_decide<T: Float + Ordered>(
   }
 }
 
-proof fn squares_keep_order<T: Float + Ordered>(a: T, b: T) {
-  require are_alike(a, b)
-  claim if a > 0.0 { rank_of(a * a) <= rank_of(b * b) } else { rank_of(a * a) >= rank_of(b * b) }
-
-  if a > 0.0 {
-    prove a * a <= a * b
-    prove a * b <= b * b
-  } else {
-    prove a * a >= a * b
-    prove a * b >= b * b
-  }
-}
-
-proof fn square_grows<T: Float + Ordered>(x: Rank, y: Rank) {
-  require 0 <= x <= y <= nan_rank<T>()
-  claim result_rank<T>(:multiply, x, x) <= result_rank<T>(:multiply, y, y)
-
-  spec a = value_at<T>(x)
-  spec b = value_at<T>(y)
-  rank_tells_kind(a)
-  rank_tells_kind(b)
-  if 0 < x and y < infinity_rank<T>() { squares_keep_order(a, b) }
-}
-
-proof fn square_ignores_sign<T: Float + Ordered>(x: T) {
-  claim rank_of(-x * -x) == rank_of(x * x)
-  claim rank_of(x) >= 0 or rank_of(-x) >= 0
-}
-
 proof fn roots_keep_order<T: Float + Ordered>(a: T, b: T) {
   require are_alike(a, b)
   claim rank_of(a.sqrt()) <= rank_of(b.sqrt())
