@@ -9,9 +9,7 @@ part proofs/floatset, proofs/rounding
 import ./core/arithmetic {
   Operation, combined, is_result, on_machine, ranks_decide_result, result_rank,
 }
-import ./core/integers {
-  convertible, nearest_floats, truncated, truncation_keeps_order, whole_part, whole_part_decides,
-}
+import ./core/integers { convertible, nearest_floats, whole_part, whole_part_decides, whole_parts }
 import ./core/narrowing { ends_have_partners, narrowed }
 import ./core/ordering { Outcome, can_be, outcome_of, ranks_compare, values_that_are }
 import ./core/pieces {
@@ -928,7 +926,8 @@ pub fn FloatSet.from_ints(low: Int, high: Int) -> FloatSet<T> fails BadRange {
   FloatSet { members: nearest_floats<T>(low, high) }
 }
 
-pub data IntRange { low: Int, high: Int }
+// The Ints from `low` to `high`, including both.
+pub type IntRange = integers.IntRange
 
 pub data Truncation<T: Float + Ordered> {
   ints: List<IntRange>,  // These are in order and never touch, and their ends can all be produced.
@@ -974,43 +973,12 @@ pub fn FloatSet.to_ints(
 
   window = convertible<T>(low, high) else return Truncation { ints: [], refused: self }
 
-  var ints = List<IntRange>()
   spans = @members.within(window)
-  for at, span in spans {
-    invariant are_in_order(ints)
-    invariant if at == 0 {
-      ints.is_empty()
-    } else {
-      ints.size > 0 and ints[ints.size - 1].high == whole_part<T>(spans[at - 1].high)
-    }
-
-    invariant every x: Rank {
-      if covers(spans[..at], x) { holds_int(ints, whole_part<T>(x)) }
-    }
-
-    invariant every range in ints {
-      @truncates_to(range.low, low, high) and @truncates_to(range.high, low, high)
-    }
-
-    first = truncated<T>(span.low) else panic("everything in the window converts")
-    last = truncated<T>(span.high) else panic("everything in the window converts")
-    proof truncation_keeps_order<T>(span.low, span.high)
-    proof if at > 0 { truncation_keeps_order<T>(spans[at - 1].high, span.low) }
-    prove every x: Rank {
-      if span.has(x) { first <= whole_part<T>(x) <= last }
-    } by {
-      truncation_keeps_order<T>(span.low, x)
-      truncation_keeps_order<T>(x, span.high)
-    }
-
-    prove covers(spans, span.low) and covers(spans, span.high)
-    prove @has(value_at<T>(span.low)) and value_at<T>(span.low).to_int(low, high) == first
-    prove @has(value_at<T>(span.high)) and value_at<T>(span.high).to_int(low, high) == last
-    if ints.last() is some(previous) and i128(first) - previous.high <= 1 {
-      ints[ints.size - 1].high = last
-    } else {
-      ints.push(IntRange { low: first, high: last })
-    }
+  ints = whole_parts<T>(spans)
+  prove every x: Rank {
+    if covers(spans, x) { @truncates_to(whole_part<T>(x), low, high) }
+  } by {
+    prove @has(value_at<T>(x)) and value_at<T>(x).to_int(low, high) == whole_part<T>(x)
   }
 
   Truncation { ints, refused: FloatSet { members: @members.difference(RankSet.of([window])) } }

@@ -1,7 +1,9 @@
 // Conversions between floats and Ints.
 import ./pieces { promises }
 import ./ranks { number_ranks, rank_of, ranks_keep_order, value_at }
-import ./spans { Rank, RankSet, Span, covers }
+import ./spans { Rank, RankSet, Span, are_apart, covers }
+
+pub data IntRange { low: Int, high: Int }
 
 // Bounds the floats nearest to some Ints. Each sign has its own span, since no Int becomes -0.0.
 pub fn nearest_floats<T: Float + Ordered>(low: Int, high: Int) -> RankSet {
@@ -69,7 +71,51 @@ pub fn convertible<T: Float + Ordered>(low: Int, high: Int) -> Span? {
   if first < end { Span { low: first, high: end - 1 } } else { none }
 }
 
-pub fn truncated<T: Float + Ordered>(x: Rank) -> Int? { value_at<T>(x).to_int() }
+// Bounds the Ints that some floats truncate to. Each of the floats has to convert.
+pub fn whole_parts<T: Float + Ordered>(spans: [Span]) -> List<IntRange> {
+  proved require are_apart(spans)
+  proved require every x: Rank {
+    if covers(spans, x) { number_ranks<T>().has(x) and truncated<T>(x) is not none }
+  }
+
+  claim rise_with_gaps(result)
+  claim has_whole_parts<T>(result, spans)
+  claim ends_are_whole_parts<T>(result, spans)
+
+  var ints = List<IntRange>()
+  for at, span in spans {
+    invariant rise_with_gaps(ints)
+    invariant has_whole_parts<T>(ints, spans[..at])
+    invariant ends_are_whole_parts<T>(ints, spans)
+    invariant if at == 0 {
+      ints.is_empty()
+    } else {
+      ints.size > 0 and ints[ints.size - 1].high == whole_part<T>(spans[at - 1].high)
+    }
+
+    prove covers(spans, span.low) and covers(spans, span.high)
+    first = truncated<T>(span.low) else panic("each of the floats converts")
+    last = truncated<T>(span.high) else panic("each of the floats converts")
+    proof truncation_keeps_order<T>(span.low, span.high)
+    proof if at > 0 { truncation_keeps_order<T>(spans[at - 1].high, span.low) }
+    prove every x: Rank {
+      if span.has(x) { first <= whole_part<T>(x) <= last }
+    } by {
+      truncation_keeps_order<T>(span.low, x)
+      truncation_keeps_order<T>(x, span.high)
+    }
+
+    if ints.last() is some(previous) and i128(first) - previous.high <= 1 {
+      ints[ints.size - 1].high = last
+    } else {
+      ints.push(IntRange { low: first, high: last })
+    }
+  }
+
+  ints
+}
+
+fn truncated<T: Float + Ordered>(x: Rank) -> Int? { value_at<T>(x).to_int() }
 
 // What a number truncates to, or one past the end of Int's range if it's beyond that.
 pub spec fn whole_part<T: Float + Ordered>(x: Rank) -> Int {
@@ -81,6 +127,33 @@ pub spec fn whole_part<T: Float + Ordered>(x: Rank) -> Int {
     Int.max_value() + 1
   } else {
     Int.min_value() - 1
+  }
+}
+
+// Whether ranges are in order, with none empty and no two touching.
+pub spec fn rise_with_gaps(ranges: [IntRange]) -> Bool {
+  every i in 0..ranges.size {
+    ranges[i].low <= ranges[i].high and (i == 0 or ranges[i - 1].high + 1 < ranges[i].low)
+  }
+}
+
+pub spec fn has_whole_parts<T: Float + Ordered>(ranges: [IntRange], spans: [Span]) -> Bool {
+  every x: Rank {
+    if covers(spans, x) and number_ranks<T>().has(x) {
+      any range in ranges { range.low <= whole_part<T>(x) <= range.high }
+    }
+  }
+}
+
+pub spec fn ends_are_whole_parts<T: Float + Ordered>(ranges: [IntRange], spans: [Span]) -> Bool {
+  every range in ranges {
+    is_whole_part<T>(range.low, spans) and is_whole_part<T>(range.high, spans)
+  }
+}
+
+spec fn is_whole_part<T: Float + Ordered>(n: Int, spans: [Span]) -> Bool {
+  any x: Rank {
+    covers(spans, x) and number_ranks<T>().has(x) and whole_part<T>(x) == n
   }
 }
 
@@ -102,7 +175,7 @@ proof fn nearest_keeps_order<T: Float + Ordered>(a: Int, b: Int) {
   prove if b > 0 { T(b) > 0.0 }
 }
 
-pub proof fn truncation_keeps_order<T: Float + Ordered>(x: Rank, y: Rank) {
+proof fn truncation_keeps_order<T: Float + Ordered>(x: Rank, y: Rank) {
   require number_ranks<T>().has(x), number_ranks<T>().has(y), x <= y
   claim whole_part<T>(x) <= whole_part<T>(y)
 
