@@ -89,22 +89,21 @@ The work depends on the number of ranges and not of members. On a range or two, 
 ## What's proved
 Each of these is proved for both F32 and F64.
 - **Sets.** The calls that make or combine sets, in the table's first two rows, give exactly the values that they should. `count()` is the number of a set's members. `has_nan`, `has_infinity`, `has_all`, `is_empty`, `least` and `greatest` answer correctly. `ranges()` gives the members in order, in the fewest ranges. `coarsened()` loses no member, and adds no zero, infinity or NaN.
-- **No result is lost.** Arithmetic, square roots, minimums, maximums, rounding and conversions have every result that the machine can produce. This rests on facts 1 and 2 below.
-- **No warning is false.** Each zero, infinity or NaN in such a result, and each end of its ranges, really comes from members of the operands, given fact 2. `to_ints` refuses exactly the members that don't convert, and its ranges are in order and never touch.
+- **No result is lost.** Arithmetic, square roots, minimums, maximums, rounding and conversions have every result that the machine can produce. This rests on facts 1 and 2 below. The sign of a zero from `to_f32` is only tested.
+- **No warning is false.** Each zero, infinity or NaN in such a result, and each end of its ranges, really comes from members of the operands. For rounding and `to_f32`, that leaves out the sign of a zero, which is only tested. `to_ints` refuses exactly the members that don't convert, and its ranges are in order and never touch.
 - **Comparisons.** A split's sides have exactly the members that can pass and that can fail.
 - **Narrowing** adds no value, and keeps every solution, given fact 1. Each zero, infinity, NaN and end of a range that it keeps is part of a solution, so an impossible sum gives empty sets.
-- **A check never clears an input that goes wrong.** Safe means that there's none, and its set has every result. Undecided leaves each in one of its parts. This rests on all four facts below.
+- **A check never clears an input that goes wrong.** Safe means that there's none, and its set has every result. Undecided leaves each in one of its parts. This rests on all three facts below.
 - **Unsafe is never a false alarm.** The values are members of the sets that you gave, and the run goes wrong in the way, at the step and with the operands given. A member may be one that you didn't mean: `from_ints(1, 10)` has 2.5.
 - **`run`** gives the formula's result on the machine.
 - **No call on sets panics or runs forever,** unless memory runs out. This covers the calls in the table above, which proved.stet lists.
 
 The proofs about `check` and `run` start from the formula as it was built. That a builder makes the formula that you described is only tested.
 
-The prover knows too little about floats to show these four facts, so they're only tested. If one step's answer rests on a fact, so do those of the steps that use it.
+The prover knows too little about floats to show these three facts, so they're only tested. If one step's answer rests on a fact, so do those of the steps that use it.
 1. **A sum that cancels leaves a whole number of the gaps between floats** (core/spacing.stet). A sum cancels if it isn't zero, and is smaller in size than both operands. Only such sums need this fact, so `plus` and `minus` always find one that overflows, or is NaN or zero. But an answer that 1 / (x - y) can't overflow may rest on it.
-2. **Rounding keeps a number's sign, even if it gives a zero.** For `floor`, `ceil`, `trunc`, `round`, `round_half_even` and `to_f32`, it's proved whether a result has a zero, but not which one. The sign of an infinity from 1 / x.floor() rests on this.
-3. **Rounding to a whole number gives nothing between 0 and 1 in size** (core/rounding.stet). Only a check uses this.
-4. **b - a is the negation of a - b** (core/symmetry.stet). Only a check uses this, and only for a difference whose size a guard compares, in a formula that has it both ways round.
+2. **Rounding to a whole number keeps a number's sign, even if it gives a zero, and gives nothing between 0 and 1 in size** (core/rounding.stet). Without this fact, it's proved whether a result of `floor`, `ceil`, `trunc`, `round` or `round_half_even` has a zero, but not which one. So the sign of an infinity from 1 / x.floor() rests on it. Only a check uses the gap between 0 and 1.
+3. **b - a is the negation of a - b** (core/symmetry.stet). Only a check uses this, and only for a difference whose size a guard compares, in a formula that has it both ways round.
 
 ## What's only tested
 The tests try every member of small sets on the machine, and samples of wide ones, mostly near the places where floats overflow, underflow or change their spacing.

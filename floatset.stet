@@ -7,7 +7,7 @@ pub module
 part proofs/floatset, proofs/rounding
 
 import ./core/arithmetic {
-  Operation, combined, is_result, on_machine, ranks_decide_result, result_rank,
+  BinaryOperation, combined, is_result, on_machine, ranks_decide_result, result_rank,
 }
 import ./core/integers { convertible, nearest_floats, whole_part, whole_part_decides, whole_parts }
 import ./core/narrowing { ends_have_partners, narrowed }
@@ -677,7 +677,7 @@ pub fn FloatSet.max_ignoring_nan(self, other: FloatSet<T>) -> FloatSet<T> {
   @combine(:max_ignoring_nan, other)
 }
 
-fn FloatSet.combine(self, operation: Operation, other: FloatSet<T>) -> FloatSet<T> {
+fn FloatSet.combine(self, operation: BinaryOperation, other: FloatSet<T>) -> FloatSet<T> {
   claim every x: T, y: T {
     if @has(x) and other.has(y) and (operation != :add or obeys_spacing(x, y)) {
       result.has(on_machine(operation, x, y))

@@ -16,9 +16,9 @@ import ./spacing {
 import ./spans { Gatherer, Rank, RankSet, Span, covers, is_subset }
 
 // To subtract, add the negation. IEEE 754 defines x - y as x + -y.
-pub type Operation = add | multiply | divide | min | max | min_ignoring_nan | max_ignoring_nan
+pub type BinaryOperation = add | multiply | divide | min | max | min_ignoring_nan | max_ignoring_nan
 
-pub fn on_machine<T: Float + Ordered>(operation: Operation, x: T, y: T) -> T {
+pub fn on_machine<T: Float + Ordered>(operation: BinaryOperation, x: T, y: T) -> T {
   match operation {
     :add => x + y
     :multiply => x * y
@@ -30,7 +30,7 @@ pub fn on_machine<T: Float + Ordered>(operation: Operation, x: T, y: T) -> T {
   }
 }
 
-pub fn result_rank<T: Float + Ordered>(operation: Operation, x: Rank, y: Rank) -> Rank {
+pub fn result_rank<T: Float + Ordered>(operation: BinaryOperation, x: Rank, y: Rank) -> Rank {
   require all_ranks<T>().has(x) and all_ranks<T>().has(y)
   claim all_ranks<T>().has(result)
 
@@ -38,7 +38,7 @@ pub fn result_rank<T: Float + Ordered>(operation: Operation, x: Rank, y: Rank) -
 }
 
 // Bounds what an operation gives for a member of each set.
-pub fn combined<T: Float + Ordered>(operation: Operation, a: RankSet, b: RankSet) -> RankSet {
+pub fn combined<T: Float + Ordered>(operation: BinaryOperation, a: RankSet, b: RankSet) -> RankSet {
   claim every x: T, y: T {
     if (operation != :add or obeys_spacing(x, y))
         and covers(a.spans, rank_of(x))
@@ -90,7 +90,7 @@ pub fn combined<T: Float + Ordered>(operation: Operation, a: RankSet, b: RankSet
 }
 
 // Bounds what an operation gives for a member of each piece.
-pub fn results_of<T: Float + Ordered>(operation: Operation, a: Span, b: Span) -> List<Span> {
+pub fn results_of<T: Float + Ordered>(operation: BinaryOperation, a: Span, b: Span) -> List<Span> {
   proved require is_piece<T>(a) and is_piece<T>(b)
   claim has_results<T>(operation, a, b, result)
   claim every span in result { is_tight<T>(operation, a, b, span) }
@@ -109,7 +109,7 @@ pub fn results_of<T: Float + Ordered>(operation: Operation, a: Span, b: Span) ->
   }
 }
 
-fn corner_bounds<T: Float + Ordered>(operation: Operation, a: Span, b: Span) -> Span {
+fn corner_bounds<T: Float + Ordered>(operation: BinaryOperation, a: Span, b: Span) -> Span {
   proved require is_piece<T>(a) and is_piece<T>(b)
   proved require not can_cancel<T>(operation, a.low, b.low)
   claim all_ranks<T>().has_all(result)
@@ -196,7 +196,7 @@ fn difference_rank<T: Float + Ordered>(x: Rank, y: Rank) -> Rank {
 }
 
 pub spec fn has_results<T: Float + Ordered>(
-  operation: Operation,
+  operation: BinaryOperation,
   a: Span,
   b: Span,
   found: [Span],
@@ -213,7 +213,7 @@ pub spec fn has_results<T: Float + Ordered>(
 }
 
 spec fn has_all_results<T: Float + Ordered>(
-  operation: Operation,
+  operation: BinaryOperation,
   rows: [Span],
   columns: [Span],
   found: [Span],
@@ -224,7 +224,7 @@ spec fn has_all_results<T: Float + Ordered>(
 }
 
 pub spec fn is_result<T: Float + Ordered>(
-  operation: Operation,
+  operation: BinaryOperation,
   a: [Span],
   b: [Span],
   rank: Int,
@@ -240,7 +240,7 @@ pub spec fn is_result<T: Float + Ordered>(
 
 // Whether both ends of a span are results for two pieces, with no special value between them.
 pub spec fn is_tight<T: Float + Ordered>(
-  operation: Operation,
+  operation: BinaryOperation,
   a: Span,
   b: Span,
   span: Span,
@@ -250,7 +250,7 @@ pub spec fn is_tight<T: Float + Ordered>(
     and have_same_sign<T>(span.low, span.high)
 }
 
-spec fn gives<T: Float + Ordered>(operation: Operation, a: Span, b: Span, rank: Int) -> Bool {
+spec fn gives<T: Float + Ordered>(operation: BinaryOperation, a: Span, b: Span, rank: Int) -> Bool {
   any x: Rank, y: Rank {
     a.has(x)
       and b.has(y)
@@ -260,7 +260,7 @@ spec fn gives<T: Float + Ordered>(operation: Operation, a: Span, b: Span, rank: 
   }
 }
 
-spec fn can_cancel<T: Float + Ordered>(operation: Operation, x: Int, y: Int) -> Bool {
+spec fn can_cancel<T: Float + Ordered>(operation: BinaryOperation, x: Int, y: Int) -> Bool {
   operation == :add
     and ((positives<T>().has(x) and negatives<T>().has(y))
       or (negatives<T>().has(x) and positives<T>().has(y)))

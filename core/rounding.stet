@@ -1,5 +1,5 @@
-// What the proof of a check takes as given about rounding to a whole number, since the prover knows
-// only that it keeps numbers in order. rounding.tests checks it.
+// Fact 2 of the three in README.md. The proofs take it as given, since the prover knows only that
+// rounding to a whole number keeps numbers in order. rounding.tests checks it.
 import ./ranks { rank_of }
 
 // Whether a rounded number has the sign that it had, even as a zero, and isn't between 0 and 1 in

@@ -1,4 +1,4 @@
-// These check obeys_rounding, which the proof of a check takes as given.
+// These check obeys_rounding, which the proofs about rounding and checks take as given.
 import ./ranks { all_ranks, infinity_rank, value_at }
 
 fn check_powers_of_two<T: Float + Ordered>() {

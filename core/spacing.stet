@@ -1,5 +1,5 @@
-// The one fact about IEEE 754 that the proofs take as given, since the prover knows how floats are
-// ordered but not how they're spaced. spacing.tests checks it.
+// Fact 1 of the three in README.md. The proofs take it as given, since the prover knows how floats
+// are ordered but not how they're spaced. spacing.tests checks it.
 //
 // Each float is a whole number of steps, where a step is the gap below it or below any smaller
 // positive float. So when two floats cancel, what's left is a whole number of those steps too.

@@ -85,7 +85,7 @@ pub spec fn looks_back(node: Node, at: Int) -> Bool {
   }
 }
 
-// Whether a run obeys the three facts about floats that the proofs take as given.
+// Whether a run obeys README.md's three facts about floats, which the proofs take as given.
 pub spec fn obeys_facts<T: Float + Ordered>(nodes: [Node], point: [T]) -> Bool {
   opaque
 

@@ -39,7 +39,7 @@ fn Bound.new(
 }
 
 // A step's bound for the points that reach a scope.
-data Fact<T: Float + Ordered> { scope: Size, bound: Bound<T> }
+data ScopedBound<T: Float + Ordered> { scope: Size, bound: Bound<T> }
 
 data Scene<T: Float + Ordered> {
   nodes: [Node],
@@ -52,19 +52,19 @@ data Scene<T: Float + Ordered> {
 type Walk<T: Float + Ordered> {
   scene: Scene<T>,
   scope: Size,
-  is_open: List<Bool>,         // For each scope, whether it's been entered and not yet left.
-  facts: List<List<Fact<T>>>,  // For each step, with the newest last.
-  outcomes: List<Bound<T>?>,   // For each scope that's finished, the bound of its branch.
+  is_open: List<Bool>,                // For each scope, whether it's been entered and not yet left.
+  known: List<List<ScopedBound<T>>>,  // For each step, with the newest last.
+  branch_bounds: List<Bound<T>?>,     // There's one for each scope that's finished.
   unions: Unions,
 }
   claim every outer, is_open in @is_open {
     if is_open { encloses(@scene.scopes, outer, @scope) }
   }
-  claim every at, known in @facts {
-    every fact in known { @scene.is_bound(fact.scope, at, fact.bound) }
+  claim every at, bounds in @known {
+    every scoped in bounds { @scene.is_bound(scoped.scope, at, scoped.bound) }
   }
-  claim every branch, outcome in @outcomes {
-    if outcome is some(bound) { @scene.is_outcome(branch, bound) }
+  claim every branch, finished in @branch_bounds {
+    if finished is some(bound) { @scene.is_branch_bound(branch, bound) }
   }
   claim every method { identical(@scene, old @scene) }
 
@@ -82,8 +82,8 @@ pub fn assess<T: Float + Ordered>(nodes: [Node], plan: Plan, sets: [FloatSet<T>]
     scene,
     scope: outermost,
     is_open: List.filled_by(plan.scopes.size, scope => scope == outermost),
-    facts: List.filled(nodes.size, List<Fact<T>>()),
-    outcomes: List<Bound<T>?>.filled(plan.scopes.size, none),
+    known: List.filled(nodes.size, List<ScopedBound<T>>()),
+    branch_bounds: List<Bound<T>?>.filled(plan.scopes.size, none),
     unions: Unions.new(),
   }
 
@@ -115,7 +115,7 @@ fn Walk.learn(edit self, at: Size, take bound: Bound<T>) {
   proved require @scene.is_bound(@scope, at, bound)
   claim @scope == old @scope
 
-  @facts[at].push(Fact { scope: @scope, bound })
+  @known[at].push(ScopedBound { scope: @scope, bound })
 }
 
 // The closest bound on a step that holds in this scope. Those of finished scopes are dropped.
@@ -123,13 +123,13 @@ fn Walk.recall(edit self, at: Size) -> Bound<T>? {
   claim @scope == old @scope
   claim if result is some(bound) { @scene.is_bound(@scope, at, bound) }
 
-  while @facts[at].last() is some(fact) {
-    if @is_open[fact.scope] {
-      proof holds_further_in(@scene, fact.scope, @scope, at, fact.bound)
-      return fact.bound
+  while @known[at].last() is some(scoped) {
+    if @is_open[scoped.scope] {
+      proof holds_further_in(@scene, scoped.scope, @scope, at, scoped.bound)
+      return scoped.bound
     }
 
-    @facts[at].pop()
+    @known[at].pop()
   }
 
   none
@@ -188,10 +188,10 @@ fn Walk.leave(edit self) {
   @finish(@operand(choice.branch(branch.passes)))
 }
 
-fn Walk.finish(edit self, take outcome: Bound<T>) {
-  proved require @scene.is_outcome(@scope, outcome)
+fn Walk.finish(edit self, take bound: Bound<T>) {
+  proved require @scene.is_branch_bound(@scope, bound)
 
-  @outcomes[@scope] = outcome
+  @branch_bounds[@scope] = bound
   @is_open[@scope] = false
   @scope = @scene.branch(@scope).0.parent
 }
@@ -208,8 +208,8 @@ fn Walk.join(edit self, passing: Size, failing: Size) {
   if @scene.nodes[at].operands().any(operand => operand >= at) { panic("operands come first") }
   proof branches_cover(@scene, passing, failing, branch, choice)
   (a, b) = (@operand(choice.left), @operand(choice.right))
-  c = @outcomes[passing] else panic("a branch is finished before it's joined")
-  d = @outcomes[failing] else panic("a branch is finished before it's joined")
+  c = @branch_bounds[passing] else panic("a branch is finished before it's joined")
+  d = @branch_bounds[failing] else panic("a branch is finished before it's joined")
 
   values = @within_known(at, limited(c.values.union(d.values)))
   (in_guard, in_branches) = (@unions.of(a.may_fail, b.may_fail), @unions.of(c.may_fail, d.may_fail))

@@ -121,7 +121,7 @@ proof fn abs_moves_one_way<T: Float + Ordered>() {
 }
 
 proof fn results_have_operands<T: Float + Ordered>(
-  operation: Operation,
+  operation: BinaryOperation,
   a: FloatSet<T>,
   b: FloatSet<T>,
   z: T,

@@ -34,7 +34,7 @@ proof fn quotient_opposes_divisor<T: Float + Ordered>(a: T, b: T, y: T) {
   if y.is_finite() and y < 0.0 { prove y / a <= y / b }
 }
 
-proof fn choice_moves_one_way<T: Float + Ordered>(operation: Operation, a: T, b: T, y: T) {
+proof fn choice_moves_one_way<T: Float + Ordered>(operation: BinaryOperation, a: T, b: T, y: T) {
   require operation is :min | :max | :min_ignoring_nan | :max_ignoring_nan, are_alike(a, b)
   claim precedes(on_machine(operation, a, y), on_machine(operation, b, y))
   claim precedes(on_machine(operation, y, a), on_machine(operation, y, b))
@@ -61,7 +61,7 @@ proof fn choice_follows_ranks<T: Float + Ordered>(x: T, y: T) {
 }
 
 // Whichever operand x is, its result is between those for the ends of its piece.
-proof fn between_ends<T: Float + Ordered>(operation: Operation, a: Span, x: Rank, y: Rank) {
+proof fn between_ends<T: Float + Ordered>(operation: BinaryOperation, a: Span, x: Rank, y: Rank) {
   require is_piece<T>(a), a.has(x), all_ranks<T>().has(y)
   claim is_between(
     result_rank<T>(operation, a.low, y),
@@ -100,7 +100,7 @@ proof fn between_ends<T: Float + Ordered>(operation: Operation, a: Span, x: Rank
 }
 
 spec fn is_within_corners<T: Float + Ordered>(
-  operation: Operation,
+  operation: BinaryOperation,
   a: Span,
   b: Span,
   x: Rank,
@@ -122,7 +122,7 @@ spec fn is_within_corners<T: Float + Ordered>(
 }
 
 proof fn within_corners<T: Float + Ordered>(
-  operation: Operation,
+  operation: BinaryOperation,
   a: Span,
   b: Span,
   x: Rank,
@@ -137,7 +137,7 @@ proof fn within_corners<T: Float + Ordered>(
 }
 
 // Which NaN an operand is makes no difference to the result's rank.
-pub proof fn ranks_decide_result<T: Float + Ordered>(operation: Operation, x: T, y: T) {
+pub proof fn ranks_decide_result<T: Float + Ordered>(operation: BinaryOperation, x: T, y: T) {
   claim result_rank<T>(operation, rank_of(x), rank_of(y)) == rank_of(on_machine(operation, x, y))
 
   prove if x.is_nan() {

@@ -25,7 +25,7 @@ proof fn quotients_share_sign<T: Float + Ordered>(a: T, b: T, y: T) {
 }
 
 // Whichever operand a piece is, the results for its ends have the same sign.
-proof fn signs_agree<T: Float + Ordered>(operation: Operation, a: Span, y: Rank) {
+proof fn signs_agree<T: Float + Ordered>(operation: BinaryOperation, a: Span, y: Rank) {
   require is_piece<T>(a), all_ranks<T>().has(y), not can_cancel<T>(operation, a.low, y)
   claim have_same_sign<T>(result_rank<T>(operation, a.low, y), result_rank<T>(operation, a.high, y))
   claim have_same_sign<T>(result_rank<T>(operation, y, a.low), result_rank<T>(operation, y, a.high))
@@ -67,7 +67,7 @@ proof fn difference_is_result<T: Float + Ordered>(a: Span, b: Span, x: Rank, y: 
 }
 
 proof fn promises_are_results<T: Float + Ordered>(
-  operation: Operation,
+  operation: BinaryOperation,
   row: Span,
   column: Span,
   a: [Span],

@@ -56,7 +56,7 @@ spec fn Scene.is_bound(self, scope: Int, at: Int, bound: Bound<T>) -> Bool {
   @has_values(scope, at, bound.values) and (bound.may_fail is not none or @never_fails(scope, at))
 }
 
-spec fn Scene.is_outcome(self, scope: Int, bound: Bound<T>) -> Bool {
+spec fn Scene.is_branch_bound(self, scope: Int, bound: Bound<T>) -> Bool {
   some(:branch(branch)) = @scopes.get(scope) else return false
   some(:choice(choice)) = @nodes.get(branch.choice) else return false
   @is_bound(scope, choice.branch(branch.passes), bound)
