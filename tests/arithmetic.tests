@@ -1,26 +1,12 @@
 import floatset { FloatSet }
 import random
-import ./samples {
+import ./helpers/machine { Binary, binary_result }
+import ./helpers/samples {
   after, critical_members, draw_small, draw_wide, expect_tight, is_listed, parts_of, run_from,
   special_values,
 }
 
 const infinity = F64.infinity()
-
-type Binary = plus | minus | times | divided_by | min | max | min_ignoring_nan | max_ignoring_nan
-
-fn on_machine<T: Float + Ordered>(operation: Binary, x: T, y: T) -> T {
-  match operation {
-    :plus => x + y
-    :minus => x - y
-    :times => x * y
-    :divided_by => x / y
-    :min => min(x, y)
-    :max => max(x, y)
-    :min_ignoring_nan => x.min_ignoring_nan(y)
-    :max_ignoring_nan => x.max_ignoring_nan(y)
-  }
-}
 
 fn on_sets<T: Float + Ordered>(operation: Binary, a: FloatSet<T>, b: FloatSet<T>) -> FloatSet<T> {
   match operation {
@@ -36,7 +22,7 @@ fn on_sets<T: Float + Ordered>(operation: Binary, a: FloatSet<T>, b: FloatSet<T>
 }
 
 fn every_result<T: Float + Ordered>(operation: Binary, xs: [T], ys: [T]) -> List<T> {
-  xs.flat_map(x => ys.map(y => on_machine(operation, x, y)))
+  xs.flat_map(x => ys.map(y => binary_result(operation, x, y)))
 }
 
 fn check_every_pair<T: Float + Ordered>(xs: [T], ys: [T]) {

@@ -1,8 +1,8 @@
 // A formula doesn't depend on what else its builder has made.
 import floatset { FloatSet, Formula, FormulaBuilder, Step, Verdict }
 import random { Rng }
-import ./model { Line, add_size_guard, built, draw_recipe, inputs_of }
-import ./samples { draw_wide }
+import ./helpers/model { Line, add_size_guard, built, draw_recipe, inputs_of }
+import ./helpers/samples { draw_wide }
 
 fn make_long_sum(edit f: FormulaBuilder<F64>, terms: Int) {
   var total = f.constant(0.0)

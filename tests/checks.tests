@@ -2,8 +2,9 @@
 import floatset { BadInput, Comparison, Counterexample, FloatSet, FormulaBuilder, Verdict }
 import random { Rng }
 import ./cases { counterexample_of, results_of }
-import ./model { Line, Model, Unary, add_size_guard, built, draw_recipe, draw_value, inputs_of }
-import ./samples { Sample, draw_wide, is_same, run_from }
+import ./helpers/machine { Unary }
+import ./helpers/model { Line, Model, add_size_guard, built, draw_recipe, draw_value, inputs_of }
+import ./helpers/samples { Sample, draw_wide, is_same, run_from }
 
 // Every way to take one listed member for each input.
 fn combinations<T: Float + Ordered>(inputs: [(Text, Sample<T>)]) -> List<List<(Text, T)>> {

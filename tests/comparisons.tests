@@ -1,23 +1,13 @@
 import floatset { Comparison, FloatSet }
 import random
-import ./samples { draw_number, draw_small, draw_wide, special_values }
-
-fn on_machine<T: Float + Ordered>(comparison: Comparison, x: T, y: T) -> Bool {
-  match comparison {
-    :less => x < y
-    :less_or_equal => x <= y
-    :equal => x == y
-    :not_equal => x != y
-    :greater_or_equal => x >= y
-    :greater => x > y
-  }
-}
+import ./helpers/machine { passes }
+import ./helpers/samples { draw_number, draw_small, draw_wide, special_values }
 
 fn check_every_pair<T: Float + Ordered>(xs: [T], ys: [T]) {
   for comparison in Comparison.all {
     split = FloatSet.of(xs).split_against(comparison, FloatSet.of(ys))
-    passing = xs.filter(x => ys.any(y => on_machine(comparison, x, y)))
-    failing = xs.filter(x => ys.any(y => not on_machine(comparison, x, y)))
+    passing = xs.filter(x => ys.any(y => passes(comparison, x, y)))
+    failing = xs.filter(x => ys.any(y => not passes(comparison, x, y)))
     expect split.passing == FloatSet.of(passing) and split.failing == FloatSet.of(failing)
   }
 }
@@ -50,9 +40,7 @@ test "a split by one bound puts each member of a wide set on one side" (seed: u6
     split = a.set.split(comparison, bound)
     expect split.passing.union(split.failing) == a.set
     expect split.passing.count() + split.failing.count() == a.set.count()
-    for x in a.members {
-      expect split.passing.has(x) == on_machine(comparison, x, bound)
-    }
+    for x in a.members { expect split.passing.has(x) == passes(comparison, x, bound) }
   }
 }
 

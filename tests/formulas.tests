@@ -2,8 +2,8 @@ import floatset { BadInput, Comparison, FormulaBuilder }
 import random { Rng }
 import sim
 import tasks
-import ./model { Model, built, draw_recipe, draw_value, inputs_of }
-import ./samples { is_same }
+import ./helpers/model { Model, built, draw_recipe, draw_value, inputs_of }
+import ./helpers/samples { is_same }
 
 fn check_run<T: Float + Ordered>(edit rng: Rng) {
   lines = draw_recipe<T>(edit rng, rng.below(8))

@@ -2,8 +2,8 @@
 import floatset { Comparison, FloatSet, FormulaBuilder }
 import random
 import ./cases { results_of }
-import ./model { passes }
-import ./samples { draw_small }
+import ./helpers/machine { passes }
+import ./helpers/samples { draw_small }
 
 test "each thing compared has just the values that reach a branch" (seed: u64) {
   var rng = random.new(seed), f = FormulaBuilder<F64>()

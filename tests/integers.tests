@@ -1,6 +1,6 @@
 import floatset { FloatSet, IntRange }
 import random { Rng }
-import ./samples { before, critical_members, draw_small, draw_wide, expect_tight, run_from }
+import ./helpers/samples { before, critical_members, draw_small, draw_wide, expect_tight, run_from }
 
 type Width = Int where 0 <= it <= 40
 

@@ -1,7 +1,7 @@
 // An unsafe answer says what each of its labels stands for.
 import floatset { FloatSet, FormulaBuilder }
 import random
-import ./model { built, draw_recipe, draw_value, inputs_of }
+import ./helpers/model { built, draw_recipe, draw_value, inputs_of }
 
 test "an unsafe answer defines the label that it mentions, and no other" {
   var f = FormulaBuilder<F64>()

@@ -1,6 +1,6 @@
 import floatset { FloatSet, narrow_difference, narrow_sum }
 import random { Rng }
-import ./samples {
+import ./helpers/samples {
   after, before, draw_number, draw_small, draw_wide, expect_tight, promised, run_from,
 }
 

@@ -1,4 +1,5 @@
 import floatset { BadRange, FloatSet }
+import ./helpers/samples { is_listed }
 
 const infinity = F64.infinity()
 const nan = F64.nan()
@@ -67,8 +68,6 @@ test "sets combine as lists of their members do" (first: List<F32>, second: List
 fn key(x: F32) -> u32? {
   if x.is_nan() { none } else { x.bits() }
 }
-
-fn is_listed(x: F32, values: [F32]) -> Bool { values.any(y => key(y) == key(x)) }
 
 test "a set prints its ranges and its special values" {
   expect "{FloatSet<F64>.empty()}" == "\{}"

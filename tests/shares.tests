@@ -2,7 +2,7 @@
 import floatset { FloatSet, FormulaBuilder, Step, Verdict }
 import random { Rng }
 import ./cases { budget, counterexample_of }
-import ./samples { run_from }
+import ./helpers/samples { run_from }
 
 fn up_to(name: Str, high: F64, low: F64 = 0.0) -> (Text, FloatSet<F64>) {
   (Text(name), FloatSet.between(low, high))

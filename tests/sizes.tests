@@ -2,8 +2,8 @@
 import floatset { Comparison, FloatSet, FormulaBuilder, Step }
 import random { Rng }
 import ./cases { results_of }
-import ./model { passes }
-import ./samples { after, before, draw_small }
+import ./helpers/machine { passes }
+import ./helpers/samples { after, before, draw_small }
 
 // The ways to write one side of a guard.
 type Form = plain | abs | squared | times

@@ -1,22 +1,7 @@
 import floatset { FloatSet }
 import random
-import ./samples { critical_members, draw_small, draw_wide, expect_tight, parts_of }
-
-type Unary = negated | abs | squared | sqrt | floor | ceil | trunc | round | round_half_even
-
-fn on_machine<T: Float + Ordered>(operation: Unary, x: T) -> T {
-  match operation {
-    :negated => -x
-    :abs => x.abs()
-    :squared => x * x
-    :sqrt => x.sqrt()
-    :floor => x.floor()
-    :ceil => x.ceil()
-    :trunc => x.trunc()
-    :round => x.round()
-    :round_half_even => x.round_half_even()
-  }
-}
+import ./helpers/machine { Unary, unary_result }
+import ./helpers/samples { critical_members, draw_small, draw_wide, expect_tight, parts_of }
 
 fn on_set<T: Float + Ordered>(operation: Unary, set: FloatSet<T>) -> FloatSet<T> {
   match operation {
@@ -35,7 +20,7 @@ fn on_set<T: Float + Ordered>(operation: Unary, set: FloatSet<T>) -> FloatSet<T>
 fn check_small<T: Float + Ordered>(edit rng: random.Rng) {
   a = draw_small<T>(edit rng)
   for operation in Unary.all {
-    expect_tight(on_set(operation, a.set), a.members.map(x => on_machine(operation, x)))
+    expect_tight(on_set(operation, a.set), a.members.map(x => unary_result(operation, x)))
   }
 
   expect_tight(a.set.to_f32(), a.members.map(x => F32(x)))
@@ -54,7 +39,7 @@ fn check_wide<T: Float + Ordered>(edit rng: random.Rng) {
   a = draw_wide<T>(edit rng)
   for operation in Unary.all {
     results = on_set(operation, a.set)
-    for x in a.members { expect results.has(on_machine(operation, x)) }
+    for x in a.members { expect results.has(unary_result(operation, x)) }
   }
 
   for x in a.members {
@@ -74,7 +59,7 @@ fn check_wide_is_tight<T: Float + Ordered>(a: FloatSet<T>) {
   xs = critical_members(a, a)
   for operation in Unary.all {
     results = on_set(operation, a)
-    expect_tight(results, xs.map(x => on_machine(operation, x)))
+    expect_tight(results, xs.map(x => unary_result(operation, x)))
 
     // The gaps between the operand's ranges aren't filled in.
     var by_parts = FloatSet<T>.empty()
