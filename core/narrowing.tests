@@ -1,4 +1,5 @@
 import random { Rng }
+import ./powers { floats_per_power }
 
 // Draws a distance in ranks, as likely to be tiny as huge.
 fn draw_distance(edit rng: Rng) -> Int { rng.below(1 << rng.below(60)) }
@@ -7,11 +8,10 @@ fn draw_distance(edit rng: Rng) -> Int { rng.below(1 << rng.below(60)) }
 // has it.
 fn check_real_difference<T: Float + Ordered>(edit rng: Rng) {
   largest = positives<T>().high
-  floats_per_power = rank_of(T(2.0)) - rank_of(T(1.0))
-  power = rng.below(largest / floats_per_power + 2) * floats_per_power
-  x = (
-    power + if rng.below(2) == 0 { rng.below(5) - 2 } else { rng.below(floats_per_power) }
-  ).clamp(1, largest - 1)
+  per_power = floats_per_power<T>()
+  power = rng.below(largest / per_power + 2) * per_power
+  offset = if rng.below(2) == 0 { rng.below(5) - 2 } else { rng.below(per_power) }
+  x = (power + offset).clamp(1, largest - 1)
   y = x + 1 + draw_distance(edit rng) % (largest - x)
   difference = rank_of(value_at<T>(y) - value_at<T>(x))
   around = Span {

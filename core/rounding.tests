@@ -1,8 +1,9 @@
 // These check obeys_rounding, which the proofs about rounding and checks take as given.
+import ./powers { floats_per_power }
 import ./ranks { all_ranks, infinity_rank, value_at }
 
 fn check_powers_of_two<T: Float + Ordered>() {
-  for power in 0..=infinity_rank<T>() by rank_of(T(2.0)) - rank_of(T(1.0)) {
+  for power in 0..=infinity_rank<T>() by floats_per_power<T>() {
     for rank in power - 1..=power + 1 {
       expect rounds_well(value_at<T>(rank)) and rounds_well(-value_at<T>(rank))
     }

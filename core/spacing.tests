@@ -1,8 +1,7 @@
 // These check obeys_spacing, which the proofs about sums and narrowing take as given.
 import random { Rng }
+import ./powers { floats_per_power }
 import ./ranks { infinity_rank }
-
-fn floats_per_power<T: Float + Ordered>() -> Int { rank_of(T(2.0)) - rank_of(T(1.0)) }
 
 // Expects two positive floats to cancel to whole steps, with either sign and in either order.
 fn expect_whole_steps<T: Float + Ordered>(x: T, y: T, at: T) {

@@ -1,6 +1,7 @@
 // These check obeys_symmetry, which the proof of a check takes as given.
 import random { Rng }
-import ./ranks { infinity_rank, rank_of, value_at }
+import ./powers { floats_per_power }
+import ./ranks { infinity_rank, value_at }
 
 fn expect_symmetry<T: Float + Ordered>(x: T, y: T) {
   for (a, b) in [(x, y), (x, -y), (-x, y), (-x, -y)] { expect obeys_symmetry(a, b) }
@@ -8,7 +9,7 @@ fn expect_symmetry<T: Float + Ordered>(x: T, y: T) {
 
 // Adding half of a float's step is a tie, which is where the two signs could round differently.
 fn check_ties<T: Float + Ordered>() {
-  for power in 0..=infinity_rank<T>() by rank_of(T(2.0)) - rank_of(T(1.0)) {
+  for power in 0..=infinity_rank<T>() by floats_per_power<T>() {
     for rank in power - 1..=power + 1 {
       x = value_at<T>(rank)
       step = x - value_at<T>(rank - 1)
