@@ -1,5 +1,6 @@
 // Times the operations on single ranges and on sets with many ranges.
 import floatset { FloatSet, FormulaBuilder, narrow_sum }
+import /tests/helpers/terms { guarded_sum, root_of_excess }
 
 fn time(title: Str, repeats: Int, work: fn(F64) -> FloatSet<F64>) {
   start = Clock.monotonic()
@@ -14,7 +15,7 @@ fn scattered(size: Size) -> FloatSet<F64> { FloatSet.of(List.filled_by(size, i =
 fn time_check(terms: Int, has_doubt: Bool) {
   var f = FormulaBuilder<F64>(), total = f.input("x")
   var sets: List<(Text, FloatSet<F64>)> = [("x", FloatSet.between(1.0, 2.0))]
-  if has_doubt { total = f.sqrt(f.minus(f.abs(total), total)) }
+  if has_doubt { total = root_of_excess(edit f, total) }
   for i in 1..=terms {
     total = f.plus(total, f.times(f.constant(F64(i).sqrt()), f.input("x_{i}")))
     sets.push(("x_{i}", FloatSet.of([0.0, 1.0])))
@@ -28,14 +29,8 @@ fn time_check(terms: Int, has_doubt: Bool) {
 // Each term divides by a difference of its own, under a guard on its size. This times building too.
 fn time_size_guards(terms: Int) {
   start = Clock.monotonic()
-  var f = FormulaBuilder<F64>(), total = f.constant(0.0), sets = List<(Text, FloatSet<F64>)>()
-  (zero, one, limit) = (f.constant(0.0), f.constant(1.0), f.constant(1e-9))
-  for i in 1..=terms {
-    d = f.minus(f.input("b_{i}"), f.input("a_{i}"))
-    total = f.plus(total, f.choice(f.abs(d), :greater, limit, f.divided_by(one, d), zero))
-    for name in ["a", "b"] { sets.push(("{name}_{i}", FloatSet.between(-1000.0, 1000.0))) }
-  }
-
+  var f = FormulaBuilder<F64>()
+  (total, sets) = guarded_sum(edit f, terms)
   answer = "{f.build(total).check(sets, 1)}"
   Console.print("{terms} guards on sizes: {Clock.monotonic() - start}, {answer.cut(',').0}")
 }

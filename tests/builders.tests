@@ -1,31 +1,9 @@
 // A formula doesn't depend on what else its builder has made.
-import floatset { FloatSet, Formula, FormulaBuilder, Step, Verdict }
+import floatset { Formula, FormulaBuilder, Verdict }
 import random { Rng }
 import ./helpers/model { Line, add_size_guard, built, draw_recipe, inputs_of }
 import ./helpers/samples { draw_wide }
-
-fn make_long_sum(edit f: FormulaBuilder<F64>, terms: Int) {
-  var total = f.constant(0.0)
-  for i in 0..terms {
-    d = f.minus(f.input("b_{i}"), f.input("a_{i}"))
-    inverse = f.divided_by(f.constant(1.0), d)
-    total = f.plus(total, f.choice(f.abs(d), :greater, f.constant(1e-9), inverse, f.constant(0.0)))
-  }
-
-  _ = f.build(total)
-}
-
-// Takes t = if x < y then t + 1, else t * 0.5, several times.
-fn choices(edit f: FormulaBuilder<F64>, start: Step, times: Int) -> Step {
-  (x, y, one, half) = (f.input("x"), f.input("y"), f.constant(1.0), f.constant(0.5))
-  var t = start
-  for _ in 0..times { t = f.choice(x, :less, y, f.plus(t, one), f.times(t, half)) }
-  t
-}
-
-fn inputs(names: [Str]) -> List<(Text, FloatSet<F64>)> {
-  names.map(name => (Text(name), FloatSet.between(-1000.0, 1000.0)))
-}
+import ./helpers/terms { choices, guarded_sum, inputs }
 
 fn check_past_the_limit(edit f: FormulaBuilder<F64>) -> Verdict<F64> {
   (d, zero, one) = (f.minus(f.input("b"), f.input("a")), f.constant(0.0), f.constant(1.0))
@@ -37,13 +15,13 @@ fn check_past_the_limit(edit f: FormulaBuilder<F64>) -> Verdict<F64> {
   }
 
   last = f.plus(total, choices(edit f, f.input("x"), 10))
-  f.build(last).check(inputs(["a", "b", "x", "y"]), 1)
+  f.build(last).check(inputs<F64>(["a", "b", "x", "y"]), 1)
 }
 
 test "a formula past the limit on guards gets the same answer from a used builder" {
   var new = FormulaBuilder<F64>(), used = FormulaBuilder<F64>()
   if each(true, false) {
-    make_long_sum(edit used, 1000)
+    _ = used.build(guarded_sum(edit used, 1000).0)
   } else {
     _ = used.build(choices(edit used, used.input("x"), 10))
   }

@@ -1,5 +1,6 @@
 // The owner's cases for checking a formula.
 import floatset { Comparison, Counterexample, FloatSet, Formula, FormulaBuilder, Step, Verdict }
+import ./helpers/terms { inputs }
 
 pub const budget = 100_000
 
@@ -37,7 +38,7 @@ test "a quadratic's root is only safe under a guard" {
   (a, b, c, zero) = (f.input("a"), f.input("b"), f.input("c"), f.constant(0.0))
   d = f.minus(f.times(b, b), f.times(f.times(f.constant(4.0), a), c))
   root = f.divided_by(f.minus(f.sqrt(d), b), f.times(f.constant(2.0), a))
-  sets = ["a", "b", "c"].map(name => (Text(name), FloatSet.between(1.0, 100.0)))
+  sets = inputs(["a", "b", "c"], 1.0, 100.0)
   told = counterexample_of(f.build(root).check(sets, budget))
   expect told.problem == :invalid and told.failing?.operation == :sqrt
   expect f.build(f.choice(d, :greater_or_equal, zero, root, zero)).check(sets, 1) is :safe(_)

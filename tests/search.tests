@@ -1,6 +1,7 @@
 // Checks that spend their budget well, and no more than they're given.
 import floatset { FloatSet, FormulaBuilder }
 import ./cases { counterexample_of }
+import ./helpers/terms { inputs, root_of_excess }
 
 test "inputs that have no bearing on a doubt aren't split" {
   var f = FormulaBuilder<F64>()
@@ -28,14 +29,14 @@ test "a thin surface of failing inputs is found" {
   var f = FormulaBuilder<F64>()
   product = f.times(f.times(f.input("x"), f.input("y")), f.input("z"))
   formula = f.build(f.divided_by(f.constant(1.0), f.minus(product, f.constant(12.345))))
-  sets = ["x", "y", "z"].map(name => (Text(name), FloatSet.between(1.0, 10.0)))
+  sets = inputs(["x", "y", "z"], 1.0, 10.0)
   expect counterexample_of(formula.check(sets, 5000)).problem == :division_by_zero
 }
 
 test "a failure is found beside safe parts that can't be cleared" {
   var f = FormulaBuilder<F64>()
   x = f.input("x")
-  hard = f.sqrt(f.minus(f.abs(x), x))
+  hard = root_of_excess(edit f, x)
   failing = f.sqrt(f.minus(f.abs(f.minus(x, f.constant(1.3))), f.constant(0.001)))
   verdict = f.build(f.plus(hard, failing)).check([("x", FloatSet.between(1.0, 2.0))], 5000)
   expect counterexample_of(verdict).failing?.step == failing
@@ -44,12 +45,12 @@ test "a failure is found beside safe parts that can't be cleared" {
 test "an undecided check has examined just as many parts as its budget" {
   var f = FormulaBuilder<F64>()
   (x, budget) = (f.input("x"), each(1, 2, 100))
-  verdict = f.build(f.sqrt(f.minus(f.abs(x), x))).check([("x", FloatSet.between(1.0, 2.0))], budget)
+  verdict = f.build(root_of_excess(edit f, x)).check([("x", FloatSet.between(1.0, 2.0))], budget)
   expect verdict is :undecided(parts) and parts.size == budget + 1
 }
 
 test "twice the number of values decides, even if only single ones can be cleared" {
   var f = FormulaBuilder<F64>()
   (x, xs) = (f.input("x"), FloatSet.of(List.filled_by(600, i => 3.0.powi(i - 300))))
-  expect f.build(f.sqrt(f.minus(f.abs(x), x))).check([("x", xs)], 1200) is :safe(_)
+  expect f.build(root_of_excess(edit f, x)).check([("x", xs)], 1200) is :safe(_)
 }

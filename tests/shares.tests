@@ -3,19 +3,14 @@ import floatset { FloatSet, FormulaBuilder, Step, Verdict }
 import random { Rng }
 import ./cases { budget, counterexample_of }
 import ./helpers/samples { run_from }
-
-fn up_to(name: Str, high: F64, low: F64 = 0.0) -> (Text, FloatSet<F64>) {
-  (Text(name), FloatSet.between(low, high))
-}
+import ./helpers/terms { inputs, root_of_excess }
 
 // 1 / (x - pole).
 fn inverse(edit f: FormulaBuilder<F64>, x: Step, pole: F64) -> Step {
   f.divided_by(f.constant(1.0), f.minus(x, f.constant(pole)))
 }
 
-// The next three are safe, but no budget here can clear them.
-
-fn root_of_excess(edit f: FormulaBuilder<F64>, x: Step) -> Step { f.sqrt(f.minus(f.abs(x), x)) }
+// Like root_of_excess, the next two are safe, but no budget here can clear them.
 
 fn root_of_spread(edit f: FormulaBuilder<F64>, a: Step, b: Step) -> Step {
   f.sqrt(f.minus(f.max(a, b), f.min(a, b)))
@@ -41,7 +36,7 @@ fn check_beside_hard_term(is_guarded: Bool, is_swapped: Bool, least_y: F64) -> V
   hard = if is_guarded { third_side(edit f, a, b) } else { root_of_spread(edit f, a, b) }
   division = inverse(edit f, f.input("y"), 0.3)
   least_a = if is_guarded { -1000.0 } else { 0.0 }
-  sets = [up_to("y", 1.0, least_y), up_to("a", 1000.0, least_a), up_to("b", 1000.0)]
+  sets = inputs(["y"], least_y, 1.0) + inputs(["a"], least_a) + inputs(["b"], 0.0)
   f.build(sum(edit f, division, hard, is_swapped)).check(sets, budget)
 }
 
@@ -59,7 +54,7 @@ test "it's found if the two terms share their input" {
   x = f.input("x")
   (division, hard) = (inverse(edit f, x, 123.4), root_of_excess(edit f, x))
   formula = f.build(sum(edit f, division, hard, each(false, true)))
-  expect_division_by_zero(formula.check([up_to("x", 1000.0)], budget), "x", 123.4)
+  expect_division_by_zero(formula.check(inputs(["x"], 0.0), budget), "x", 123.4)
 }
 
 test "it's found between two terms that are hard to clear" {
@@ -67,7 +62,7 @@ test "it's found between two terms that are hard to clear" {
   (x, y, a, b) = (f.input("x"), f.input("y"), f.input("a"), f.input("b"))
   first_two = f.plus(root_of_excess(edit f, x), inverse(edit f, y, 0.3))
   formula = f.build(f.plus(first_two, root_of_spread(edit f, a, b)))
-  sets = [up_to("y", 1.0), up_to("x", 1000.0), up_to("a", 1000.0), up_to("b", 1000.0)]
+  sets = inputs(["y"], 0.0, 1.0) + inputs(["x", "a", "b"], 0.0)
   expect_division_by_zero(formula.check(sets, budget), "y", 0.3)
 }
 
@@ -76,17 +71,16 @@ test "it's found if its own operand is hard to clear, on either side of another 
   (x, y, z) = (f.input("x"), f.input("y"), f.input("z"))
   division = inverse(edit f, f.plus(root_of_excess(edit f, x), y), 0.3)
   formula = f.build(sum(edit f, division, root_of_excess(edit f, z), each(false, true)))
-  sets = [up_to("x", 1000.0, 1.0), up_to("y", 1.0), up_to("z", 1000.0)]
+  sets = inputs(["x"], 1.0) + inputs(["y"], 0.0, 1.0) + inputs(["z"], 0.0)
   expect_division_by_zero(formula.check(sets, budget), "y", 0.3)
 }
 
 test "it's found after 20 hard terms, with a turn for each" {
   var f = FormulaBuilder<F64>()
-  var total = f.constant(0.0)
-  var sets: List<(Text, FloatSet<F64>)> = [up_to("y", 1.0)]
+  var total = f.constant(0.0), sets = inputs(["y"], 0.0, 1.0)
   for i in 0..20 {
     total = f.plus(total, root_of_excess(edit f, f.input("x_{i}")))
-    sets.push(up_to("x_{i}", 1000.0))
+    sets.append(inputs(["x_{i}"], 0.0))
   }
 
   formula = f.build(f.plus(total, inverse(edit f, f.input("y"), 0.3)))
@@ -105,7 +99,7 @@ test "twice the number of combinations decides, even if several steps share the 
   expect formula.check([("x", values), ("y", values)], 3198) is :undecided(_)
 }
 
-const names: List<Text> = ["w", "x", "y", "z"]
+const names: [Str; 4] = ["w", "x", "y", "z"]
 
 fn draw_inputs(edit rng: Rng, edit f: FormulaBuilder<F64>) -> (Step, Step) {
   var order = copy names
@@ -145,5 +139,5 @@ test "any failure that's found alone is found among hard terms, in any order" (s
 
   var total = f.constant(0.0)
   for term in terms { total = sum(edit f, total, term, rng.chance(0.5)) }
-  expect f.build(total).check(names.map(name => up_to(name, 1000.0, 1.0)), budget) is :unsafe(_)
+  expect f.build(total).check(inputs(names, 1.0), budget) is :unsafe(_)
 }

@@ -1,17 +1,9 @@
 // The owner's cases for a guard on a size.
 import floatset { FloatSet, FormulaBuilder, Step }
 import ./cases { budget, counterexample_of, results_of }
-
-fn inputs<T: Float + Ordered>(names: [Str], low: T = -1000.0) -> List<(Text, FloatSet<T>)> {
-  names.map(name => (Text(name), FloatSet.between(low, 1000.0)))
-}
+import ./helpers/terms { guarded_sum, inputs, inverse_above }
 
 fn difference(edit f: FormulaBuilder<F64>) -> Step { f.minus(f.input("b"), f.input("a")) }
-
-// If size > limit then 1 / d, else 0.
-fn inverse_above(edit f: FormulaBuilder<F64>, d: Step, size: Step, limit: Step) -> Step {
-  f.choice(size, :greater, limit, f.divided_by(f.constant(1.0), d), f.constant(0.0))
-}
 
 test "a test of abs(d) protects a division by d" {
   var f = FormulaBuilder<F64>()
@@ -92,13 +84,8 @@ test "a guard on a size protects nothing outside its choice" {
 }
 
 test "a sum of 1,000 guarded divisions is safe with a budget of 1" {
-  var f = FormulaBuilder<F64>(), total = f.constant(0.0), sets = List<(Text, FloatSet<F64>)>()
-  for i in 0..1000 {
-    d = f.minus(f.input("b_{i}"), f.input("a_{i}"))
-    total = f.plus(total, inverse_above(edit f, d, f.abs(d), f.constant(1e-9)))
-    sets.append(inputs<F64>(["a_{i}", "b_{i}"]))
-  }
-
+  var f = FormulaBuilder<F64>()
+  (total, sets) = guarded_sum(edit f, 1000)
   expect f.build(total).check(sets, 1) is :safe(_)
 }
 

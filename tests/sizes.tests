@@ -4,6 +4,7 @@ import random { Rng }
 import ./cases { results_of }
 import ./helpers/machine { passes }
 import ./helpers/samples { after, before, draw_small }
+import ./helpers/terms { inputs }
 
 // The ways to write one side of a guard.
 type Form = plain | abs | squared | times
@@ -168,7 +169,7 @@ test "a guard on a size covers what's built from the other difference, and only 
   (size, inverse) =
     (each(sizes).written(edit f, f.minus(a, b)), f.divided_by(one, f.abs(f.minus(b, a))))
   guarded = f.choice(size, :greater, one, inverse, f.minus(b, a))
-  sets = ["a", "b"].map(name => (Text(name), FloatSet.between(-1e150, 1e150)))
+  sets = inputs(["a", "b"], -1e150, 1e150)
   expect f.build(guarded).check(sets, 1) is :safe(_)
   expect f.build(f.plus(guarded, inverse)).check(sets, 1000) is :unsafe(_)
 }
@@ -195,7 +196,7 @@ test "a product of two different steps isn't a size" {
   var f = FormulaBuilder<F64>()
   (x, y, one) = (f.input("x"), f.input("y"), f.constant(1.0))
   formula = f.build(f.choice(f.times(x, y), :less, one, f.sqrt(f.minus(one, x)), one))
-  sets = ["x", "y"].map(name => (Text(name), FloatSet.between(0.0, 9.0)))
+  sets = inputs(["x", "y"], 0.0, 9.0)
   expect formula.check(sets, 1000) is :unsafe(_)
 }
 

@@ -1,6 +1,8 @@
-// Times formulas whose builder has made many others. A test can't, since its clock is simulated.
-import floatset { FloatSet, FormulaBuilder, Step }
+// Times formulas whose builder has made many others. A .tests file can't, since its clock is
+// simulated, so test/used_builder.sh builds and runs this.
+import floatset { FormulaBuilder, Step }
 import random { Rng }
+import ./helpers/terms { choices, guarded_inverse, guarded_sum, inputs, root_of_excess }
 
 type Failure { what: Text }
 
@@ -15,32 +17,19 @@ fn expect_within(limit: Duration, what: Str, start: MonotonicTime) {
   }
 }
 
-fn inputs(names: [Str]) -> List<(Text, FloatSet<F64>)> {
-  names.map(name => (Text(name), FloatSet.between(-1000.0, 1000.0)))
-}
-
-// If abs(d) > 1e-9 then 1 / d, else 0, with inputs of its own.
-fn term(edit f: FormulaBuilder<F64>, i: Int) -> Step {
-  d = f.minus(f.input("b_{i}"), f.input("a_{i}"))
-  f.choice(f.abs(d), :greater, f.constant(1e-9), f.divided_by(f.constant(1.0), d), f.constant(0.0))
-}
-
 // Returns the printed answer.
 fn check_choices(edit f: FormulaBuilder<F64>, times: Int) -> Text {
-  (x, y, one, half) = (f.input("x"), f.input("y"), f.constant(1.0), f.constant(0.5))
-  var t = f.plus(f.sqrt(f.minus(f.abs(x), x)), y)
-  for _ in 0..times { t = f.choice(x, :less, y, f.plus(t, one), f.times(t, half)) }
-
+  first = f.plus(root_of_excess(edit f, f.input("x")), f.input("y"))
+  last = choices(edit f, first, times)
   start = Clock.monotonic()
-  verdict = f.build(t).check(inputs(["x", "y"]), 1000)
+  verdict = f.build(last).check(inputs<F64>(["x", "y"]), 1000)
   expect_within(2s, "checking {times} choices", start)
   "{verdict}"
 }
 
 fn check_after_long_sum(times: Int, terms: Int) {
-  var new = FormulaBuilder<F64>(), used = FormulaBuilder<F64>(), total = term(edit used, 0)
-  for i in 1..terms { total = used.plus(total, term(edit used, i)) }
-  _ = used.build(total)
+  var new = FormulaBuilder<F64>(), used = FormulaBuilder<F64>()
+  _ = used.build(guarded_sum(edit used, terms).0)
   if check_choices(edit new, times) != check_choices(edit used, times) {
     fail Failure { what: "{times} choices get another answer after {terms} terms" }
   }
@@ -50,9 +39,8 @@ fn check_cells() {
   var f = FormulaBuilder<F64>()
   start = Clock.monotonic()
   for i in 0..100_000 {
-    if f.build(term(edit f, i)).check(inputs(["a_{i}", "b_{i}"]), 1) is not :safe(_) {
-      fail Failure { what: "cell {i} isn't safe" }
-    }
+    (cell, sets) = guarded_inverse(edit f, i)
+    if f.build(cell).check(sets, 1) is not :safe(_) { fail Failure { what: "cell {i} isn't safe" } }
 
     expect_within(5s, "checking 100,000 cells", start)
   }
