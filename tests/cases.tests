@@ -1,18 +1,7 @@
 // The owner's cases for checking a formula.
-import floatset { Comparison, Counterexample, FloatSet, Formula, FormulaBuilder, Step, Verdict }
+import floatset { Comparison, FloatSet, Formula, FormulaBuilder, Step, Verdict }
+import ./helpers/verdicts { budget, counterexample_of, results_of }
 import ./helpers/terms { inputs }
-
-pub const budget = 100_000
-
-pub fn results_of<T: Float + Ordered>(verdict: Verdict<T>) -> FloatSet<T> {
-  :safe(results) = verdict else panic("it isn't safe")
-  results
-}
-
-pub fn counterexample_of<T: Float + Ordered>(verdict: Verdict<T>) -> Counterexample<T> {
-  :unsafe(counterexample) = verdict else panic("it isn't unsafe")
-  counterexample
-}
 
 test "sqrt(x - x*x) is safe up to 1, and no further" {
   var f = FormulaBuilder<F64>()

@@ -1,7 +1,7 @@
 // Compares the answers for drawn formulas with the model's runs.
 import floatset { BadInput, Comparison, Counterexample, FloatSet, FormulaBuilder, Verdict }
 import random { Rng }
-import ./cases { counterexample_of, results_of }
+import ./helpers/verdicts { counterexample_of, results_of }
 import ./helpers/machine { Unary }
 import ./helpers/model { Line, Model, add_size_guard, built, draw_recipe, draw_value, inputs_of }
 import ./helpers/samples { Sample, draw_wide, is_same, run_from }

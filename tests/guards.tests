@@ -1,54 +1,27 @@
 // With a budget of 1 nothing can be split, so these show what a check understands by itself.
-import floatset { Comparison, FloatSet, FormulaBuilder }
+import floatset { FloatSet, FormulaBuilder }
 import random
-import ./cases { results_of }
-import ./helpers/machine { passes }
+import ./helpers/verdicts { results_of }
+import ./helpers/branches { all_branches }
+import ./helpers/terms { inputs }
 import ./helpers/samples { draw_small }
 
 test "each thing compared has just the values that reach a branch" (seed: u64) {
   var rng = random.new(seed), f = FormulaBuilder<F64>()
   (xs, ys) = (draw_small<F64>(edit rng).members + [1.0], draw_small<F64>(edit rng).members + [1.0])
   sets: List<(Text, FloatSet<F64>)> = [("x", FloatSet.of(xs)), ("y", FloatSet.of(ys))]
-
-  // NaN mustn't be the result, so it shows as 77. The other branch gives 99.
-  (x, y, other) = (f.input("x"), f.input("y"), f.constant(99.0))
-  shown = f.choice(x, :equal, x, x, f.constant(77.0))
-  for comparison in Comparison.all {
-    for (step, expected) in [
-      (
-        f.choice(x, comparison, y, shown, other),
-        xs.filter(a => ys.any(b => passes(comparison, a, b))),
-      ),
-      (
-        f.choice(y, comparison, x, shown, other),
-        xs.filter(a => ys.any(b => passes(comparison, b, a))),
-      ),
-      (
-        f.choice(x, comparison, y, other, shown),
-        xs.filter(a => not ys.all(b => passes(comparison, a, b))),
-      ),
-      (
-        f.choice(y, comparison, x, other, shown),
-        xs.filter(a => not ys.all(b => passes(comparison, b, a))),
-      ),
-    ] {
-      expect results_of(f.build(step).check(sets, 1)).without(FloatSet.of([99.0]))
-        == FloatSet.of(expected.map(a => if a.is_nan() { 77.0 } else { a }))
-    }
+  (x, y) = (f.input("x"), f.input("y"))
+  for branch in all_branches() {
+    expected = xs.filter(a => ys.any(b => branch.is_taken(a, b)))
+    branch.expect_values(edit f, (x, y), x, sets, expected)
   }
 }
 
 test "a difference has just the signs that a comparison allows, either way round" {
   var f = FormulaBuilder<F64>()
-  (x, y, other) = (f.input("x"), f.input("y"), f.constant(99.0))
-  (comparison, answer, sign) = (each(Comparison.all), each(true, false), each(1.0, -1.0))
-  difference = if sign > 0.0 { f.minus(x, y) } else { f.minus(y, x) }
-  (c, d) = if answer { (difference, other) } else { (other, difference) }
-  set = FloatSet.between(1.0, 3.0)
-  results = results_of(f.build(f.choice(x, comparison, y, c, d)).check([("x", set), ("y", set)], 1))
-  for gap in [-1.0, 0.0, 1.0] {
-    expect results.has(sign * gap + 0.0) == (passes(comparison, gap, 0.0) == answer)
-  }
+  (x, y, branch) = (f.input("x"), f.input("y"), each(all_branches()))
+  results = branch.results(edit f, (x, y), f.minus(x, y), inputs(["x", "y"], 1.0, 3.0))
+  for gap in [-1.0, 0.0, 1.0] { expect results.has(gap) == branch.is_taken(gap, 0.0) }
 }
 
 test "a guard on a difference itself doesn't cover it the other way round" {

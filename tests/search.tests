@@ -1,6 +1,6 @@
 // Checks that spend their budget well, and no more than they're given.
 import floatset { FloatSet, FormulaBuilder }
-import ./cases { counterexample_of }
+import ./helpers/verdicts { counterexample_of }
 import ./helpers/terms { inputs, root_of_excess }
 
 test "inputs that have no bearing on a doubt aren't split" {

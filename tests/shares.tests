@@ -1,7 +1,7 @@
 // Every step that's in doubt gets a share of the budget, wherever it's written.
 import floatset { FloatSet, FormulaBuilder, Step, Verdict }
 import random { Rng }
-import ./cases { budget, counterexample_of }
+import ./helpers/verdicts { budget, counterexample_of }
 import ./helpers/samples { run_from }
 import ./helpers/terms { inputs, root_of_excess }
 

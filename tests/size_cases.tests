@@ -1,6 +1,6 @@
 // The owner's cases for a guard on a size.
 import floatset { FloatSet, FormulaBuilder, Step }
-import ./cases { budget, counterexample_of, results_of }
+import ./helpers/verdicts { budget, counterexample_of, results_of }
 import ./helpers/terms { guarded_sum, inputs, inverse_above }
 
 fn difference(edit f: FormulaBuilder<F64>) -> Step { f.minus(f.input("b"), f.input("a")) }

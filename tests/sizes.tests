@@ -1,8 +1,8 @@
 // What a check understands of a guard on a size. With a budget of 1, nothing can be split.
-import floatset { Comparison, FloatSet, FormulaBuilder, Step }
+import floatset { FloatSet, FormulaBuilder, Step }
 import random { Rng }
-import ./cases { results_of }
-import ./helpers/machine { passes }
+import ./helpers/verdicts { results_of }
+import ./helpers/branches { all_branches }
 import ./helpers/samples { after, before, draw_small }
 import ./helpers/terms { inputs }
 
@@ -26,49 +26,6 @@ fn Form.of<T: Float + Ordered>(self, x: T) -> T {
     :abs => x.abs()
     :squared | :times => x * x
   }
-}
-
-// One branch of a choice.
-data Branch { comparison: Comparison, is_passing: Bool, is_swapped: Bool }
-
-fn all_branches() -> List<Branch> {
-  Comparison.all.flat_map(comparison => [true, false].flat_map(is_passing => {
-    [true, false].map(is_swapped => Branch { comparison, is_passing, is_swapped })
-  }))
-}
-
-fn Branch.is_taken<T: Float + Ordered>(self, x: T, y: T) -> Bool {
-  (left, right) = if @is_swapped { (y, x) } else { (x, y) }
-  passes(@comparison, left, right) == @is_passing
-}
-
-// Gives `inside` in this branch, and 99 in the other.
-fn Branch.written<T: Float + Ordered>(
-  self,
-  edit f: FormulaBuilder<T>,
-  x: Step,
-  y: Step,
-  inside: Step,
-) -> Step {
-  (left, right) = if @is_swapped { (y, x) } else { (x, y) }
-  (c, d) = if @is_passing { (inside, f.constant(99.0)) } else { (f.constant(99.0), inside) }
-  f.choice(left, @comparison, right, c, d)
-}
-
-// Expects a step to have just these values in a branch. NaN mustn't be the result, so it shows
-// as 77.
-fn Branch.expect_values<T: Float + Ordered>(
-  self,
-  edit f: FormulaBuilder<T>,
-  compared: (Step, Step),
-  step: Step,
-  sets: [(Text, FloatSet<T>)],
-  expected: [T],
-) {
-  shown = f.choice(step, :equal, step, step, f.constant(77.0))
-  formula = f.build(@written(edit f, compared.0, compared.1, shown))
-  expect results_of(formula.check(sets, 1)).without(FloatSet.of([T(99.0)]))
-    == FloatSet.of(expected.map(x => if x.is_nan() { T(77.0) } else { x }))
 }
 
 // An overflow in the guard itself would make the formula unsafe, so those values are left out.
@@ -122,8 +79,7 @@ fn check_alone<T: Float + Ordered>(edit rng: Rng, size: Form, other: Form) {
     for form in [size, other].filter(form => form != :plain) {
       // NaN shows as -1. A second guard could narrow the size again, and hide a slip in the first.
       shown = f.max_ignoring_nan(form.written(edit f, x), f.constant(-1.0))
-      formula = f.build(branch.written(edit f, compared.0, compared.1, shown))
-      expect results_of(formula.check(sets, 1)).without(FloatSet.of([T(99.0)]))
+      expect branch.results(edit f, compared, shown, sets)
         == FloatSet.of(form.bound(expected).map(value => value.max_ignoring_nan(-1.0)))
     }
   }
