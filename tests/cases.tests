@@ -3,16 +3,6 @@ import floatset { Comparison, FloatSet, Formula, FormulaBuilder, Step, Verdict }
 import ./helpers/verdicts { budget, counterexample_of, results_of }
 import ./helpers/terms { inputs }
 
-test "sqrt(x - x*x) is safe up to 1, and no further" {
-  var f = FormulaBuilder<F64>()
-  x = f.input("x")
-  formula = f.build(f.sqrt(f.minus(x, f.times(x, x))))
-  expect results_of(formula.check([("x", FloatSet.between(0.0, 1.0))], budget)).has(0.5)
-  expect "{formula.check([("x", FloatSet.between(0.0, 1.0000000000000002))], budget)}"
-    == "unsafe: invalid at sqrt(x - x * x), with operand -2.220446049250313e-16, "
-      + "when x = 1.0000000000000002"
-}
-
 test "an overflow is found even though a later step hides it" {
   var f = FormulaBuilder<F32>()
   product = f.times(f.input("x"), f.input("x"))
@@ -75,19 +65,6 @@ test "an infinite input may pass through, but not cancel" {
   expect "{sum.check([("x", xs)], budget)}" == "safe, with results in \{[1, 2], Infinity}"
   expect "{f.build(f.minus(x, x)).check([("x", xs)], budget)}"
     == "unsafe: invalid at x - x, with operands Infinity and Infinity, when x = Infinity"
-}
-
-test "1 / (3*x - 1) divides by zero at just two floats" {
-  var f = FormulaBuilder<F64>()
-  (one, xs) = (f.constant(1.0), FloatSet.between(0.0, 1.0))
-  formula = f.build(f.divided_by(one, f.minus(f.times(f.constant(3.0), f.input("x")), one)))
-  thirds = [0.3333333333333333, 0.33333333333333337]
-  told = counterexample_of(formula.check([("x", xs)], budget))
-  expect told.problem == :division_by_zero and thirds.has(told.values[0].1)
-
-  :undecided(parts) = formula.check([("x", xs)], 1) else panic("one part is too few")
-  part = try parts.first_where(sets => sets[0].1.has_all(FloatSet.of(thirds)))
-  expect formula.check(part, budget) is :unsafe(_)
 }
 
 test "rounding makes the variance of two large numbers negative" {

@@ -1,9 +1,90 @@
-// Every step that's in doubt gets a share of the budget, wherever it's written.
+// A check spends its budget well, and no more than it's given.
 import floatset { FloatSet, FormulaBuilder, Step, Verdict }
 import random { Rng }
-import ./helpers/verdicts { budget, counterexample_of }
+import ./helpers/verdicts { budget, counterexample_of, results_of }
 import ./helpers/samples { run_from }
 import ./helpers/terms { inputs, root_of_excess }
+
+// Splitting the inputs
+
+test "sqrt(x - x*x) is safe up to 1, and no further" {
+  var f = FormulaBuilder<F64>()
+  x = f.input("x")
+  formula = f.build(f.sqrt(f.minus(x, f.times(x, x))))
+  expect results_of(formula.check([("x", FloatSet.between(0.0, 1.0))], budget)).has(0.5)
+  expect "{formula.check([("x", FloatSet.between(0.0, 1.0000000000000002))], budget)}"
+    == "unsafe: invalid at sqrt(x - x * x), with operand -2.220446049250313e-16, "
+      + "when x = 1.0000000000000002"
+}
+
+test "1 / (3*x - 1) divides by zero at just two floats" {
+  var f = FormulaBuilder<F64>()
+  (one, xs) = (f.constant(1.0), FloatSet.between(0.0, 1.0))
+  formula = f.build(f.divided_by(one, f.minus(f.times(f.constant(3.0), f.input("x")), one)))
+  thirds = [0.3333333333333333, 0.33333333333333337]
+  told = counterexample_of(formula.check([("x", xs)], budget))
+  expect told.problem == :division_by_zero and thirds.has(told.values[0].1)
+
+  :undecided(parts) = formula.check([("x", xs)], 1) else panic("one part is too few")
+  part = try parts.first_where(sets => sets[0].1.has_all(FloatSet.of(thirds)))
+  expect formula.check(part, budget) is :unsafe(_)
+}
+
+test "inputs that have no bearing on a doubt aren't split" {
+  var f = FormulaBuilder<F64>()
+  (x, unit) = (f.input("x"), FloatSet.between(0.0, 1.0))
+  var total = f.sqrt(f.minus(x, f.squared(x))), sets: List<(Text, FloatSet<F64>)> = [("x", unit)]
+  for i in 0..10 {
+    total = f.plus(total, f.input("y_{i}"))
+    sets.push(("y_{i}", unit))
+  }
+
+  expect f.build(total).check(sets, 1000) is :safe(_)
+}
+
+test "a guard that never passes is settled by splitting its own input" {
+  var f = FormulaBuilder<F64>()
+  (x, y) = (f.input("x"), f.input("y"))
+  formula = f.build(f.choice(y, :less, f.squared(y), f.sqrt(x), x))
+  expect formula.check(
+    [("x", FloatSet.between(-2.0, -1.0)), ("y", FloatSet.between(0.0, 1.0))],
+    1000,
+  ) is :safe(_)
+}
+
+test "a thin surface of failing inputs is found" {
+  var f = FormulaBuilder<F64>()
+  product = f.times(f.times(f.input("x"), f.input("y")), f.input("z"))
+  formula = f.build(f.divided_by(f.constant(1.0), f.minus(product, f.constant(12.345))))
+  sets = inputs(["x", "y", "z"], 1.0, 10.0)
+  expect counterexample_of(formula.check(sets, 5000)).problem == :division_by_zero
+}
+
+test "a failure is found beside safe parts that can't be cleared" {
+  var f = FormulaBuilder<F64>()
+  x = f.input("x")
+  hard = root_of_excess(edit f, x)
+  failing = f.sqrt(f.minus(f.abs(f.minus(x, f.constant(1.3))), f.constant(0.001)))
+  verdict = f.build(f.plus(hard, failing)).check([("x", FloatSet.between(1.0, 2.0))], 5000)
+  expect counterexample_of(verdict).failing?.step == failing
+}
+
+test "an undecided check has examined just as many parts as its budget" {
+  var f = FormulaBuilder<F64>()
+  (x, limit) = (f.input("x"), each(1, 2, 100))
+  verdict = f.build(root_of_excess(edit f, x)).check([("x", FloatSet.between(1.0, 2.0))], limit)
+  expect verdict is :undecided(parts) and parts.size == limit + 1
+}
+
+test "twice the number of values decides, even if only single ones can be cleared" {
+  var f = FormulaBuilder<F64>()
+  (x, xs) = (f.input("x"), FloatSet.of(List.filled_by(600, i => 3.0.powi(i - 300))))
+  expect f.build(root_of_excess(edit f, x)).check([("x", xs)], 1200) is :safe(_)
+}
+
+// Sharing the budget
+//
+// Every step that's in doubt gets a share, wherever it's written.
 
 // 1 / (x - pole).
 fn inverse(edit f: FormulaBuilder<F64>, x: Step, pole: F64) -> Step {
