@@ -1,9 +1,9 @@
 // A check spends its budget well, and no more than it's given.
 import floatset { FloatSet, FormulaBuilder, Step, Verdict }
 import random { Rng }
-import ./helpers/verdicts { budget, counterexample_of, results_of }
 import ./helpers/samples { run_from }
 import ./helpers/terms { inputs, root_of_excess }
+import ./helpers/verdicts { budget, counterexample_of, results_of }
 
 // Splitting the inputs
 

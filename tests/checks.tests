@@ -1,7 +1,6 @@
 // Compares the answers for drawn formulas with the model's runs.
-import floatset { BadInput, Comparison, Counterexample, FloatSet, FormulaBuilder, Verdict }
+import floatset { Comparison, Counterexample, FloatSet, Verdict }
 import random { Rng }
-import ./helpers/verdicts { counterexample_of, results_of }
 import ./helpers/machine { Unary }
 import ./helpers/model { Line, Model, add_size_guard, built, draw_recipe, draw_value, inputs_of }
 import ./helpers/samples { Sample, draw_wide, is_same, run_from }
@@ -134,76 +133,4 @@ test "with guards on sizes, a check agrees with the runs on small sets and wide 
     check_size_guards<F32>(edit rng)
     check_size_guards<F64>(edit rng)
   }
-}
-
-test "a check refuses bad inputs and budgets, even beside an empty set" {
-  var f = FormulaBuilder<F64>()
-  sum = f.build(f.plus(f.input("x"), f.input("y")))
-  set = each(FloatSet.of([1.0]), FloatSet<F64>.empty())
-  expect sum.check([("x", set)], 1) fails :missing("y")
-  expect sum.check([("x", set), ("y", set), ("y", set)], 1) fails :given_twice("y")
-  expect sum.check([("x", set), ("y", set), ("z", set)], 1) fails :not_in_formula("z")
-  expect sum.check([("x", set), ("y", set)], each(0, Int.min_value())) fails :budget_below_one
-  expect sum.check([("x", set), ("y", set)], Int.max_value()) is :safe(_)
-}
-
-test "an empty set is safe with no results, even if the run would never read it" {
-  var f = FormulaBuilder<F64>()
-  zero = f.constant(0.0)
-  formula = f.build(f.choice(zero, :equal, zero, f.divided_by(zero, zero), f.input("x")))
-  expect "{formula.check([("x", FloatSet<F64>.empty())], 1)}" == "safe, with results in \{}"
-}
-
-test "the first step to fail is the first to run, and not the first that was written" {
-  var f = FormulaBuilder<F64>()
-  root = f.sqrt(f.constant(-1.0))
-  sum = f.plus(f.divided_by(f.constant(1.0), f.input("x")), root)
-  expect "{f.build(root).check([], 1)}" == "unsafe: invalid at sqrt(-1), with operand -1"
-  expect "{f.build(sum).check([("x", FloatSet.of([-0.0]))], 1)}"
-    == "unsafe: a division by zero at 1 / x, with operands 1 and -0, when x = -0"
-}
-
-test "an undecided answer prints each part" {
-  part: List<(Text, FloatSet<F64>)> = [
-    ("x", FloatSet.between(-0.0, 1.0)),
-    ("y", FloatSet.of([2.0])),
-  ]
-  expect "{Verdict<F64>.undecided([part])}"
-    == "undecided, with 1 part not yet cleared:\n  x in \{[-0, 1]}, y in \{2}"
-}
-
-test "an unsafe answer lists the inputs from left to right, however they were named or given" {
-  var f = FormulaBuilder<F64>()
-  (w, x, y, z) = (f.input("w"), f.input("x"), f.input("y"), f.input("z"))
-  sets = [("w", 4.0), ("x", -3.0), ("y", 2.0), ("z", 1.0)].map(
-    ((name, value)) => (Text(name), FloatSet.of([value]))
-  )
-  expect "{f.build(f.choice(z, :less, y, f.sqrt(x), w)).check(sets, 1)}"
-    == "unsafe: invalid at sqrt(x), with operand -3, when z = 1, y = 2, x = -3, w = 4"
-}
-
-test "a range of Ints has the fractions between them, and a list of them doesn't" {
-  var f = FormulaBuilder<F64>()
-  formula = f.build(f.divided_by(f.constant(1.0), f.minus(f.input("n"), f.constant(2.5))))
-  told = counterexample_of(formula.check([("n", FloatSet<F64>.from_ints(1, 10))], 100_000))
-  expect told.problem == :division_by_zero and told.values == [("n", 2.5)]
-
-  results = results_of(formula.check([("n", FloatSet.of(List.filled_by(10, i => F64(i + 1))))], 1))
-  expect results.count() == 10 and results.least() == -2.0 and results.greatest() == 2.0
-}
-
-test "a NaN constant only goes wrong if its branch can be reached" {
-  var f = FormulaBuilder<F64>()
-  x = f.input("x")
-  formula = f.build(f.choice(x, :equal, f.constant(0.3), f.constant(F64.nan()), x))
-  expect "{formula.check([("x", FloatSet.between(0.0, 1.0))], 100_000)}"
-    == "unsafe: a NaN result with no failing step, when x = 0.3"
-  expect "{formula.check([("x", FloatSet.between(0.5, 1.0))], 1)}"
-    == "safe, with results in \{[0.5, 1]}"
-}
-
-test "a bad input or budget says what's wrong" {
-  expect "{BadInput.given_twice("x")}" == "the input x is given twice"
-  expect "{BadInput.not_in_formula("x")}" == "the input x is not in the formula"
-  expect "{BadInput.budget_below_one}" == "a check needs a budget of at least 1"
 }

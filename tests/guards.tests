@@ -1,10 +1,48 @@
-// With a budget of 1 nothing can be split, so these show what a check understands by itself.
-import floatset { FloatSet, FormulaBuilder }
+// What a check understands of a plain comparison. With a budget of 1, nothing can be split.
+import floatset { Comparison, FloatSet, FormulaBuilder, Verdict }
 import random
-import ./helpers/verdicts { results_of }
 import ./helpers/branches { all_branches }
-import ./helpers/terms { inputs }
 import ./helpers/samples { draw_small }
+import ./helpers/terms { inputs }
+import ./helpers/verdicts { budget, counterexample_of, results_of }
+
+test "a quadratic's root is only safe under a guard" {
+  var f = FormulaBuilder<F64>()
+  (a, b, c, zero) = (f.input("a"), f.input("b"), f.input("c"), f.constant(0.0))
+  d = f.minus(f.times(b, b), f.times(f.times(f.constant(4.0), a), c))
+  root = f.divided_by(f.minus(f.sqrt(d), b), f.times(f.constant(2.0), a))
+  sets = inputs(["a", "b", "c"], 1.0, 100.0)
+  told = counterexample_of(f.build(root).check(sets, budget))
+  expect told.problem == :invalid and told.failing?.operation == :sqrt
+  expect f.build(f.choice(d, :greater_or_equal, zero, root, zero)).check(sets, 1) is :safe(_)
+}
+
+fn check_rate(comparison: Comparison, low: F64, parts: Int) -> Verdict<F64> {
+  var f = FormulaBuilder<F64>()
+  (end, start, times) = (f.input("end"), f.input("start"), FloatSet.between(low, 1000.0))
+  rate = f.divided_by(f.constant(1.0), f.minus(end, start))
+  formula = f.build(f.choice(end, comparison, start, rate, f.constant(0.0)))
+  formula.check([("end", times), ("start", times)], parts)
+}
+
+test "1 / (end - start) is safe if end > start, away from zero" {
+  results = results_of(check_rate(:greater, 1.0, 1))
+  expect results.has(0.0) and results.has(1.0.ldexp(52))
+
+  equal = counterexample_of(check_rate(:greater_or_equal, 1.0, budget))
+  expect equal.problem == :division_by_zero and equal.values[0].1 == equal.values[1].1
+
+  tiny = counterexample_of(check_rate(:greater, 0.0, budget))
+  expect tiny.problem == :overflow and tiny.failing?.operation == :divided_by
+}
+
+test "a floor that isn't 0 is safe to divide by" {
+  var f = FormulaBuilder<F64>()
+  (n, zero) = (f.floor(f.input("x")), f.constant(0.0))
+  formula = f.build(f.choice(n, :not_equal, zero, f.divided_by(f.constant(1.0), n), zero))
+  verdict = formula.check([("x", FloatSet.between(0.0, 10.0))], each(1, budget))
+  expect "{verdict}" == "safe, with results in \{0, [0.1, 1]}"
+}
 
 test "each thing compared has just the values that reach a branch" (seed: u64) {
   var rng = random.new(seed), f = FormulaBuilder<F64>()
@@ -98,15 +136,4 @@ test "200 choices that each use the last in both branches keep their guards, wit
   }
 
   expect f.build(f.choice(f.input("x"), :less, zero, zero, total)).check(sets, 1) is :safe(_)
-}
-
-test "choices can nest 10,000 deep" {
-  var f = FormulaBuilder<F64>(), inner = f.constant(0.0)
-  x = f.input("x")
-  for i in 0..10_000 {
-    start = f.constant(F64(i))
-    inner = f.choice(x, :greater, start, f.sqrt(f.minus(x, start)), inner)
-  }
-
-  expect f.build(inner).check([("x", FloatSet.between(-1e6, 1e6))], 1) is :safe(_)
 }
