@@ -61,7 +61,7 @@ fn place_within(survey: Survey, limits: Limits) -> Placement? {
   var wanted_in = List.filled(nodes.size, Set<Size>()), bounds = 0
   wanted_in[nodes.size - 1].add(outermost)
   for at, node in reverse nodes {
-    wanted = replace(edit wanted_in[at], Set()).keys()
+    wanted = replace(edit wanted_in[at], Set())
     limit = if node is :choice(_) { limits.for_choice } else { limits.for_other }
     places = placement.places_for(survey, at, wanted, limit)
     bounds += places.size
@@ -97,10 +97,17 @@ fn Placement.add_choice(edit self, parent: Size, choice: Size) -> (Size, Size) {
 }
 
 // The scopes to bound a step in, given those where it's wanted.
-fn Placement.places_for(self, survey: Survey, at: Size, wanted: [Size], limit: Int) -> List<Size> {
+fn Placement.places_for(
+  self,
+  survey: Survey,
+  at: Size,
+  wanted: Set<Size>,
+  limit: Int,
+) -> List<Size> {
   if not survey.can_vary[at] { return [outermost] }
 
-  needed = wanted.filter(scope => not is_compared(survey.nodes, @scopes[scope], at))
+  var needed = wanted.keys()
+  needed.retain(scope => not is_compared(survey.nodes, @scopes[scope], at))
   merged(@ancestry, @moved_out(survey, at, needed), limit)
 }
 
@@ -157,9 +164,10 @@ fn merged(ancestry: Ancestry, take wanted: List<Size>, limit: Int) -> List<Size>
 // The steps that a node's guard can narrow, if it has one.
 fn narrowed_by(nodes: [Node], differences: Differences, node: Node) -> List<Size> {
   :choice(choice) = node else return []
-  [(choice.left, choice.right), (choice.right, choice.left)]
-    .flat_map(((step, other)) => side_of(nodes, differences, step, other).narrowed_steps())
-    .filter(at => nodes[at] is not :constant(_))
+  var steps = side_of(nodes, differences, choice.left, choice.right).narrowed_steps()
+  steps.append(side_of(nodes, differences, choice.right, choice.left).narrowed_steps())
+  steps.retain(at => nodes[at] is not :constant(_))
+  steps
 }
 
 // Whether a guard could narrow something that each step is built from.
