@@ -19,7 +19,7 @@ pub type Finding<T: Float + Ordered> =
 // What examining one part shows.
 type PartFinding<T: Float + Ordered> = cleared(FloatSet<T>) | wrong_at(List<T>) | halved(Halves<T>)
 
-// A part that's been split along an input, since these steps were in doubt there.
+// The halves of a part, the input that was split, and the steps that were in doubt in that part.
 data Halves<T: Float + Ordered> { first: Part<T>, second: Part<T>, input: Size, doubts: List<Size> }
 
 // Parts are numbered as they're made, and those that are left over are listed in that order.
