@@ -58,6 +58,8 @@ pub fn Formula.check(self, sets: [(Text, FloatSet<T>)], budget: Int) -> Verdict<
 
   whole = in_order(@names, sets)
   if budget < 1 { fail :budget_below_one }
+
+  // The claims find each set by its name, and the search by its position.
   prove every point: List<T> { @allows(sets, point) == has_point(whole, point) }
   match search(@nodes, plan_for(@nodes), whole, budget) {
     :cleared(results) => :safe(results)
